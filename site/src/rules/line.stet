@@ -1,0 +1,60 @@
+// One line of a quote, and the prices that it may take.
+import json { Json }
+import ./money { Price }
+
+pub const max_quantity = 1_000_000
+
+pub type Quantity = Int where 1 <= it <= max_quantity
+
+// The order in which lines are asked for a discount.
+pub table Priority | label: Str | turn: Int {
+  first            | "First"    | 1
+  next             | "Next"     | 2
+  last             | "Last"     | 3
+}
+
+pub Priority is Json
+
+// What's being sold. Its amounts are for one unit, and its floor may be under its cost, as when
+// delivery can be thrown in for free.
+pub data Item {
+  name: Text,
+  quantity: Quantity,
+  list: Price,
+  cost: Price,
+  floor: Price,
+  priority: Priority,
+} where floor <= list
+
+// Since the floor is part of the type, a line that's priced under it can't be built or loaded.
+pub data Line { key id: Int, item: Item, price: Price, is_locked: Bool = false }
+  where item.floor <= price <= item.list
+
+pub Line is Json
+
+pub fn Line.amount(self) -> Int { @item.quantity * @price }
+pub fn Line.list_amount(self) -> Int { @item.quantity * @item.list }
+pub fn Line.cost_amount(self) -> Int { @item.quantity * @item.cost }
+pub fn Line.concession(self) -> Int { @list_amount() - @amount() }
+
+pub fn Line.lowest(self) -> Price {
+  if @is_locked { @price } else { @item.floor }
+}
+
+pub fn Line.highest(self) -> Price {
+  if @is_locked { @price } else { @item.list }
+}
+
+pub fn total(lines: [Line]) -> Int {
+  claim result == lines.sum(line => line.item.quantity * line.price)
+
+  lines.sum(line => line.amount())
+}
+
+// The total with every unlocked line at its floor.
+pub fn lowest_total(lines: [Line]) -> Int { lines.sum(line => line.item.quantity * line.lowest()) }
+
+// The total with every unlocked line at its list price.
+pub fn highest_total(lines: [Line]) -> Int {
+  lines.sum(line => line.item.quantity * line.highest())
+}

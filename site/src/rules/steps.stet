@@ -1,0 +1,60 @@
+// Prices move in tidy steps. A line's tidy prices are its list price, its floor, and the multiples
+// of its step that lie between them.
+import json { Json }
+import ./line { Line }
+import ./money { Price }
+
+// A step is at most one of this many `parts` of the list price, and is never under a cent.
+pub table Steps | label: Str | parts: Int {
+  fine          | "Fine"     | 1000
+  tidy          | "Tidy"     | 100
+  round         | "Round"    | 25
+}
+
+pub Steps is Json
+
+pub type Step = Price where it >= 1
+
+const sizes: List<Step> = [
+  1, 5, 10, 25, 50, 1_00, 5_00, 10_00, 25_00, 50_00, 100_00, 250_00, 500_00, 1_000_00,
+]
+
+pub fn Steps.size_for(self, list: Price) -> Step {
+  sizes.last_where(size => size * @parts <= list) else 1
+}
+
+pub spec fn is_tidy(line: Line, steps: Steps) -> Bool {
+  line.price == line.item.list
+    or line.price == line.item.floor
+    or line.price % steps.size_for(line.item.list) == 0
+}
+
+// A revision may change only the price of a line that isn't locked, and only to a tidy one.
+pub spec fn is_fair_move(before: Line, after: Line, steps: Steps) -> Bool {
+  after.id == before.id
+    and after.item == before.item
+    and after.is_locked == before.is_locked
+    and if before.is_locked { after.price == before.price } else { is_tidy(after, steps) }
+}
+
+// Returns the line at the first tidy price from `wanted` up, or at its list price if there's none.
+// The search changes prices only through this, which leaves a locked line as it is.
+pub fn Steps.move(self, line: Line, wanted: Int) -> Line {
+  claim is_fair_move(line, result, self)
+  claim if wanted <= line.item.floor { result.price == line.lowest() }
+  claim if wanted >= line.item.list { result.price == line.highest() }
+
+  if line.is_locked { return line }
+  if wanted <= line.item.floor { return Line { ..line, price: line.item.floor } }
+  step = @size_for(line.item.list)
+  Line { ..line, price: min(wanted.ceil_div(step) * step, line.item.list) }
+}
+
+// Returns the line at the first tidy price from `limit` down, or at its floor if there's none.
+pub fn Steps.move_within(self, line: Line, limit: Int) -> Line {
+  claim is_fair_move(line, result, self)
+  claim if limit >= line.price { result.price <= limit }
+
+  step = @size_for(line.item.list)
+  @move(line, if limit >= line.item.list { limit } else { limit.floor_div(step) * step })
+}

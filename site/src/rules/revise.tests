@@ -1,0 +1,58 @@
+import ./helpers { Sketch, line_of, lines_of }
+
+fn prices(lines: [Line], target: Int) -> List<Int> {
+  revise(lines, :tidy, target).map(line => line.price)
+}
+
+test "lines of one priority give up the same percentage, until one reaches its floor" {
+  lines = [line_of(2, 100_00, 90_00), line_of(1, 500_00, 300_00)]
+  expect prices(lines, 665_00) == [95_00, 475_00]
+  expect prices(lines, 580_00) == [90_00, 400_00]
+}
+
+test "each priority is used up before the next is asked" {
+  lines =
+    [Priority.last, :first, :next].map(priority => line_of(1, 100_00, 80_00, priority: priority))
+  expect prices(lines, 290_00) == [100_00, 90_00, 100_00]
+  expect prices(lines, 280_00) == [100_00, 80_00, 100_00]
+  expect prices(lines, 275_00) == [100_00, 80_00, 95_00]
+  expect prices(lines, 241_00) == [81_00, 80_00, 80_00]
+}
+
+test "a number that's out of reach leaves every unlocked line at its floor" {
+  locked = Line { ..line_of(1, 100_00, 50_00), price: 97_53, is_locked: true }
+  expect prices([locked, line_of(3, 100_00, 81_37)], 0) == [97_53, 81_37]
+}
+
+test "a number over the list total raises nothing" {
+  expect prices([line_of(1, 99_99, 50_00)], 500_00) == [99_99]
+  expect prices([], 500_00).is_empty()
+}
+
+test "what a large line's step gives away is taken back on a small one" {
+  lines = [line_of(50, 100_00, 50_00), line_of(1, 100_00, 0, priority: :first)]
+  expect prices(lines, 4_990_00) == [99_00, 40_00]
+}
+
+test "a revision keeps every rule" (sketches: List<Sketch>, steps: Steps, depth: u8) {
+  lines = lines_of(sketches)
+  target = highest_total(lines) - (highest_total(lines) - lowest_total(lines)) * depth / 250
+  revised = revise(lines, steps, target)
+  spare = target - total(revised)
+  expect (spare >= 0) == (lowest_total(lines) <= target)
+
+  for i, line in revised {
+    if line.is_locked { expect line == lines[i] }
+    if line.price == line.highest() { continue }
+
+    // This line was needed, and so was its last step.
+    turn = line.item.priority.turn
+    without_it = lines.sum(other => {
+      other.item.quantity
+        * if other.item.priority.turn < turn { other.lowest() } else { other.highest() }
+    })
+
+    expect without_it > target
+    expect steps.move(line, line.price + 1).amount() - line.amount() > spare
+  }
+}

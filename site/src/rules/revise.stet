@@ -1,4 +1,5 @@
 // Works back from the customer's number to unit prices.
+import ./landing
 import ./line { Line, Priority, highest_total, lowest_total, total }
 import ./steps { Steps, is_fair_move }
 
@@ -23,7 +24,8 @@ pub fn revise(lines: [Line], steps: Steps, target: Int) -> List<Line> {
   if lowest_total(lines) > target { return discounted(lines, steps, :last, whole_price) }
 
   priority = last_priority_needed(lines, steps, target)
-  give_back(spread(lines, steps, priority, target), steps, target)
+  even = spread(lines, steps, priority, target)
+  give_back(land(even, steps, priority, target), steps, target)
 }
 
 // Takes `share` off the lines that have this priority. Those that come before them go to their
@@ -61,6 +63,19 @@ fn spread(lines: [Line], steps: Steps, priority: Priority, target: Int) -> List<
   }
 
   discounted(lines, steps, priority, enough)
+}
+
+// The search for a closer total only proposes prices, so no rule depends on it.
+fn land(lines: [Line], steps: Steps, priority: Priority, target: Int) -> List<Line> {
+  prices = landing.closest_prices(lines, steps, priority, target)
+  var landed = List<Line>()
+  for i, line in lines {
+    landed.push(
+      if line.item.priority.turn > priority.turn { line } else { steps.move(line, prices[i]) }
+    )
+  }
+
+  if total(landed) <= target { landed } else { lines }
 }
 
 // Raises any price that can go up a step and still meet the target.

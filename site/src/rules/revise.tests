@@ -56,3 +56,13 @@ test "a revision keeps every rule" (sketches: List<Sketch>, steps: Steps, depth:
     expect steps.move(line, line.price + 1).amount() - line.amount() > spare
   }
 }
+
+test "a step up on one line and a step down on another land exactly on the number" {
+  // At an even 11% off, the total is $10 too low, and no line's step is worth $10.
+  lines = [line_of(7, 100_00, 0), line_of(4, 100_00, 0)]
+  expect prices(lines, 989_00) == [91_00, 88_00]
+}
+
+test "a number that no tidy prices add up to is met from just under" {
+  expect prices([line_of(10, 100_00, 0)], 955_00) == [95_00]
+}

@@ -46,15 +46,30 @@ pub fn Line.highest(self) -> Price {
 }
 
 pub fn total(lines: [Line]) -> Int {
-  claim result == lines.sum(line => line.item.quantity * line.price)
+  claim result == total_of(lines)
 
   lines.sum(line => line.amount())
 }
 
-// The total with every unlocked line at its floor.
-pub fn lowest_total(lines: [Line]) -> Int { lines.sum(line => line.item.quantity * line.lowest()) }
+pub fn lowest_total(lines: [Line]) -> Int {
+  claim result == lowest_total_of(lines)
 
-// The total with every unlocked line at its list price.
+  lines.sum(line => line.item.quantity * line.lowest())
+}
+
 pub fn highest_total(lines: [Line]) -> Int {
+  claim result == highest_total_of(lines)
+
   lines.sum(line => line.item.quantity * line.highest())
+}
+
+// The claims use these three, which share no code with the page and can't overflow.
+pub spec fn total_of(lines: [Line]) -> Int { lines.sum(line => line.item.quantity * line.price) }
+
+pub spec fn lowest_total_of(lines: [Line]) -> Int {
+  lines.sum(line => line.item.quantity * if line.is_locked { line.price } else { line.item.floor })
+}
+
+pub spec fn highest_total_of(lines: [Line]) -> Int {
+  lines.sum(line => line.item.quantity * if line.is_locked { line.price } else { line.item.list })
 }

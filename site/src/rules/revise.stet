@@ -1,9 +1,9 @@
 // Works back from the customer's number to unit prices.
 import ./landing
-import ./line { Line, Priority, highest_total, lowest_total, total }
-import ./steps { Steps, is_fair_move }
+import ./line { Line, Priority, highest_total, highest_total_of, lowest_total_of, total, total_of }
+import ./steps { Steps, is_fair_move, is_tidy }
 
-// Discounts are searched in billionths, which is less than a cent of the highest price.
+// Discounts are searched in billionths, one of which is a cent of the highest price.
 const whole_price = 1_000_000_000
 
 pub spec fn is_fair_revision(before: [Line], after: [Line], steps: Steps) -> Bool {
@@ -11,19 +11,51 @@ pub spec fn is_fair_revision(before: [Line], after: [Line], steps: Steps) -> Boo
     and every i in 0..before.size { is_fair_move(before[i], after[i], steps) }
 }
 
+// The total if the lines up to this turn gave all that they can, and the rest gave nothing.
+pub spec fn total_through(lines: [Line], turn: Int) -> Int {
+  lines.sum(line => {
+    bound = if line.item.priority.turn <= turn { line.item.floor } else { line.item.list }
+    line.item.quantity * if line.is_locked { line.price } else { bound }
+  })
+}
+
+pub spec fn spares_lines_after(lines: [Line], turn: Int) -> Bool {
+  every line in lines {
+    line.item.priority.turn <= turn or line.is_locked or line.price == line.item.list
+  }
+}
+
+// Whether one step back up would cost more than `spare` on every line that was lowered.
+pub spec fn has_no_step_within(lines: [Line], steps: Steps, spare: Int) -> Bool {
+  every line in lines {
+    line.is_locked
+      or line.price == line.item.list
+      or line.item.quantity * steps.size_for(line.item.list) > spare
+  }
+}
+
 pub fn revise(lines: [Line], steps: Steps, target: Int) -> List<Line> {
   claim is_fair_revision(lines, result, steps)
 
   // The number is met whenever it can be. Otherwise the gap is as small as it can be.
-  claim total(result) <= target or total(result) == lowest_total(lines) > target
+  claim total_of(result) <= target or total_of(result) == lowest_total_of(lines)
 
   // Nothing is given away to a customer who would pay the full price.
-  claim if highest_total(lines) <= target { total(result) == highest_total(lines) }
+  claim if highest_total_of(lines) <= target { total_of(result) == highest_total_of(lines) }
 
-  if highest_total(lines) <= target { return lines.map(line => steps.move(line, line.item.list)) }
-  if lowest_total(lines) > target { return discounted(lines, steps, :last, whole_price) }
+  // No line gives a whole step more than it has to.
+  claim has_no_step_within(result, steps, target - total_of(result))
 
+  // A line is only asked once those before it aren't enough.
+  claim every priority: Priority {
+    if total_through(lines, priority.turn) <= target { spares_lines_after(result, priority.turn) }
+  }
+
+  if highest_total(lines) <= target { return discounted(lines, steps, :first, 0) }
   priority = last_priority_needed(lines, steps, target)
+  deepest = discounted(lines, steps, priority, whole_price)
+  if total(deepest) > target { return deepest }
+
   even = spread(lines, steps, priority, target)
   give_back(land(even, steps, priority, target), steps, target)
 }
@@ -31,11 +63,16 @@ pub fn revise(lines: [Line], steps: Steps, target: Int) -> List<Line> {
 // Takes `share` off the lines that have this priority. Those that come before them go to their
 // floors, and those that come after stay at their list prices.
 fn discounted(lines: [Line], steps: Steps, priority: Priority, share: Int) -> List<Line> {
+  claim is_fair_revision(lines, result, steps) and spares_lines_after(result, priority.turn)
+  claim if share == whole_price { total_of(result) == total_through(lines, priority.turn) }
+  claim if share == whole_price and priority == :last { total_of(result) == lowest_total_of(lines) }
+  claim if share == 0 and priority == :first { total_of(result) == highest_total_of(lines) }
+
   lines.map(line => steps.move(line, wanted_price(line, priority, share)))
 }
 
 fn wanted_price(line: Line, priority: Priority, share: Int) -> Int {
-  if line.item.priority.turn < priority.turn { return 0 }
+  if line.item.priority.turn < priority.turn { return line.item.floor }
   if line.item.priority.turn > priority.turn { return line.item.list }
   line.item.list - line.item.list * share / whole_price
 }
@@ -48,31 +85,33 @@ fn last_priority_needed(lines: [Line], steps: Steps, target: Int) -> Priority {
 
 // Gives the lines of one priority the smallest common discount that meets the target.
 fn spread(lines: [Line], steps: Steps, priority: Priority, target: Int) -> List<Line> {
-  proved require total(discounted(lines, steps, priority, whole_price)) <= target
+  proved require total_through(lines, priority.turn) <= target
+  claim is_fair_revision(lines, result, steps) and spares_lines_after(result, priority.turn)
+  claim total_of(result) <= target
 
-  var too_little = 0, enough = whole_price
+  var too_little = 0, enough = whole_price, best = discounted(lines, steps, priority, whole_price)
   while enough - too_little > 1 {
-    invariant total(discounted(lines, steps, priority, enough)) <= target
-
     share = (too_little + enough) / 2
-    if total(discounted(lines, steps, priority, share)) <= target {
-      enough = share
-    } else {
-      too_little = share
-    }
+    tried = discounted(lines, steps, priority, share)
+    if total(tried) <= target { (enough, best) = (share, tried) } else { too_little = share }
   }
 
-  discounted(lines, steps, priority, enough)
+  best
 }
 
 // The search for a closer total only proposes prices, so no rule depends on it.
 fn land(lines: [Line], steps: Steps, priority: Priority, target: Int) -> List<Line> {
+  claim result == lines or (is_fair_revision(lines, result, steps) and total_of(result) <= target)
+  claim if spares_lines_after(lines, priority.turn) { spares_lines_after(result, priority.turn) }
+
   prices = landing.closest_prices(lines, steps, priority, target)
   var landed = List<Line>()
   for i, line in lines {
-    landed.push(
-      if line.item.priority.turn > priority.turn { line } else { steps.move(line, prices[i]) }
-    )
+    invariant is_fair_revision(lines[..i], landed, steps)
+      and spares_lines_after(landed, priority.turn)
+
+    wanted = if line.item.priority.turn > priority.turn { line.item.list } else { prices[i] }
+    landed.push(steps.move(line, wanted))
   }
 
   if total(landed) <= target { landed } else { lines }
@@ -80,8 +119,19 @@ fn land(lines: [Line], steps: Steps, priority: Priority, target: Int) -> List<Li
 
 // Raises any price that can go up a step and still meet the target.
 fn give_back(lines: [Line], steps: Steps, target: Int) -> List<Line> {
+  proved require total_of(lines) <= target
+  proved require every line in lines { line.is_locked or is_tidy(line, steps) }
+  claim has_no_step_within(result, steps, target - total_of(result))
+  claim is_fair_revision(lines, result, steps) and total_of(result) <= target
+  claim every i in 0..lines.size { result[i].price >= lines[i].price }
+
   var spare = target - total(lines), raised = List<Line>()
-  for line in lines {
+  for i, line in lines {
+    invariant is_fair_revision(lines[..i], raised, steps)
+    invariant every j in 0..i { raised[j].price >= lines[j].price }
+    invariant 0 <= spare == target - total_of(lines) + total_of(lines[..i]) - total_of(raised)
+    invariant has_no_step_within(raised, steps, spare)
+
     higher = steps.move_within(line, line.price + spare / line.item.quantity)
     spare -= higher.amount() - line.amount()
     raised.push(higher)

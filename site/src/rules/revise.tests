@@ -1,4 +1,5 @@
 import ./helpers { Sketch, line_of, lines_of }
+import ./line { lowest_total }
 
 fn prices(lines: [Line], target: Int) -> List<Int> {
   revise(lines, :tidy, target).map(line => line.price)

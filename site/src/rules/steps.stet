@@ -20,6 +20,8 @@ const sizes: List<Step> = [
 ]
 
 pub fn Steps.size_for(self, list: Price) -> Step {
+  claim result == 1 or result * @parts <= list
+
   sizes.last_where(size => size * @parts <= list) else 1
 }
 
@@ -54,6 +56,8 @@ pub fn Steps.move(self, line: Line, wanted: Int) -> Line {
 pub fn Steps.move_within(self, line: Line, limit: Int) -> Line {
   claim is_fair_move(line, result, self)
   claim if limit >= line.price { result.price <= limit }
+  claim if limit >= line.price and is_tidy(line, self) { result.price >= line.price }
+  claim result.price == line.highest() or result.price + @size_for(line.item.list) > limit
 
   step = @size_for(line.item.list)
   @move(line, if limit >= line.item.list { limit } else { limit.floor_div(step) * step })

@@ -60,6 +60,38 @@ pub fn revise(lines: [Line], steps: Steps, target: Int) -> List<Line> {
   give_back(land(even, steps, priority, target), steps, target)
 }
 
+// Comes down to `minimum`, or to just over it if tidy prices don't add up to that.
+pub fn revise_not_under(lines: [Line], steps: Steps, minimum: Int) -> List<Line> {
+  claim is_fair_revision(lines, result, steps)
+  claim total_of(result) >= minimum or every line in result { line.price == line.highest() }
+
+  var revised = revise(lines, steps, minimum)
+  while total(revised) < minimum {
+    invariant is_fair_revision(lines, revised, steps)
+
+    at = smallest_step_up(revised, steps) else break
+    revised[at] = steps.move(revised[at], revised[at].price + 1)
+  }
+
+  revised
+}
+
+// Returns the position of the line whose next step up adds the least to the total.
+fn smallest_step_up(lines: [Line], steps: Steps) -> Int? {
+  claim if result is none {
+    every line in lines { line.price == line.highest() }
+  }
+
+  var found: Int? = none, least = 0
+  for i, line in lines {
+    if line.price == line.highest() { continue }
+    rise = steps.move(line, line.price + 1).amount() - line.amount()
+    if found is none or rise < least { (found, least) = (i, rise) }
+  }
+
+  found
+}
+
 // Takes `share` off the lines that have this priority. Those that come before them go to their
 // floors, and those that come after stay at their list prices.
 fn discounted(lines: [Line], steps: Steps, priority: Priority, share: Int) -> List<Line> {

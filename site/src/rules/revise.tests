@@ -67,3 +67,11 @@ test "a step up on one line and a step down on another land exactly on the numbe
 test "a number that no tidy prices add up to is met from just under" {
   expect prices([line_of(10, 100_00, 0)], 955_00) == [95_00]
 }
+
+test "a revision that mustn't go under a minimum stops at it, or a small step above" {
+  lines = [line_of(10, 100_00, 80_00)]
+  expect total(revise_not_under(lines, :tidy, 950_00)) == 950_00
+  expect total(revise_not_under(lines, :tidy, 950_01)) == 960_00
+  expect total(revise_not_under(lines, :tidy, 5_000_00)) == 1_000_00
+  expect total(revise_not_under(lines, :tidy, 0)) == 800_00
+}

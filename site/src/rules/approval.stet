@@ -1,0 +1,45 @@
+// When a quote needs a manager. That depends on its total alone, so it can be drawn on the slider.
+import json { Json }
+import ./money { Total, max_total }
+
+pub type Percent = Decimal(1)
+pub type DiscountLimit = Percent where 0 <= it <= 100, "Enter a percentage from 0 to 100."
+pub type MarginLimit = Percent where 0 <= it < 100, "Enter a percentage from 0 to 99.9."
+
+// What the representative may agree to by herself. A figure that's exactly at its limit is allowed.
+pub data Policy { max_discount: DiscountLimit = 10, min_margin: MarginLimit = 25 }
+pub Policy is Json
+
+pub data Deal { list: Total, cost: Total, total: Total }
+
+// Percentages are counted in tenths.
+const whole = 1000
+
+pub fn Policy.is_discount_too_deep(self, deal: Deal) -> Bool {
+  (i128(deal.list) - deal.total) * whole > i128(deal.list) * @max_discount.units
+}
+
+// The margin is the share of the total that isn't cost.
+pub fn Policy.is_margin_too_thin(self, deal: Deal) -> Bool {
+  (i128(deal.total) - deal.cost) * whole < i128(deal.total) * @min_margin.units
+}
+
+pub fn Policy.needs_approval(self, deal: Deal) -> Bool {
+  // Whatever the limits are, a deal that loses money goes to a manager.
+  claim if deal.total < deal.cost { result }
+
+  @is_discount_too_deep(deal) or @is_margin_too_thin(deal)
+}
+
+// Returns the lowest total that needs no approval.
+pub fn Policy.threshold(self, list: Total, cost: Total) -> Int {
+  claim every total: Total {
+    @needs_approval(Deal { list, cost, total }) == (total < result)
+  }
+
+  by_discount = divide_up(i128(list) * (whole - @max_discount.units), whole)
+  by_margin = divide_up(i128(cost) * whole, whole - @min_margin.units)
+  Int(min(max(by_discount, by_margin), max_total + 1))
+}
+
+fn divide_up(amount: i128, divisor: i128) -> i128 { (amount + divisor - 1) / divisor }

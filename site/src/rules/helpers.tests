@@ -1,5 +1,6 @@
 import ./line { Item, Line, Priority, Quantity }
 import ./money { Price }
+import ./quote { Change, Quote }
 
 pub fn item_of(quantity: Quantity, list: Price, floor: Price, priority: Priority = :next) -> Item {
   Item { name: "Widget", quantity, list, cost: list / 2, floor, priority }
@@ -25,4 +26,15 @@ pub fn Sketch.line(self, id: Int) -> Line {
 
 pub fn lines_of(sketches: [Sketch]) -> List<Line> {
   List.filled_by(sketches.size, i => sketches[i].line(i))
+}
+
+// Ten chairs at $100 that may go down to $80, and a $200 delivery that may be free and goes first.
+// That's $1,200 at list and $800 at the floors. It costs $600, and needs approval under $1,080.
+pub fn small_quote(changes: [Change]) -> Quote {
+  chairs = Item { ..item_of(10, 100_00, 80_00), name: "Chair" }
+  delivery = Item { ..item_of(1, 200_00, 0, priority: :first), name: "Delivery" }
+  var quote = Quote()
+  quote.apply(:add([chairs, delivery]))
+  for change in changes { quote.apply(change) }
+  quote
 }

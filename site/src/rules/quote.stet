@@ -1,0 +1,159 @@
+// A quote, and every change that the page can make to one.
+import json { Json }
+import ./approval { Deal, Policy }
+import ./line { Item, Line, Priority, lowest_total_of, total_of }
+import ./money { Currency, Price, Total }
+import ./revise { is_fair_revision, revise_not_under }
+import ./steps { Steps }
+
+pub const max_lines = 200
+
+pub type Quote {
+  pub readonly customer: Text = "",
+  pub readonly currency: Currency = :dollar,
+  pub readonly lines: List<Line> = [],
+  // The customer's number, if they have named one.
+  pub readonly target: Total? = none,
+  pub readonly steps: Steps = :tidy,
+  pub readonly policy: Policy = Policy {},
+  pub readonly avoids_approval: Bool = false,
+  next_id: Int = 0,
+}
+  claim @lines.size <= max_lines
+  // Ids rise, so no two lines share one.
+  // allow(slow-guard): A quote has at most 200 lines.
+  claim every later in 0..@lines.size {
+    @lines[later].id < @next_id
+      and every earlier in 0..later { @lines[earlier].id < @lines[later].id }
+  }
+
+pub Quote is Json
+
+pub type Change =
+  | set_customer(Text)
+  | set_currency(Currency)
+  | set_target(Total?)
+  | set_steps(Steps)
+  | set_policy(Policy)
+  | avoid_approval(Bool)
+  | add(List<Item>)
+  | replace(id: Int, item: Item)
+  | remove(id: Int)
+  | set_priority(id: Int, priority: Priority)
+  | lock(id: Int)
+  | lock_at(id: Int, price: Total)
+  | unlock(id: Int)
+
+pub type Refusal =
+  | no_such_line
+  | too_many_lines
+  | locked(at: Price)
+  | under_floor(Price)
+  | over_list(Price)
+
+pub fn Quote.new(currency: Currency = :dollar, policy: Policy = Policy {}) -> Quote {
+  Quote { currency, policy }
+}
+
+pub fn Quote.apply(edit self, change: Change) {
+  claim if fails { identical(self, old self) }
+
+  // Until it's unlocked, a locked line keeps its price, whatever else is done to the quote.
+  claim every before in old @lines {
+    every after in @lines {
+      if before.is_locked and after.id == before.id and change != :unlock(before.id) {
+        after.is_locked and after.price == before.price
+      }
+    }
+  }
+
+  // A number that has just been named is met, unless the floors or her own limits are in the way.
+  claim if change is :set_target(some(target)) and not @avoids_approval {
+    total_of(@lines) <= target or total_of(@lines) == lowest_total_of(old @lines)
+  }
+
+  match change {
+    :set_customer(name) => @customer = name
+    :set_currency(currency) => @currency = currency
+    :set_target(target) => @target = target
+    :set_steps(steps) => @steps = steps
+    :set_policy(policy) => @policy = policy
+    :avoid_approval(is_on) => @avoids_approval = is_on
+    :add(items) => @add(items)
+    :replace(id, item) => @replace(@position_of(id), item)
+    :remove(id) => _ = @lines.remove(@position_of(id))
+    :set_priority(id, priority) => @lines[@position_of(id)].item.priority = priority
+    :lock(id) => @lines[@position_of(id)].is_locked = true
+    :lock_at(id, price) => @lock_at(@position_of(id), price)
+    :unlock(id) => @lines[@position_of(id)].is_locked = false
+  }
+
+  if @is_repriced_by(change) { @lines = @repriced() }
+}
+
+// Many sets of prices reach the same total, so a needless search could shuffle them for no gain.
+fn Quote.is_repriced_by(self, change: Change) -> Bool {
+  match change {
+    :set_customer(_) | :set_currency(_) | :lock(_) => false
+    :set_policy(_) => @avoids_approval
+    else => true
+  }
+}
+
+fn Quote.repriced(self) -> List<Line> {
+  claim is_fair_revision(@lines, result, @steps)
+
+  revised = revise.revise(@lines, @steps, @target else money.max_total)
+  if @avoids_approval and line.total(revised) < @approval_threshold() {
+    return revise_not_under(@lines, @steps, @approval_threshold())
+  }
+
+  revised
+}
+
+fn Quote.position_of(self, id: Int) -> Size {
+  @lines.find_where(line => line.id == id) else fail Refusal.no_such_line
+}
+
+fn Quote.add(edit self, items: [Item]) {
+  if @lines.size + items.size > max_lines { fail Refusal.too_many_lines }
+  @lines.append(List.filled_by(items.size, i => Line {
+    id: @next_id + i,
+    item: items[i],
+    price: items[i].list,
+  }))
+
+  @next_id += items.size
+}
+
+fn Quote.replace(edit self, at: Size, item: Item) {
+  before = @lines[at]
+  price = if before.is_locked { before.price } else { item.list }
+  if not (item.floor <= price <= item.list) { fail Refusal.locked(price) }
+  @lines[at] = Line { ..before, item, price }
+}
+
+fn Quote.lock_at(edit self, at: Size, price: Total) {
+  before = @lines[at]
+  if before.is_locked { fail Refusal.locked(before.price) }
+  if price < before.item.floor { fail Refusal.under_floor(before.item.floor) }
+  if price > before.item.list { fail Refusal.over_list(before.item.list) }
+  @lines[at] = Line { ..before, price, is_locked: true }
+}
+
+pub fn Quote.deal(self) -> Deal {
+  claim result.total == total_of(@lines)
+
+  Deal {
+    list: @lines.sum(line => line.list_amount()),
+    cost: @lines.sum(line => line.cost_amount()),
+    total: line.total(@lines),
+  }
+}
+
+pub fn Quote.needs_approval(self) -> Bool { @policy.needs_approval(@deal()) }
+
+pub fn Quote.approval_threshold(self) -> Int {
+  deal = @deal()
+  @policy.threshold(deal.list, deal.cost)
+}

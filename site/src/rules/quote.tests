@@ -1,0 +1,64 @@
+import ./helpers { item_of, small_quote }
+
+const chair = 0
+const delivery = 1
+
+fn prices(quote: Quote) -> List<Int> { quote.lines.map(line => line.price) }
+
+test "prices follow the number down, and go back to list when it's cleared" {
+  expect prices(small_quote([:set_target(950_00)])) == [95_00, 0]
+  expect prices(small_quote([:set_target(950_00), :set_target(none)])) == [100_00, 200_00]
+}
+
+test "a line is locked where it stands, in both directions, until it's unlocked" {
+  var quote = small_quote([:set_target(1_100_00), :lock(delivery), :set_target(950_00)])
+  expect prices(quote) == [85_00, 100_00]
+  quote.apply(:set_target(none))
+  expect prices(quote) == [100_00, 100_00]
+  quote.apply(:unlock(delivery))
+  expect prices(quote) == [100_00, 200_00]
+}
+
+test "a price of her own has to be between the floor and the list price" {
+  var quote = small_quote([:set_target(1_100_00)])
+  expect quote.apply(:lock_at(chair, 79_99)) fails Refusal.under_floor(80_00)
+  expect quote.apply(:lock_at(chair, 100_01)) fails Refusal.over_list(100_00)
+  quote.apply(:lock_at(chair, 94_90))
+  expect prices(quote) == [94_90, 151_00]
+  expect quote.apply(:lock_at(chair, 90_00)) fails Refusal.locked(94_90)
+}
+
+test "a floor can't be raised over a locked price" {
+  var quote = small_quote([:lock_at(chair, 85_00)])
+  expect quote.apply(:replace(chair, item_of(10, 100_00, 90_00))) fails Refusal.locked(85_00)
+  quote.apply(:replace(chair, item_of(20, 120_00, 85_00)))
+  expect prices(quote) == [85_00, 200_00]
+}
+
+test "a line that's removed twice takes no other with it" {
+  var quote = small_quote([:set_target(150_00), :remove(chair)])
+  expect quote.apply(:remove(chair)) fails Refusal.no_such_line
+  expect prices(quote) == [150_00]
+}
+
+test "avoiding approval stops the total at the limit, and follows that limit" {
+  var quote = small_quote([:set_target(900_00), :avoid_approval(true)])
+  expect quote.deal().total == 1_080_00 and not quote.needs_approval()
+  quote.apply(:set_policy(Policy { max_discount: 20 }))
+  expect quote.deal().total == 960_00
+}
+
+test "the largest quote is revised, and takes no more lines" {
+  var quote = Quote()
+  quote.apply(:add(List.filled(max_lines, item_of(line.max_quantity, money.max_price, 0))))
+  expect quote.deal().total == money.max_total
+  quote.apply(:set_target(money.max_total / 2 + 1))
+  expect quote.deal().total == money.max_total / 2
+  expect quote.apply(:add([item_of(1, 1, 1)])) fails Refusal.too_many_lines
+}
+
+test "a saved quote reads back, unless a price in it is under its floor" {
+  quote = small_quote([:set_target(950_00), :lock(chair)])
+  expect json.try_decode<Quote>(json.encode(quote)) == quote
+  expect json.try_decode<Quote>(json.encode(quote).replace(`"price":9500`, `"price":7999`)) is none
+}

@@ -1,5 +1,6 @@
 // An even spread usually ends a little under the customer's number. This looks for the fewest
-// steps, up on some lines and down on others, that end exactly on it.
+// steps, up on some lines and down on others, that end exactly on it. Each step is taken toward
+// the number, so that no time goes on totals that are far from it.
 import ./line { Line, Priority, total }
 import ./steps { Steps }
 
@@ -22,25 +23,25 @@ pub fn closest_prices(lines: [Line], steps: Steps, priority: Priority, target: I
     attempt = waiting.pop_front() else break
     for i, line in lines {
       if line.item.priority.turn > priority.turn { continue }
-      for price in neighbors(line, steps, attempt.prices[i]) {
-        reached = attempt.total + line.item.quantity * (price - attempt.prices[i])
-        if seen.has(reached) { continue }
-        seen.add(reached)
+      price = next_price(line, steps, attempt.prices[i], attempt.total < target) else continue
+      reached = attempt.total + line.item.quantity * (price - attempt.prices[i])
+      if seen.has(reached) { continue }
+      seen.add(reached)
 
-        var next = Attempt { prices: attempt.prices, total: reached }
-        next.prices[i] = price
-        if best.total < reached <= target { best = next }
-        waiting.push_back(next)
-      }
+      var next = Attempt { prices: attempt.prices, total: reached }
+      next.prices[i] = price
+      if best.total < reached <= target { best = next }
+      waiting.push_back(next)
     }
   }
 
   best.prices
 }
 
-// Returns the tidy prices on each side of `price` that are still near the line's own.
-fn neighbors(line: Line, steps: Steps, price: Int) -> List<Int> {
+// Returns the tidy price that's next to `price`, unless that strays too far from the line's own.
+fn next_price(line: Line, steps: Steps, price: Int, goes_up: Bool) -> Int? {
+  next = if goes_up { steps.move(line, price + 1) } else { steps.move_within(line, price - 1) }
   reach = max(steps.size_for(line.item.list), line.item.list * max_stray_percent / 100)
-  sides = [Int(steps.move(line, price + 1).price), steps.move_within(line, price - 1).price]
-  sides.filter(side => (side - line.price).abs() <= reach)
+  if (next.price - line.price).abs() > reach { return none }
+  next.price
 }

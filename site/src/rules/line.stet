@@ -1,4 +1,5 @@
 // One line of a quote, and the prices that it may take.
+import fields
 import json { Json }
 import ./money { Price }
 
@@ -31,6 +32,7 @@ pub data Line { key id: Int, item: Item, price: Price, is_locked: Bool = false }
   where item.floor <= price <= item.list
 
 pub Line is Json
+pub Line is fields.Fields
 
 pub fn Line.amount(self) -> Int { @item.quantity * @price }
 pub fn Line.list_amount(self) -> Int { @item.quantity * @item.list }

@@ -1,0 +1,6 @@
+.lines { display: grid; grid-template-columns: minmax(0, 1fr); gap: .75rem }
+.two-lines { display: grid; font-variant-numeric: tabular-nums }
+.two-lines small:not(.danger) { color: var(--muted-foreground); font-weight: 400 }
+.name { overflow-wrap: anywhere }
+footer { display: flex; align-items: center; gap: .75rem; justify-content: end }
+.table-total { font-size: 1.15rem; font-variant-numeric: tabular-nums }

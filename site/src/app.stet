@@ -1,8 +1,12 @@
+import widgets/toasts
 import ./views/lines { Lines }
+import ./views/number { NumberPanel }
 
 view Page() {
   <main class="page">
     <header class="masthead"><h1>"Meet the Customer’s Number"</h1></header>
+    <NumberPanel/>
     <Lines/>
+    <toasts.ToastList/>
   </main>
 }

@@ -12,6 +12,10 @@ pub Policy is Json
 
 pub data Deal { list: Total, cost: Total, total: Total }
 
+pub fn Deal.concession(self) -> Int { @list - @total }
+
+pub fn Deal.profit(self) -> Int { @total - @cost }
+
 // Percentages are counted in tenths.
 const whole = 1000
 

@@ -36,6 +36,8 @@ pub Line is fields.Fields
 
 pub fn Line.amount(self) -> Int { @item.quantity * @price }
 pub fn Line.list_amount(self) -> Int { @item.quantity * @item.list }
+pub fn Line.floor_amount(self) -> Int { @item.quantity * @item.floor }
+
 pub fn Line.cost_amount(self) -> Int { @item.quantity * @item.cost }
 pub fn Line.concession(self) -> Int { @list_amount() - @amount() }
 

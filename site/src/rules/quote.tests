@@ -1,4 +1,4 @@
-import ./helpers { item_of, small_quote }
+import ./fixtures { item_of, small_quote }
 
 const chair = 0
 const delivery = 1

@@ -1,4 +1,4 @@
-import ./helpers { Sketch, line_of, lines_of }
+import ./fixtures { Sketch, line_of, lines_of }
 import ./line { lowest_total }
 
 fn prices(lines: [Line], target: Int) -> List<Int> {

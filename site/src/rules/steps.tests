@@ -1,4 +1,4 @@
-import ./helpers { line_of }
+import ./fixtures { line_of }
 
 test "a step suits the size of its price" {
   expect Steps.all.map(steps => steps.size_for(649_00)) == [50, 5_00, 25_00]

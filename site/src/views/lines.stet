@@ -1,6 +1,6 @@
 // The table of the quote's lines.
 import extra/data_table { column }
-import ../desk { money }
+import ../desk { show }
 import ../rules/line { Line }
 import ./price_room { PriceRoom }
 
@@ -14,7 +14,8 @@ pub view Lines() {
     column("price", "Unit price", sortable: false),
     column("amount", "Amount", numeric: true, has_data: false),
   ]
-  live table = data_table.table(desk.quote.lines, line => "{line.id}", @columns, is_paged: false)
+  live table =
+    data_table.table(desk.open_quote.lines, line => "{line.id}", @columns, is_paged: false)
 
   <section class="card lines" aria-label="Lines">
     <data_table.Table table={@table} label="Quote lines" class="in-pane">
@@ -24,13 +25,13 @@ pub view Lines() {
           "item.priority" => "{line.item.priority.label}"
           "room" => <PriceRoom line={line}/>
           "item.quantity" => <span class="quantity">{line.item.quantity.with_commas()}</span>
-          "price" => <span class="price">{money(line.price)}</span>
+          "price" => <span class="price">{show(line.price)}</span>
           else => <Amount line={line}/>
         }
       }
     </data_table.Table>
     <footer>
-      <span>"Total"</span><strong class="table-total">{money(desk.deal.total)}</strong>
+      <span>"Total"</span><strong class="table-total">{show(desk.deal.total)}</strong>
     </footer>
   </section>
 }
@@ -40,16 +41,16 @@ view Name(line: Line) {
     <strong class="name">{line.item.name}</strong>
     <small class="cost" class.danger={line.price < line.item.cost}>
       if line.price < line.item.cost { "Under its cost of " } else { "Cost " }
-      {money(line.item.cost)}
+      {show(line.item.cost)}
     </small>
   </div>
 }
 
 view Amount(line: Line) {
   <div class="two-lines">
-    <strong class="amount">{money(line.amount())}</strong>
+    <strong class="amount">{show(line.amount())}</strong>
     <small class="concession">
-      if line.concession() > 0 { {money(-line.concession())} } else { "at list" }
+      if line.concession() > 0 { {show(-line.concession())} } else { "at list" }
     </small>
   </div>
 }

@@ -1,5 +1,5 @@
 // A bar that shows where a line's price stands between its floor and its list price.
-import ../desk { money }
+import ../desk { show }
 import ../rules/line { Line }
 
 pub view PriceRoom(line: Line) {
@@ -8,7 +8,7 @@ pub view PriceRoom(line: Line) {
 
   <div class="room" class.locked={line.is_locked} class.at-floor={line.price == line.item.floor}>
     <div class="bar"><div class="given" style.width="{given}%"></div></div>
-    <small class="floor">{money(line.item.floor)}</small>
-    <small class="list-price">{money(line.item.list)}</small>
+    <small class="floor">{show(line.item.floor)}</small>
+    <small class="list-price">{show(line.item.list)}</small>
   </div>
 }

@@ -1,0 +1,40 @@
+// How the quote stands against the customer's number.
+import ./line { highest_total, lowest_total, lowest_total_of, total_of }
+import ./quote { Quote }
+
+pub type Obstacle = floors | approval
+
+pub type Outcome =
+  | no_number
+  | exact
+  | under(by: Int)
+  | already_under(by: Int)
+  | short(gap: Int, obstacle: Obstacle)
+
+pub fn outcome_of(quote: Quote) -> Outcome {
+  spec sum = total_of(quote.lines)
+  claim match result {
+    :no_number => quote.target is none
+    :exact => quote.target is some(number) and sum == number
+    :under(by) | :already_under(by) => quote.target is some(number) and 0 < by == number - sum
+    :short(gap, _) => quote.target is some(number) and 0 < gap == sum - number
+  }
+
+  claim if result is :short(_, :floors) { sum == lowest_total_of(quote.lines) }
+
+  target = quote.target else return :no_number
+  total = line.total(quote.lines)
+  if total == target { return :exact }
+  if total > target {
+    return :short(
+      total - target,
+      if total == lowest_total(quote.lines) { :floors } else { :approval },
+    )
+  }
+
+  if total == highest_total(quote.lines) {
+    :already_under(target - total)
+  } else {
+    :under(target - total)
+  }
+}

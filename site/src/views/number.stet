@@ -1,0 +1,69 @@
+// The customer's number, beside the total that the quote has reached.
+import icons { Icon }
+import ../desk { show }
+import ../rules/outcome { Outcome, outcome_of }
+import ./amount_field { AmountField }
+
+pub view NumberPanel() {
+  <section class="panel dark" aria-label="The number">
+    <div class="figures">
+      <div class="figure">
+        <label for="target">"Their number"</label>
+        <div class="entry">
+          {desk.open_quote.currency.symbol}
+          <AmountField
+            id="target"
+            class="target"
+            placeholder="Type it"
+            amount={desk.open_quote.target}
+            on.enter={desk.apply(:set_target(value))}
+          />
+        </div>
+      </div>
+      <div class="figure">
+        <span>"Your total"</span>
+        <strong class="total">{show(desk.deal.total)}</strong>
+      </div>
+      <Verdict outcome={outcome_of(desk.open_quote)}/>
+    </div>
+  </section>
+}
+
+view Verdict(outcome: Outcome) {
+  <div class="verdict" class.short={outcome is :short(_, _)} role="status">
+    match outcome {
+      :no_number => <Icon name={icons.target}/>
+      :short(_, _) => <Icon name={icons.triangle_alert}/>
+      else => <Icon name={icons.circle_check}/>
+    }
+    <h2>{headline(outcome)}</h2>
+    <p>{reason(outcome)}</p>
+  </div>
+}
+
+fn headline(outcome: Outcome) -> Text {
+  match outcome {
+    :no_number => "What’s their number?"
+    :exact => "Met, to the cent"
+    :under(by) => "Met, and {show(by)} under"
+    :already_under(by) => "Already {show(by)} under"
+    :short(gap, _) => "Still {show(gap)} over their number"
+  }
+}
+
+fn reason(outcome: Outcome) -> Text {
+  lines = desk.open_quote.lines
+  lowered = lines.count(line => line.concession() > 0)
+  above_floors = lines.sum(line => line.amount() - line.floor_amount())
+  match outcome {
+    :no_number => "Type it in, or drag the handle to the left."
+    :exact if lowered == 0 => "No price has to come down."
+    :exact => "That takes {show(desk.deal.concession())} off {lowered.with_noun("line", "lines")}."
+    :under(_) => "Any price that went up a step would put you over."
+    :already_under(_) => "No unlocked price has to come down."
+    :short(_, :approval) => "Going on down would need your manager’s approval."
+    :short(_, :floors) if above_floors == 0 => "Every line is at its floor."
+    :short(_, :floors) =>
+      "Every unlocked line is at its floor. Locks hold back {show(above_floors)}."
+  }
+}

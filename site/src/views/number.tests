@@ -1,0 +1,45 @@
+import test_tabs { BrowserTab }
+import ./helpers { enter, open_small_quote, text_of }
+
+with test_tabs
+
+fn verdict(tab: BrowserTab) -> Text { text_of(tab, ".verdict :is(h2, p)") }
+
+test "typing their number revises the lines" {
+  tab = open_small_quote([])
+  enter(tab, "Their number", "$0.95k")
+  expect tab.value("Their number") == "950.00"
+  expect text_of(tab, ".total") == "$950.00"
+  expect text_of(tab, ".amount") == "$950.00 | $0.00"
+  expect text_of(tab, ".concession") == "−$50.00 | −$200.00"
+  expect text_of(tab, ".cost") == "Cost $50.00 | Under its cost of $100.00"
+  expect verdict(tab) == "Met, to the cent | That takes $250.00 off 2 lines."
+
+  enter(tab, "Their number", "")
+  expect text_of(tab, ".total") == "$1,200.00"
+  expect verdict(tab).starts_with("What’s their number?")
+}
+
+test "any difference from their number is stated, with its reason" {
+  tab = open_small_quote([])
+  enter(tab, "Their number", "725.50")
+  expect verdict(tab) == "Still $74.50 over their number | Every line is at its floor."
+  enter(tab, "Their number", "1,100.40")
+  expect verdict(tab).starts_with("Met, and $0.40 under")
+  enter(tab, "Their number", "1500")
+  expect verdict(tab).starts_with("Already $300.00 under")
+  expect text_of(tab, ".total") == "$1,200.00"
+}
+
+test "a gap says how much the locks hold back" {
+  tab = open_small_quote([:lock_at(0, 93_00), :set_target(900_00)])
+  expect verdict(tab)
+    == "Still $30.00 over their number | Every unlocked line is at its floor. Locks hold back $130.00."
+}
+
+test "text that isn't an amount changes nothing" {
+  tab = open_small_quote([:set_target(1_100_00)])
+  enter(tab, "Their number", "9,50")
+  expect tab.screen().contains("“9,50” isn’t an amount.")
+  expect tab.value("Their number") == "1,100.00" and text_of(tab, ".total") == "$1,100.00"
+}

@@ -2,7 +2,7 @@
 import ./line { highest_total, lowest_total, lowest_total_of, total_of }
 import ./quote { Quote }
 
-pub type Obstacle = floors | approval
+pub type Obstacle = floors | approval | choice
 
 pub type Outcome =
   | no_number
@@ -25,16 +25,16 @@ pub fn outcome_of(quote: Quote) -> Outcome {
   target = quote.target else return :no_number
   total = line.total(quote.lines)
   if total == target { return :exact }
-  if total > target {
-    return :short(
-      total - target,
-      if total == lowest_total(quote.lines) { :floors } else { :approval },
-    )
-  }
+  if total > target { return :short(total - target, obstacle(quote)) }
 
   if total == highest_total(quote.lines) {
     :already_under(target - total)
   } else {
     :under(target - total)
   }
+}
+
+fn obstacle(quote: Quote) -> Obstacle {
+  if line.total(quote.lines) == lowest_total(quote.lines) { return :floors }
+  if quote.aim == :own_limit { :approval } else { :choice }
 }

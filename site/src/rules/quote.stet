@@ -8,15 +8,18 @@ import ./steps { Steps }
 
 pub const max_lines = 200
 
+// Where she wants the total. `own_limit` is as near their number as she can go without approval.
+pub type Aim = their_number | own_limit | list | total(Total)
+
 pub type Quote {
   pub readonly customer: Text = "",
   pub readonly currency: Currency = :dollar,
   pub readonly lines: List<Line> = [],
   // The customer's number, if they have named one.
   pub readonly target: Total? = none,
+  pub readonly aim: Aim = :their_number,
   pub readonly steps: Steps = :tidy,
   pub readonly policy: Policy = Policy {},
-  pub readonly avoids_approval: Bool = false,
   next_id: Int = 0,
 }
   claim @lines.size <= max_lines
@@ -33,9 +36,9 @@ pub type Change =
   | set_customer(Text)
   | set_currency(Currency)
   | set_target(Total?)
+  | set_aim(Aim)
   | set_steps(Steps)
   | set_policy(Policy)
-  | avoid_approval(Bool)
   | add(List<Item>)
   | replace(id: Int, item: Item)
   | remove(id: Int)
@@ -67,18 +70,18 @@ pub fn Quote.apply(edit self, change: Change) {
     }
   }
 
-  // A number that has just been named is met, unless the floors or her own limits are in the way.
-  claim if change is :set_target(some(target)) and not @avoids_approval {
+  // A number that has just been named is met, unless the floors and the locks are in the way.
+  claim if change is :set_target(some(target)) {
     total_of(@lines) <= target or total_of(@lines) == lowest_total_of(old @lines)
   }
 
   match change {
     :set_customer(name) => @customer = name
     :set_currency(currency) => @currency = currency
-    :set_target(target) => @target = target
+    :set_target(target) => (@target, @aim) = (target, :their_number)
+    :set_aim(aim) => @aim = aim
     :set_steps(steps) => @steps = steps
     :set_policy(policy) => @policy = policy
-    :avoid_approval(is_on) => @avoids_approval = is_on
     :add(items) => @add(items)
     :replace(id, item) => @replace(@position_of(id), item)
     :remove(id) => _ = @lines.remove(@position_of(id))
@@ -95,7 +98,7 @@ pub fn Quote.apply(edit self, change: Change) {
 fn Quote.is_repriced_by(self, change: Change) -> Bool {
   match change {
     :set_customer(_) | :set_currency(_) | :lock(_) => false
-    :set_policy(_) => @avoids_approval
+    :set_policy(_) => @aim == :own_limit
     else => true
   }
 }
@@ -103,12 +106,22 @@ fn Quote.is_repriced_by(self, change: Change) -> Bool {
 fn Quote.repriced(self) -> List<Line> {
   claim is_fair_revision(@lines, result, @steps)
 
-  revised = revise.revise(@lines, @steps, @target else money.max_total)
-  if @avoids_approval and line.total(revised) < @approval_threshold() {
-    return revise_not_under(@lines, @steps, @approval_threshold())
+  match @aim {
+    :their_number => revise.revise(@lines, @steps, @target else money.max_total)
+    :own_limit => @priced_without_approval()
+    :list => revise.revise(@lines, @steps, money.max_total)
+    :total(wanted) => revise.revise(@lines, @steps, wanted)
   }
+}
 
-  revised
+fn Quote.priced_without_approval(self) -> List<Line> {
+  threshold = @approval_threshold()
+  revised = revise.revise(@lines, @steps, @target else 0)
+  if line.total(revised) >= threshold {
+    revised
+  } else {
+    revise_not_under(@lines, @steps, threshold)
+  }
 }
 
 fn Quote.position_of(self, id: Int) -> Size {

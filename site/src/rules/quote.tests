@@ -42,10 +42,19 @@ test "a line that's removed twice takes no other with it" {
 }
 
 test "avoiding approval stops the total at the limit, and follows that limit" {
-  var quote = small_quote([:set_target(900_00), :avoid_approval(true)])
+  var quote = small_quote([:set_target(900_00), :set_aim(:own_limit)])
   expect quote.deal().total == 1_080_00 and not quote.needs_approval()
   quote.apply(:set_policy(Policy { max_discount: 20 }))
   expect quote.deal().total == 960_00
+  quote.apply(:set_policy(Policy { max_discount: 30 }))
+  expect quote.deal().total == 900_00
+}
+
+test "she can stop anywhere on the way, until they name a new number" {
+  var quote = small_quote([:set_target(900_00), :set_aim(:total(1_050_00))])
+  expect quote.deal().total == 1_050_00 and quote.target == 900_00
+  quote.apply(:set_target(1_000_00))
+  expect quote.deal().total == 1_000_00
 }
 
 test "the largest quote is revised, and takes no more lines" {

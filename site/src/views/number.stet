@@ -1,6 +1,7 @@
 // The customer's number, beside the total that the quote has reached.
 import icons { Icon }
 import ../desk { show }
+import ../rules/line { lowest_total }
 import ../rules/outcome { Outcome, outcome_of }
 import ./amount_field { AmountField }
 
@@ -56,12 +57,14 @@ fn reason(outcome: Outcome) -> Text {
   lowered = lines.count(line => line.concession() > 0)
   above_floors = lines.sum(line => line.amount() - line.floor_amount())
   match outcome {
-    :no_number => "Type it in, or drag the handle to the left."
+    :no_number => "Type it in, and the prices will come down to meet it."
     :exact if lowered == 0 => "No price has to come down."
     :exact => "That takes {show(desk.deal.concession())} off {lowered.with_noun("line", "lines")}."
+    :under(_) if desk.open_quote.aim is :total(_) => "That’s more off than they asked for."
     :under(_) => "Any price that went up a step would put you over."
     :already_under(_) => "No unlocked price has to come down."
-    :short(_, :approval) => "Going on down would need your manager’s approval."
+    :short(_, :approval) => "Meeting it would need your manager’s approval."
+    :short(_, :choice) => "There’s room for {show(desk.deal.total - lowest_total(lines))} more off."
     :short(_, :floors) if above_floors == 0 => "Every line is at its floor."
     :short(_, :floors) =>
       "Every unlocked line is at its floor. Locks hold back {show(above_floors)}."

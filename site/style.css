@@ -5,6 +5,7 @@
 :root { --radius: 8px; --font-figure: "Iowan Old Style", Charter, Cambria, "Liberation Serif", serif }
 
 html, body { background: light-dark(#f5f2eb, #121110) }
+h1, h2, p { margin: 0 }
 h1 { font-family: var(--font-figure); font-size: 1.5rem; letter-spacing: -.01em }
 h2 { font-size: 1rem }
 

@@ -4,6 +4,7 @@ import ../desk { show }
 import ../rules/line { lowest_total }
 import ../rules/outcome { Outcome, outcome_of }
 import ./amount_field { AmountField }
+import ./slider { TotalSlider }
 
 pub view NumberPanel() {
   <section class="panel dark" aria-label="The number">
@@ -27,6 +28,7 @@ pub view NumberPanel() {
       </div>
       <Verdict outcome={outcome_of(desk.open_quote)}/>
     </div>
+    <TotalSlider/>
   </section>
 }
 
@@ -61,9 +63,10 @@ fn reason(outcome: Outcome) -> Text {
     :exact if lowered == 0 => "No price has to come down."
     :exact => "That takes {show(desk.deal.concession())} off {lowered.with_noun("line", "lines")}."
     :under(_) if desk.open_quote.aim is :total(_) => "That’s more off than they asked for."
-    :under(_) => "Any price that went up a step would put you over."
+    :under(_) => "Prices move in steps, which didn’t land exactly on it."
     :already_under(_) => "No unlocked price has to come down."
-    :short(_, :approval) => "Meeting it would need your manager’s approval."
+    :short(_, :approval) if desk.open_quote.needs_approval() => "Even this total needs approval."
+    :short(_, :approval) => "You’ve stopped short of needing your manager."
     :short(_, :choice) => "There’s room for {show(desk.deal.total - lowest_total(lines))} more off."
     :short(_, :floors) if above_floors == 0 => "Every line is at its floor."
     :short(_, :floors) =>

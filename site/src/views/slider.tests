@@ -1,0 +1,75 @@
+import test_tabs { BrowserTab, css }
+import ./helpers { open_small_quote, text_of }
+
+with test_tabs
+
+// The small quote's scale runs from $720 to $1,200, in 96 notches of $5.
+const handle = "Drag your total"
+
+fn dollars_at(tab: BrowserTab, x: F64) -> F64 {
+  track = tab.bounding_box(css(".track"))
+  (720.0 + 480.0 * (x - track.x) / track.width).round()
+}
+
+fn span_of(tab: BrowserTab, selector: Str) -> (F64, F64) {
+  box = tab.bounding_box(css(selector))
+  (dollars_at(tab, box.x), dollars_at(tab, box.x + box.width))
+}
+
+test "dragging moves the total, leaves their number, and states the gap" {
+  tab = open_small_quote([:set_target(900_00)])
+  tab.type(handle, "66")
+  expect text_of(tab, ".total") == "$1,050.00" and tab.value("Their number") == "900.00"
+  expect text_of(tab, ".verdict h2") == "Still $150.00 over their number"
+  expect text_of(tab, ".verdict p") == "There’s room for $250.00 more off."
+}
+
+test "the handle snaps to their number, and stops at the floors" {
+  tab = open_small_quote([:set_target(1_101_00), :set_aim(:list)])
+  tab.type(handle, "76")
+  expect text_of(tab, ".total") == "$1,101.00"
+  tab.type(handle, "3")
+  expect text_of(tab, ".total") == "$800.00" and tab.value(handle) == "16"
+}
+
+test "prices follow the pointer before it's let go" {
+  tab = open_small_quote([])
+  width = tab.bounding_box(handle).width
+  tab.point_at(handle, width - 13.0, 20.0)
+  tab.pointer_down()
+  tab.point_at(handle, width / 2.0, 20.0)
+  expect text_of(tab, ".amount") == "$960.00 | $0.00"
+  tab.point_at(handle, 30.0, 20.0)
+  tab.point_at(handle, 1.0, 20.0)
+  expect tab.value(handle) == "16"
+  tab.pointer_up()
+  expect text_of(tab, ".total") == "$800.00"
+}
+
+test "the arrow keys get past a price step that's wider than a notch" {
+  tab = open_small_quote([:lock(1), :set_target(1_100_00)])
+  for _ in 0..2 { tab.press_in(handle, "right") }
+  expect text_of(tab, ".total") == "$1,110.00"
+}
+
+test "the track draws the floors, the approval limit and the gap where they are" {
+  tab = open_small_quote([:lock_at(0, 85_00), :set_target(900_00), :set_aim(:total(1_000_00))])
+  expect span_of(tab, ".zone.beyond") == (720.0, 850.0)
+  expect span_of(tab, ".zone.manager") == (720.0, 1080.0)
+  expect span_of(tab, ".flag") == (900.0, 1000.0)
+  expect tab.texts(css(".legend li")) == [
+    "Out of reach under $850.00",
+    "Needs approval under $1,080.00",
+    "Your call up to list, $1,200.00",
+  ]
+}
+
+test "the buttons take the total where they say" {
+  tab = open_small_quote([:set_target(900_00)])
+  tab.click("Stop short of approval")
+  expect text_of(tab, ".total, .verdict h2") == "$1,080.00 | Still $180.00 over their number"
+  tab.click("Back to list")
+  expect text_of(tab, ".total") == "$1,200.00"
+  tab.click("Go to their number")
+  expect text_of(tab, ".total") == "$900.00"
+}

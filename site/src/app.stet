@@ -1,4 +1,5 @@
 import widgets/toasts
+import widgets/tooltips
 import ./views/lines { Lines }
 import ./views/number { NumberPanel }
 
@@ -8,5 +9,6 @@ view Page() {
     <NumberPanel/>
     <Lines/>
     <toasts.ToastList/>
+    <tooltips.Tooltips/>
   </main>
 }

@@ -2,6 +2,7 @@
 import extra/data_table { column }
 import ../desk { show }
 import ../rules/line { Line }
+import ./line_controls { PriorityChoice, StepsChoice, UnitPrice }
 import ./price_room { PriceRoom }
 
 pub view Lines() {
@@ -18,14 +19,21 @@ pub view Lines() {
     data_table.table(desk.open_quote.lines, line => "{line.id}", @columns, is_paged: false)
 
   <section class="card lines" aria-label="Lines">
+    <header>
+      <hgroup>
+        <h2>"Lines"</h2>
+        <p>"Discounts come from First lines, then Next, then Last. Locked prices stay put."</p>
+      </hgroup>
+      <StepsChoice/>
+    </header>
     <data_table.Table table={@table} label="Quote lines" class="in-pane">
       view cell(line, field) {
         match field {
           "item.name" => <Name line={line}/>
-          "item.priority" => "{line.item.priority.label}"
+          "item.priority" => <PriorityChoice line={line}/>
           "room" => <PriceRoom line={line}/>
           "item.quantity" => <span class="quantity">{line.item.quantity.with_commas()}</span>
-          "price" => <span class="price">{show(line.price)}</span>
+          "price" => <UnitPrice line={line}/>
           else => <Amount line={line}/>
         }
       }

@@ -1,0 +1,65 @@
+import test_tabs { BrowserTab, css }
+import ./helpers { enter, open_small_quote, text_of }
+
+with test_tabs
+
+fn prices(tab: BrowserTab) -> List<Text> {
+  [tab.value("Unit price of Chair"), tab.value("Unit price of Delivery")]
+}
+
+test "a locked line holds its price while the others make up for it" {
+  tab = open_small_quote([:set_target(1_150_00)])
+  tab.click("Lock Delivery")
+  enter(tab, "Their number", "1000")
+  expect prices(tab) == ["85.00", "150.00"]
+  tab.click("Back to list")
+  expect prices(tab) == ["100.00", "150.00"]
+  tab.click("Lock Delivery")
+  expect prices(tab) == ["100.00", "200.00"]
+}
+
+test "a typed price is locked, unless it's outside the floor and the list price" {
+  tab = open_small_quote([:set_target(1_100_00)])
+  enter(tab, "Unit price of Chair", "79.99")
+  expect tab.screen().contains("That’s under this line’s floor of $80.00.")
+  enter(tab, "Unit price of Chair", "101")
+  expect tab.screen().contains("That’s over this line’s list price of $100.00.")
+  enter(tab, "Unit price of Chair", "")
+  expect prices(tab) == ["100.00", "100.00"]
+
+  enter(tab, "Unit price of Chair", "94.9")
+  expect prices(tab) == ["94.90", "151.00"]
+  expect tab.attribute("Lock Chair", "aria-pressed") == "true"
+}
+
+test "typing a price and then pressing its padlock locks that price" {
+  tab = open_small_quote([:set_target(1_100_00)])
+  tab.type("Unit price of Chair", "94.90")
+  if each(true, false) { tab.click("Lock Chair") } else { tab.tap("Lock Chair") }
+  expect prices(tab) == ["94.90", "151.00"]
+  expect tab.attribute("Lock Chair", "aria-pressed") == "true"
+
+  tab.press_in("Lock Chair", "enter")
+  expect tab.is_focused("Lock Chair") and prices(tab) == ["100.00", "100.00"]
+}
+
+test "changing a priority moves the concession" {
+  tab = open_small_quote([:set_target(1_150_00)])
+  tab.type("When to discount Delivery", "Last")
+  expect prices(tab) == ["95.00", "200.00"]
+}
+
+test "finer steps come closer to the number" {
+  tab = open_small_quote([:set_target(1_153_40)])
+  for (choice, total) in [("Round", "$1,150.00"), ("Tidy", "$1,153.00"), ("Fine", "$1,153.40")] {
+    tab.click(choice)
+    expect text_of(tab, ".total") == total
+  }
+}
+
+test "each bar shows how much of its line's room has been given" {
+  tab = open_small_quote([:set_target(950_00)])
+  bar = tab.bounding_boxes(css(".bar"))[0]
+  expect tab.bounding_boxes(css(".given")).map(box => (box.width * 100.0 / bar.width).round())
+    == [25.0, 100.0]
+}

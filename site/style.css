@@ -11,3 +11,8 @@ h2 { font-size: 1rem }
 
 .page { display: grid; grid-template-columns: minmax(0, 1fr); gap: 1rem; max-width: 90rem; margin: auto; padding: 1rem clamp(.6rem, 2vw, 2rem) 2rem }
 .masthead { display: flex; flex-wrap: wrap; align-items: center; gap: .5rem 1.5rem }
+.workspace, .workspace > aside { display: grid; grid-template-columns: minmax(0, 1fr); align-items: start; gap: 1rem }
+
+@media (min-width: 76rem) {
+  .workspace { grid-template-columns: minmax(0, 1fr) clamp(22rem, 28vw, 26rem) }
+}

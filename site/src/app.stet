@@ -1,5 +1,6 @@
 import widgets/toasts
 import widgets/tooltips
+import ./views/approval_card { ApprovalCard }
 import ./views/lines { Lines }
 import ./views/number { NumberPanel }
 
@@ -7,7 +8,12 @@ view Page() {
   <main class="page">
     <header class="masthead"><h1>"Meet the Customer’s Number"</h1></header>
     <NumberPanel/>
-    <Lines/>
+    <div class="workspace">
+      <Lines/>
+      <aside>
+        <ApprovalCard/>
+      </aside>
+    </div>
     <toasts.ToastList/>
     <tooltips.Tooltips/>
   </main>

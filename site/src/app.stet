@@ -3,6 +3,7 @@ import widgets/tooltips
 import ./views/approval_card { ApprovalCard }
 import ./views/lines { Lines }
 import ./views/number { NumberPanel }
+import ./views/outbox { Outbox }
 
 view Page() {
   <main class="page">
@@ -12,6 +13,7 @@ view Page() {
       <Lines/>
       <aside>
         <ApprovalCard/>
+        <Outbox/>
       </aside>
     </div>
     <toasts.ToastList/>

@@ -27,9 +27,11 @@ test "her limits move the line on the slider" {
 
 test "a limit that can't be one is turned down" {
   tab = open_small_quote([])
-  tab.type("Smallest margin without approval", each("100", "-1", "lots", ""))
-  tab.click("Back to list")
-  expect tab.value("Smallest margin without approval") == "25.0"
+  for typed in ["100", "-1", "lots", ""] {
+    tab.type("Smallest margin without approval", typed)
+    tab.click("Back to list")
+    expect tab.value("Smallest margin without approval") == "25.0"
+  }
 }
 
 test "a quote that needs approval even at list says so" {

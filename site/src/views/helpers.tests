@@ -1,13 +1,13 @@
 import json
-import test_tabs { BrowserTab, css, open_tab }
+import test_tabs { BrowserTab, css, open_blank_tab }
 import ../rules/fixtures { small_quote }
 import ../rules/quote { Change }
 
 // Opens the page on the small quote, whose figures are easy to work out by hand.
 pub fn open_small_quote(changes: [Change]) -> BrowserTab {
-  tab = open_tab("/")
+  tab = open_blank_tab()
   tab.store(:local, "quote", json.encode(small_quote(changes)))
-  tab.reload()
+  tab.visit("/")
   tab
 }
 

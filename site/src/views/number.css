@@ -20,7 +20,7 @@
 .total { min-width: 5.5em; border-bottom: 2px solid transparent; overflow-wrap: anywhere }
 .entry { display: flex; align-items: baseline; border-bottom: 2px dashed #6d948a }
 .entry:hover, .entry:focus-within { border-bottom: 2px solid var(--good) }
-.target { width: 6.5em; height: auto; min-height: 0; padding: 0; border: 0; border-radius: 0; outline: 0; background: none; box-shadow: none; color: inherit; font: inherit }
+.target { width: 6.5em; height: auto; min-height: 0; padding: 0; border: 0; border-radius: 0; outline: 0; background: none; box-shadow: none; color: inherit; caret-color: currentColor; font: inherit }
 
 @supports (field-sizing: content) {
   .target { width: auto; min-width: 4.8em; field-sizing: content }

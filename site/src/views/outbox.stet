@@ -1,0 +1,63 @@
+// What she copies out, shown just as it will be pasted.
+import icons { Icon }
+import widgets/tabs
+import widgets/toasts
+import ../desk
+import ../rules/letters
+import ../rules/quote { Quote }
+
+table Reader | label: Str | button: Str {
+  customer   | "Customer" | "Copy the revised quote"
+  manager    | "Manager"  | "Copy the manager’s note"
+}
+
+fn Reader.text(self, quote: Quote) -> Text {
+  match self {
+    :customer => letters.for_customer(quote)
+    :manager => letters.for_manager(quote)
+  }
+}
+
+pub view Outbox() {
+  var reader = Reader.customer
+
+  action copy_text() {
+    skip if running
+
+    if await Clipboard.write(@reader.text(desk.open_quote)) {
+      toasts.show("Copied.", kind: :success)
+    } else {
+      toasts.show(
+        "This browser wouldn’t copy it. Select the text and copy it by hand.",
+        kind: :error,
+      )
+    }
+  }
+
+  <section class="card outbox" aria-label="Copy out">
+    <tabs.Tabs
+      id="outbox"
+      aria-label="Who it’s for"
+      items={Reader.all}
+      selected={@reader}
+      on.select={@reader = value}
+    >
+      view label(choice) { {choice.label} }
+    </tabs.Tabs>
+    <button class="primary" on.click={copy_text()}>
+      <Icon name={icons.clipboard_copy}/>{@reader.button}
+    </button>
+    <Caution reader={@reader}/>
+    <tabs.Panel id="outbox" class="letter">{@reader.text(desk.open_quote)}</tabs.Panel>
+  </section>
+}
+
+view Caution(reader: Reader) {
+  if reader != :customer {
+    <small class="caution warning">"This has your costs and floors. Keep it in the company."</small>
+  } else if desk.open_quote.needs_approval() {
+    <small class="caution warning">"Get your manager’s approval before you send this."</small>
+  } else {
+    <small class="caution muted">"Your costs, floors and margin are left out."</small>
+  }
+}

@@ -1,0 +1,53 @@
+import test_tabs
+import ./helpers { open_small_quote, text_of }
+
+with test_tabs
+
+test "the customer's copy lists each concession, and nothing private" {
+  tab = open_small_quote([:set_customer("Acme"), :set_target(950_00)])
+  tab.click("Copy the revised quote")
+  expect tab.copied() == """
+    Revised quote for Acme
+
+    Chair: 10 × $95.00 = $950.00
+    Delivery: 1 × $0.00 = $0.00
+
+    Total: $950.00
+    That’s $250.00 off the original $1,200.00.
+    It meets your figure of $950.00.
+
+    Concessions
+    • Chair: $100.00 → $95.00 each, saving $50.00
+    • Delivery: $200.00 → $0.00, saving $200.00
+    """
+  expect text_of(tab, ".caution") == "Get your manager’s approval before you send this."
+}
+
+test "the manager's copy has the gap, the limits, the floors and the costs" {
+  tab = open_small_quote([:lock(1), :set_target(975_00)])
+  tab.click("Manager")
+  tab.click("Copy the manager’s note")
+  expect tab.copied() == """
+    Approval needed
+
+    Total: $1,000.00
+    That’s $200.00 off the original $1,200.00.
+    It’s still $25.00 over their figure of $975.00.
+
+    Discount: 16.7%, over my limit of 10.0%
+    Margin: 40.0%, meeting my minimum of 25.0%
+
+    Concessions
+    • Chair: $100.00 → $80.00 each, saving $200.00 (floor $80.00, cost $50.00)
+    """
+  expect text_of(tab, ".caution").contains("Keep it in the company.")
+}
+
+test "a number that's typed without Enter is in the copy" {
+  tab = open_small_quote([:set_target(950_00)])
+  tab.type("Their number", "1250")
+  tab.click("Copy the revised quote")
+  expect (tab.copied() else "").ends_with(
+    "Total: $1,200.00\nIt’s $50.00 under your figure of $1,250.00."
+  )
+}

@@ -10,7 +10,6 @@ h1 { font-family: var(--font-figure); font-size: 1.5rem; letter-spacing: -.01em 
 h2 { font-size: 1rem }
 
 .page { display: grid; grid-template-columns: minmax(0, 1fr); gap: 1rem; max-width: 90rem; margin: auto; padding: 1rem clamp(.6rem, 2vw, 2rem) 2rem }
-.masthead { display: flex; flex-wrap: wrap; align-items: center; gap: .5rem 1.5rem }
 .workspace, .workspace > aside { display: grid; grid-template-columns: minmax(0, 1fr); align-items: start; gap: 1rem }
 
 @media (min-width: 76rem) {

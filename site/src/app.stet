@@ -1,13 +1,32 @@
+import widgets/shortcuts
 import widgets/toasts
 import widgets/tooltips
+import ./desk
 import ./views/approval_card { ApprovalCard }
 import ./views/lines { Lines }
+import ./views/masthead { Masthead }
 import ./views/number { NumberPanel }
 import ./views/outbox { Outbox }
 
+type Shortcut = undo | redo
+
+const commands: List<shortcuts.Command<Shortcut>> = [
+  shortcuts.Command { id: Shortcut.undo, label: "Undo", keys: "mod+z" },
+  shortcuts.Command { id: Shortcut.redo, label: "Redo", keys: "mod+shift+z" },
+]
+
+fn run(shortcut: Shortcut) {
+  match shortcut {
+    :undo => desk.go_back()
+    :redo => desk.go_forward()
+  }
+}
+
 view Page() {
-  <main class="page">
-    <header class="masthead"><h1>"Meet the Customer’s Number"</h1></header>
+  var keys = shortcuts.Listener()
+
+  <main class="page" on.keydown={if @keys.press(event, commands) is some(command) { run(command) }}>
+    <Masthead/>
     <NumberPanel/>
     <div class="workspace">
       <Lines/>

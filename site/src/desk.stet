@@ -1,21 +1,71 @@
-// The quote that's open. It's saved in the browser at each change.
+// The quote that's open, and its history. It's saved in the browser at each change.
 import storage
+import extra/undo { History }
 import widgets/toasts
-import ./rules/quote { Change, Refusal, max_lines }
+import ./rules/quote { Aim, Change, Quote, Refusal, max_lines }
 import ./rules/sample { sample_quote }
 
-live saved = storage.slot("quote", sample_quote())
+var history = History<Quote>.new(max_steps: 200)
+
+// Whether the newest step in the history is a drag that's still going on.
+var is_dragging = false
+
+// If another tab changes the quote, an Undo here would erase that tab's work.
+live saved = storage.slot("quote", sample_quote(), on.outside_change: forget_history())
 
 pub live open_quote = @saved.value
 pub live deal = @open_quote.deal()
+pub live can_undo = @history.can_undo()
+pub live can_redo = @history.can_redo()
 
 pub fn show(cents: Int) -> Text { @open_quote.currency.show(cents) }
 
+// Makes a change, or fails with a Refusal.
+pub fn try_apply(change: Change) {
+  if save(change) is some(before) { @history.record(before) }
+  end_drag()
+}
+
 // Makes a change, or tells the person why it can't be made.
 pub fn apply(change: Change) {
-  @saved.change(it => it.apply(change)) catch refusal {
-    toasts.show(explain(refusal), kind: :warning)
-  }
+  try_apply(change) catch refusal { toasts.show(explain(refusal), kind: :warning) }
+}
+
+// Each move is saved, so an interrupted drag loses nothing, but the whole drag is one step to undo.
+pub fn drag_to(aim: Aim) {
+  before = save(:set_aim(aim)) else return
+  if not @is_dragging { @history.record(before) }
+  @is_dragging = true
+}
+
+pub fn end_drag() { @is_dragging = false }
+
+// Returns the quote as it was before, or none if the change made no difference.
+fn save(change: Change) -> Quote? {
+  before = @saved.change(it => {
+    unchanged = copy it
+    it.apply(change)
+    unchanged
+  })
+
+  if before == @saved.value { none } else { before }
+}
+
+pub fn go_back() {
+  var restored = copy @open_quote
+  if @history.undo(edit restored) { @saved.set(restored) }
+  end_drag()
+}
+
+pub fn go_forward() {
+  var restored = copy @open_quote
+  if @history.redo(edit restored) { @saved.set(restored) }
+  end_drag()
+}
+
+fn forget_history() {
+  @history.clear()
+  end_drag()
 }
 
 pub fn explain(refusal: Refusal) -> Text {

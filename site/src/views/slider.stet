@@ -23,7 +23,9 @@ pub view TotalSlider() {
       min="0"
       max={@ruler.notches}
       value={@ruler.handle_position(desk.open_quote)}
-      on.input={desk.apply(:set_aim(@ruler.aim_at(value, desk.open_quote)))}
+      on.input={desk.drag_to(@ruler.aim_at(value, desk.open_quote))}
+      on.pointerdown={desk.end_drag()}
+      on.blur={desk.end_drag()}
     />
   </div>
   <div class="under-track">

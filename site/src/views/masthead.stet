@@ -1,0 +1,48 @@
+// The top of the page, with what applies to the quote as a whole.
+import icons { Icon }
+import unicode
+import ../desk
+import ../rules/money { Currency }
+
+pub view Masthead() {
+  <header>
+    <h1>"Meet the Customer’s Number"</h1>
+    <label>
+      "Quote for"
+      <input
+        placeholder="The customer’s name"
+        autocomplete="off"
+        value={desk.open_quote.customer}
+        on.change={desk.apply(:set_customer(unicode.trim(value)))}
+      />
+    </label>
+    <div class="tools">
+      <select
+        aria-label="Currency"
+        data-tip="This changes the symbol, and converts nothing."
+        value={desk.open_quote.currency}
+        on.change={desk.apply(:set_currency(value))}
+      >
+        for currency in Currency.all { <option value={currency.name}>{currency.label}</option> }
+      </select>
+      <button
+        class="ghost icon"
+        aria-label="Undo"
+        data-tip="Undo"
+        disabled={not desk.can_undo}
+        on.click={desk.go_back()}
+      >
+        <Icon name={icons.undo_2}/>
+      </button>
+      <button
+        class="ghost icon"
+        aria-label="Redo"
+        data-tip="Redo"
+        disabled={not desk.can_redo}
+        on.click={desk.go_forward()}
+      >
+        <Icon name={icons.redo_2}/>
+      </button>
+    </div>
+  </header>
+}

@@ -1,15 +1,43 @@
 // The table of the quote's lines.
+import icons { Icon }
 import extra/data_table { column }
 import ../desk { show }
 import ../rules/line { Line }
 import ./line_controls { PriorityChoice, StepsChoice, UnitPrice }
+import ./line_form { LineForm }
 import ./price_room { PriceRoom }
 
+type Form = closed | new_line | old_line(Line)
+
 pub view Lines() {
+  var form = Form.closed
+
+  <section class="card lines" aria-label="Lines" tabindex="-1">
+    <header>
+      <hgroup>
+        <h2>"Lines"</h2>
+        <p>"Discounts come from First lines, then Next, then Last. Locked prices stay put."</p>
+      </hgroup>
+      <StepsChoice/>
+    </header>
+    <LineTable on.open={@form = :old_line(value)}/>
+    <footer>
+      <button on.click={@form = :new_line}><Icon name={icons.plus}/>"Add a line"</button>
+      <p>"Total" <strong class="table-total">{show(desk.deal.total)}</strong></p>
+    </footer>
+  </section>
+  match @form {
+    :closed => {}
+    :new_line => <LineForm key="new" line={none} on.close={@form = :closed}/>
+    :old_line(line) => <LineForm key={line.id} line={line} on.close={@form = :closed}/>
+  }
+}
+
+view LineTable(on.open: Line) {
   live columns = [
     column("item.name", "Item", cell_class: "wrap"),
     column("item.priority", "Discount"),
-    column("room", "Floor to list", cell_class: "room-cell", has_data: false),
+    column("room", "Floor to list", has_data: false),
     column("item.quantity", "Qty"),
     // Rows that were sorted by price would jump about during a drag.
     column("price", "Unit price", sortable: false),
@@ -18,35 +46,26 @@ pub view Lines() {
   live table =
     data_table.table(desk.open_quote.lines, line => "{line.id}", @columns, is_paged: false)
 
-  <section class="card lines" aria-label="Lines">
-    <header>
-      <hgroup>
-        <h2>"Lines"</h2>
-        <p>"Discounts come from First lines, then Next, then Last. Locked prices stay put."</p>
-      </hgroup>
-      <StepsChoice/>
-    </header>
-    <data_table.Table table={@table} label="Quote lines" class="in-pane">
-      view cell(line, field) {
-        match field {
-          "item.name" => <Name line={line}/>
-          "item.priority" => <PriorityChoice line={line}/>
-          "room" => <PriceRoom line={line}/>
-          "item.quantity" => <span class="quantity">{line.item.quantity.with_commas()}</span>
-          "price" => <UnitPrice line={line}/>
-          else => <Amount line={line}/>
-        }
+  <data_table.Table table={@table} label="Quote lines" class="in-pane">
+    view cell(line, field) {
+      match field {
+        "item.name" => <Name line={line} on.open={on.open(line)}/>
+        "item.priority" => <PriorityChoice line={line}/>
+        "room" => <PriceRoom line={line}/>
+        "item.quantity" => <span class="quantity">{line.item.quantity.with_commas()}</span>
+        "price" => <UnitPrice line={line}/>
+        else => <Amount line={line}/>
       }
-    </data_table.Table>
-    <footer>
-      <span>"Total"</span><strong class="table-total">{show(desk.deal.total)}</strong>
-    </footer>
-  </section>
+    }
+  </data_table.Table>
 }
 
-view Name(line: Line) {
+view Name(line: Line, on.open) {
   <div class="two-lines">
-    <strong class="name">{line.item.name}</strong>
+    <button class="plain name" aria-label="Edit {line.item.name}" on.click={on.open()}>
+      {line.item.name}
+      <Icon name={icons.pencil}/>
+    </button>
     <small class="cost" class.danger={line.price < line.item.cost}>
       if line.price < line.item.cost { "Under its cost of " } else { "Cost " }
       {show(line.item.cost)}

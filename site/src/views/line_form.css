@@ -1,0 +1,2 @@
+.pairs { display: grid; grid-template-columns: repeat(2, minmax(0, 1fr)); align-items: start; gap: 1rem }
+.remove { margin-right: auto; color: var(--destructive) }

@@ -5,9 +5,10 @@ import ../desk { show }
 import ../rules/line { Line }
 import ./line_controls { PriorityChoice, StepsChoice, UnitPrice }
 import ./line_form { LineForm }
+import ./paste_form { PasteForm }
 import ./price_room { PriceRoom }
 
-type Form = closed | new_line | old_line(Line)
+type Form = closed | new_line | old_line(Line) | paste
 
 pub view Lines() {
   var form = Form.closed
@@ -23,11 +24,13 @@ pub view Lines() {
     <LineTable on.open={@form = :old_line(value)}/>
     <footer>
       <button on.click={@form = :new_line}><Icon name={icons.plus}/>"Add a line"</button>
+      <button on.click={@form = :paste}><Icon name={icons.clipboard_paste}/>"Paste lines"</button>
       <p>"Total" <strong class="table-total">{show(desk.deal.total)}</strong></p>
     </footer>
   </section>
   match @form {
     :closed => {}
+    :paste => <PasteForm on.close={@form = :closed}/>
     :new_line => <LineForm key="new" line={none} on.close={@form = :closed}/>
     :old_line(line) => <LineForm key={line.id} line={line} on.close={@form = :closed}/>
   }

@@ -5,16 +5,19 @@ import widgets/toasts
 import ../desk
 import ../rules/letters
 import ../rules/quote { Quote }
+import ../rules/sheet
 
-table Reader | label: Str | button: Str {
-  customer   | "Customer" | "Copy the revised quote"
-  manager    | "Manager"  | "Copy the manager’s note"
+table Reader  | label: Str    | button: Str {
+  customer    | "Customer"    | "Copy the revised quote"
+  manager     | "Manager"     | "Copy the manager’s note"
+  spreadsheet | "Spreadsheet" | "Copy the rows"
 }
 
 fn Reader.text(self, quote: Quote) -> Text {
   match self {
     :customer => letters.for_customer(quote)
     :manager => letters.for_manager(quote)
+    :spreadsheet => sheet.write(quote.lines)
   }
 }
 
@@ -48,7 +51,9 @@ pub view Outbox() {
       <Icon name={icons.clipboard_copy}/>{@reader.button}
     </button>
     <Caution reader={@reader}/>
-    <tabs.Panel id="outbox" class="letter">{@reader.text(desk.open_quote)}</tabs.Panel>
+    <tabs.Panel id="outbox" class="letter" class.cells={@reader == :spreadsheet}>
+      {@reader.text(desk.open_quote)}
+    </tabs.Panel>
   </section>
 }
 

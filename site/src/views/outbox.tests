@@ -51,3 +51,14 @@ test "a number that's typed without Enter is in the copy" {
     "Total: $1,200.00\nIt’s $50.00 under your figure of $1,250.00."
   )
 }
+
+test "the spreadsheet's copy has a row for each line" {
+  tab = open_small_quote([:set_target(950_00)])
+  tab.click("Spreadsheet")
+  tab.click("Copy the rows")
+  expect (tab.copied() else "").replace("\t", "|").lines() == [
+    "Item|Quantity|List price|Cost|Floor|Priority|Revised price|Amount|Concession",
+    "Chair|10|100.00|50.00|80.00|Next|95.00|950.00|50.00",
+    "Delivery|1|200.00|100.00|0.00|First|0.00|0.00|200.00",
+  ]
+}

@@ -1,0 +1,121 @@
+// A quote's lines as rows of a spreadsheet.
+import csv
+import extra/data_table/clipboard_text
+import ./entry { Entry, Field }
+import ./line { Item, Line, Priority }
+import ./money
+
+pub data Unreadable { message: Text }
+
+// Each field's column, counted from 0.
+type Columns = Map<Field, Int>
+
+// `read` takes these rows back, so they also serve to keep a quote's lines for another day.
+pub fn write(lines: [Line]) -> Text {
+  var rows: List<List<Text>> = [Field.all.map(field => Text(field.label))]
+  rows[0].extend(["Revised price", "Amount", "Concession"])
+  for line in lines {
+    item = line.item
+    rows.push([
+      item.name, "{item.quantity}", plain(item.list), plain(item.cost), plain(item.floor),
+      item.priority.label, plain(line.price), plain(line.amount()), plain(line.concession()),
+    ])
+  }
+
+  clipboard_text.write(rows)
+}
+
+fn plain(cents: Int) -> Text { money.grouped(cents).replace(",", "") }
+
+// Reads every row or fails, since a quote with a line left out would have the wrong total.
+pub fn read(text: Str) -> List<Item> {
+  rows = cells_of(text).filter(row => not row.all(cell => cell.is_blank()))
+  first = rows.first() else return []
+  has_headings = first.all(cell => money.parse(cell) is none)
+  columns = if has_headings {
+    columns_under(first)
+  } else {
+    Map.of(Field.all, field => (field, Int(field)))
+  }
+
+  width = if has_headings { first.size } else { Field.all.size }
+
+  var items = List<Item>()
+  for i, row in rows {
+    if i == 0 and has_headings { continue }
+    item = read_row(row, columns, width) catch e {
+      fail Unreadable { message: "Row {i + 1}: {e.message}" }
+    }
+
+    items.push(item)
+  }
+
+  items
+}
+
+fn cells_of(text: Str) -> List<List<Text>> {
+  if text.has('\t') { return clipboard_text.read(text) }
+  csv.rows(text, ',') catch e {
+    fail Unreadable { message: "This can’t be read as CSV: {e}" }
+  }
+}
+
+// If a sheet has several of a field's headings, the first one here wins.
+table headings(field: Field) -> Str {
+  :item     => "item,name,product,description"
+  :quantity => "quantity,qty,units"
+  :list     => "list price,list,unit price,price"
+  :cost     => "unit cost,cost"
+  :floor    => "floor,floor price,lowest price,minimum price,min price"
+  :priority => "priority"
+}
+
+fn columns_under(row: [Text]) -> Columns {
+  names = row.map(cell => cell.trim().lower_ascii())
+  var columns: Columns = Map()
+  for field in Field.all {
+    found = headings(field)
+      .split(',')
+      .list()
+      .filter_map(heading => names.find_where(name => name == heading))
+    if found.first() is some(column) {
+      columns[field] = column
+    } else if field != :priority {
+      fail Unreadable { message: "The first row looks like headings, but none is “{field.label}”." }
+    }
+  }
+
+  columns
+}
+
+fn read_row(row: [Text], columns: Columns, width: Size) -> Item {
+  // In CSV, the comma of an amount such as 1,250 would shift each cell after it.
+  if row.size > width and not row[width..].all(cell => cell.is_blank()) {
+    fail Unreadable { message: "It has more than {width} cells." }
+  }
+
+  typed = Entry {
+    name: cell_for(:item, row, columns),
+    quantity: cell_for(:quantity, row, columns),
+    list: cell_for(:list, row, columns),
+    cost: cell_for(:cost, row, columns),
+    floor: cell_for(:floor, row, columns),
+    priority: read_priority(cell_for(:priority, row, columns)),
+  }
+
+  typed.item() catch mistake { fail Unreadable { message: mistake.message } }
+}
+
+fn cell_for(field: Field, row: [Text], columns: Columns) -> Text {
+  column = columns.get(field) else return ""
+  row.get(column) else ""
+}
+
+fn read_priority(cell: Str) -> Priority {
+  match cell.trim().lower_ascii() {
+    "first" | "1" => :first
+    "next" | "2" | "" => :next
+    "last" | "3" => :last
+    else => fail Unreadable { message: "Priority has to be First, Next or Last, or 1, 2 or 3." }
+  }
+}

@@ -1,0 +1,44 @@
+import ./fixtures { Sketch, lines_of }
+
+const desk = Item {
+  name: "Desk",
+  quantity: 2,
+  list: 1_149_00,
+  cost: 690_00,
+  floor: 960_50,
+  priority: :next,
+}
+
+fn problem(text: Str) -> Text {
+  _ = read(text) catch e { return e.message }
+  ""
+}
+
+test "rows without headings are read in order, from tabs or commas" {
+  expect read("Desk\t2\t$1,149.00\t690\t960.5\r\n\r\n") == [desk]
+  expect read(`Desk, 2,"1,149", 690, 960.50, 3`) == [Item { ..desk, priority: :last }]
+  expect read(" \n").is_empty()
+}
+
+test "headings may come in any order, among others" {
+  expect read("SKU,Floor,Qty,Price,List Price,Cost,Product\nD-1,960.5,2,5,1149,690,Desk") == [desk]
+}
+
+test "one bad row stops them all, and is named" {
+  expect problem("Desk,2,100,50,80\nLamp,1,20,10")
+    == "Row 2: Floor has to be an amount like 1,250.00."
+  expect problem("Item,Qty,List,Cost,Floor\nDesk,2,2000,1,100,1500")
+    == "Row 2: It has more than 5 cells."
+  expect problem("Desk,2,100,50,80,soon").starts_with("Row 1: Priority has to be")
+  expect problem("Item,Qty,List,Cost\nDesk,2,100,50").ends_with("none is “Floor”.")
+  expect problem(`"Desk,2`).starts_with("This can’t be read as CSV")
+}
+
+test "lines that are written read back" (sketches: List<Sketch>) {
+  var lines = lines_of(sketches)
+  for i, edit line in lines {
+    line.item.name = [`27" screen`, "=1+1", "Nuts, bolts", "100"][i % 4]
+  }
+
+  expect read(write(lines)) == lines.map(line => line.item)
+}

@@ -24,16 +24,19 @@ fn run(shortcut: Shortcut) {
 
 view Page() {
   var keys = shortcuts.Listener()
+  live has_lines = not desk.open_quote.lines.is_empty()
 
   <main class="page" on.keydown={if @keys.press(event, commands) is some(command) { run(command) }}>
     <Masthead/>
-    <NumberPanel/>
+    if desk.is_unreadable {
+      <p class="alert warning" role="alert">
+        "Your saved quote couldn’t be read, so this is the sample."
+      </p>
+    }
+    if @has_lines { <NumberPanel/> }
     <div class="workspace">
       <Lines/>
-      <aside>
-        <ApprovalCard/>
-        <Outbox/>
-      </aside>
+      if @has_lines { <aside><ApprovalCard/><Outbox/></aside> }
     </div>
     <toasts.ToastList/>
     <tooltips.Tooltips/>

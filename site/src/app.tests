@@ -1,4 +1,5 @@
-import test_tabs { css, open_tab }
+import test_tabs { BrowserTab, css, open_tab }
+import ./views/helpers { enter, open_small_quote, text_of }
 
 with test_tabs
 
@@ -10,4 +11,76 @@ test "a first visit shows the sample's lines" {
   expect tab.texts(css(".floor"))[..2] == ["$960.00", "$540.00"]
   expect tab.texts(css(".list-price"))[..2] == ["$1,149.00", "$649.00"]
   expect tab.texts(css(".table-total")) == ["$73,000.00"]
+}
+
+// This reads a figure off the page without the page's own parser.
+fn digits(shown: Str) -> Int {
+  shown.replace("$", "").replace(",", "").replace(".", "").to_int() else panic("that's no figure")
+}
+
+fn expect_rules_on_screen(tab: BrowserTab) {
+  quantities = tab.texts(css(".quantity"))
+  floors = tab.texts(css(".floor"))
+  amounts = tab.texts(css(".amount"))
+  var total = 0
+  for i, name in tab.texts(css(".name")) {
+    price = digits(tab.value("Unit price of {name}"))
+    expect price >= digits(floors[i]) and digits(quantities[i]) * price == digits(amounts[i])
+    total += digits(amounts[i])
+  }
+
+  expect tab.texts(css(".total, .table-total")).map(shown => digits(shown)) == [total, total]
+  expect tab.value("Unit price of Care plan") == "1,800.00"
+  gap = total - digits(tab.value("Their number"))
+  headline = text_of(tab, ".verdict h2")
+  expect headline.starts_with("Still ") == (gap > 0)
+  if gap > 0 { expect digits(headline.split(' ').list()[1]) == gap }
+}
+
+test "the figures on the screen keep the rules all along the slider" {
+  set_time_limit(120s)
+  tab = open_tab("/")
+  for steps in ["Fine", "Tidy", "Round"] {
+    tab.click(steps)
+    for position in 0..=150 by 30 {
+      tab.type("Drag your total", "{position}")
+      expect_rules_on_screen(tab)
+    }
+  }
+}
+
+test "a new quote keeps her limits, and one Undo brings the last one back" {
+  tab = open_small_quote([:set_target(950_00)])
+  enter(tab, "Largest discount without approval", "15")
+  tab.double_click("New quote")
+  expect tab.is_visible("Start with the quote you sent")
+  tab.click("Undo")
+  expect text_of(tab, ".total") == "$950.00"
+
+  tab.click("New quote")
+  tab.click("Or open the sample")
+  expect text_of(tab, ".total") == "$73,000.00"
+  expect tab.value("Largest discount without approval") == "15.0"
+}
+
+test "a saved price that's under its floor isn't shown" {
+  tab = open_small_quote([])
+  saved = tab.stored(:local, "quote") else ""
+  tab.store(:local, "quote", saved.replace(`"price":10000`, `"price":100`))
+  tab.reload()
+  expect tab.is_visible("Your saved quote couldn’t be read, so this is the sample.")
+}
+
+test "the page fits a phone, a tablet and a laptop" {
+  tab = open_tab("/")
+  for width in [340, 768, 1220] {
+    tab.resize(width, 800)
+    expect not tab.overflows_horizontally(css("html"))
+    expect tab.bounding_box(css("table")).width <= tab.bounding_box(css(".lines")).width
+  }
+}
+
+test "random use doesn't break the page" {
+  set_time_limit(120s)
+  open_tab("/").run_random_steps(80)
 }

@@ -15,6 +15,7 @@ live saved = storage.slot("quote", sample_quote(), on.outside_change: forget_his
 
 pub live open_quote = @saved.value
 pub live deal = @open_quote.deal()
+pub live is_unreadable = @saved.is_unreadable
 pub live can_undo = @history.can_undo()
 pub live can_redo = @history.can_redo()
 
@@ -49,6 +50,23 @@ fn save(change: Change) -> Quote? {
   })
 
   if before == @saved.value { none } else { before }
+}
+
+// Her currency and her approval limits carry over to the next quote.
+pub fn start_new() {
+  replace_with(Quote(currency: @open_quote.currency, policy: @open_quote.policy))
+  toasts.show("Started a new quote. Undo brings the last one back.")
+}
+
+pub fn open_sample() {
+  replace_with(sample_quote(currency: @open_quote.currency, policy: @open_quote.policy))
+}
+
+fn replace_with(next: Quote) {
+  if next == @open_quote { return }
+  @history.record(@open_quote)
+  @saved.set(next)
+  end_drag()
 }
 
 pub fn go_back() {

@@ -1,6 +1,7 @@
 // The quote that a first visit opens with, part of the way through its negotiation.
+import ./approval { Policy }
 import ./line { Item, Priority, Quantity }
-import ./money { Price }
+import ./money { Currency, Price }
 import ./quote { Change, Quote }
 
 table Product | label: Str | quantity: Quantity | list: Price | cost: Price | floor: Price
@@ -25,14 +26,14 @@ fn Product.item(self) -> Item {
   }
 }
 
-pub fn sample_quote() -> Quote {
+pub fn sample_quote(currency: Currency = :dollar, policy: Policy = Policy {}) -> Quote {
   changes: List<Change> = [
     :set_customer("Harbor & Finch Architects"),
     :add(Product.all.map(product => product.item())),
     :lock(Int(Product.care_plan)),
     :set_target(73_000_00),
   ]
-  var quote = Quote()
+  var quote = Quote(currency: currency, policy: policy)
   for change in changes {
     quote.apply(change) catch _ { panic("the sample breaks a rule") }
   }

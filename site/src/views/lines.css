@@ -9,3 +9,7 @@ header p { font-size: .82rem }
 footer { display: flex; flex-wrap: wrap; align-items: center; gap: .5rem }
 footer p { margin-left: auto }
 .table-total { margin-left: .75rem; font-size: 1.15rem; font-variant-numeric: tabular-nums }
+
+.no-lines { display: grid; justify-items: center; gap: .9rem; max-width: 30rem; margin: 3.5rem auto; text-align: center }
+.no-lines > :global(svg) { width: 2.5rem; height: 2.5rem; color: var(--primary-text) }
+.no-lines h2 { font: 600 1.6rem var(--font-figure) }

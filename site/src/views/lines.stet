@@ -1,4 +1,4 @@
-// The table of the quote's lines.
+// The quote's lines, and the ways to add to them.
 import icons { Icon }
 import extra/data_table { column }
 import ../desk { show }
@@ -14,19 +14,22 @@ pub view Lines() {
   var form = Form.closed
 
   <section class="card lines" aria-label="Lines" tabindex="-1">
-    <header>
-      <hgroup>
-        <h2>"Lines"</h2>
-        <p>"Discounts come from First lines, then Next, then Last. Locked prices stay put."</p>
-      </hgroup>
-      <StepsChoice/>
-    </header>
-    <LineTable on.open={@form = :old_line(value)}/>
-    <footer>
-      <button on.click={@form = :new_line}><Icon name={icons.plus}/>"Add a line"</button>
-      <button on.click={@form = :paste}><Icon name={icons.clipboard_paste}/>"Paste lines"</button>
-      <p>"Total" <strong class="table-total">{show(desk.deal.total)}</strong></p>
-    </footer>
+    if desk.open_quote.lines.is_empty() {
+      <NoLines><AddButtons form={edit @form}/></NoLines>
+    } else {
+      <header>
+        <hgroup>
+          <h2>"Lines"</h2>
+          <p>"Discounts come from First lines, then Next, then Last. Locked prices stay put."</p>
+        </hgroup>
+        <StepsChoice/>
+      </header>
+      <LineTable on.open={@form = :old_line(value)}/>
+      <footer>
+        <AddButtons form={edit @form}/>
+        <p>"Total" <strong class="table-total">{show(desk.deal.total)}</strong></p>
+      </footer>
+    }
   </section>
   match @form {
     :closed => {}
@@ -34,6 +37,24 @@ pub view Lines() {
     :new_line => <LineForm key="new" line={none} on.close={@form = :closed}/>
     :old_line(line) => <LineForm key={line.id} line={line} on.close={@form = :closed}/>
   }
+}
+
+view NoLines(children: view()) {
+  <div class="no-lines">
+    <Icon name={icons.receipt_text}/>
+    <h2>"Start with the quote you sent"</h2>
+    <p class="muted">
+      "Give each line its list price, its cost and the lowest price allowed. "
+      "Then type the customer’s number, and drag your total toward it."
+    </p>
+    <div class="row">children()</div>
+    <button class="link" on.click={desk.open_sample()}>"Or open the sample"</button>
+  </div>
+}
+
+view AddButtons(edit form: Form) {
+  <button on.click={@form = :new_line}><Icon name={icons.plus}/>"Add a line"</button>
+  <button on.click={@form = :paste}><Icon name={icons.clipboard_paste}/>"Paste lines"</button>
 }
 
 view LineTable(on.open: Line) {

@@ -43,6 +43,7 @@ pub view Masthead() {
       >
         <Icon name={icons.redo_2}/>
       </button>
+      <button on.click={desk.start_new()}><Icon name={icons.file_plus}/>"New quote"</button>
     </div>
   </header>
 }

@@ -16,6 +16,7 @@
 .figures { display: flex; flex-wrap: wrap; align-items: center; gap: .75rem clamp(1rem, 3vw, 2.5rem) }
 .figure { display: grid; max-width: 100% }
 .figure > :first-child { color: var(--quiet); font-size: .85rem; font-weight: 600 }
+.figure small { font-weight: 400 }
 .entry, .total { font: 600 clamp(1.5rem, 3.4vw, 2.6rem) / 1.25 var(--font-figure); font-variant-numeric: lining-nums tabular-nums }
 .total { min-width: 5.5em; border-bottom: 2px solid transparent; overflow-wrap: anywhere }
 .entry { display: flex; align-items: baseline; border-bottom: 2px dashed #6d948a }

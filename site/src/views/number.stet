@@ -23,7 +23,7 @@ pub view NumberPanel() {
         </div>
       </div>
       <div class="figure">
-        <span>"Your total"</span>
+        <span>"Your total " <small>"(drag the handle)"</small></span>
         <strong class="total">{show(desk.deal.total)}</strong>
       </div>
       <Verdict outcome={outcome_of(desk.open_quote)}/>

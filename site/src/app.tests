@@ -77,7 +77,24 @@ test "the page fits a phone, a tablet and a laptop" {
     tab.resize(width, 800)
     expect not tab.overflows_horizontally(css("html"))
     expect tab.bounding_box(css("table")).width <= tab.bounding_box(css(".lines")).width
+    expect not tab.overflows_horizontally(css("tbody tr:first-child"))
+    expect not tab.overflows_horizontally(css("tbody tr:first-child td:has(.room)"))
   }
+}
+
+test "the longest quote comes in pages, under the total of them all" {
+  set_time_limit(120s)
+  tab = open_tab("/")
+  tab.click("New quote")
+  tab.click("Paste lines")
+  tab.paste("Rows", List.filled_by(200, i => "Part {i},2,{101 + i},40,80").join("\n"))
+  tab.click("Add these lines")
+  expect text_of(tab, ".table-total") == "$80,200.00"
+  enter(tab, "Their number", "70k")
+  for _ in 0..10 { tab.press_in("Drag your total", "left") }
+  expect text_of(tab, ".table-total") == "$65,000.00"
+  expect text_of(tab, ".verdict p") == "That’s more off than they asked for."
+  expect tab.count(css(".name")) == 25 and tab.is_visible(css(".lines nav"))
 }
 
 test "random use doesn't break the page" {

@@ -8,10 +8,12 @@ test "approval is needed as soon as the discount passes her limit" {
   expect text_of(tab, ".approval h2") == "Your call: no approval needed"
   expect text_of(tab, ".discount :is(strong, small)") == "10.0% discount | $120.00 off list"
   expect text_of(tab, ".margin :is(strong, small)") == "44.4% margin | $480.00 after cost"
+  expect text_of(tab, ".sign-off") == "Your call"
 
   enter(tab, "Their number", "1079")
   expect text_of(tab, ".approval h2") == "Needs your manager’s approval"
   expect text_of(tab, ".over strong") == "10.1% discount"
+  expect text_of(tab, ".sign-off") == "Needs approval"
 }
 
 test "her limits move the line on the slider" {

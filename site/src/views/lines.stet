@@ -8,6 +8,8 @@ import ./line_form { LineForm }
 import ./paste_form { PasteForm }
 import ./price_room { PriceRoom }
 
+const usual_page_size = data_table.Query {}.page_size
+
 type Form = closed | new_line | old_line(Line) | paste
 
 pub view Lines() {
@@ -67,10 +69,9 @@ view LineTable(on.open: Line) {
     column("price", "Unit price", sortable: false),
     column("amount", "Amount", numeric: true, has_data: false),
   ]
-  live table =
-    data_table.table(desk.open_quote.lines, line => "{line.id}", @columns, is_paged: false)
+  live table = data_table.table(desk.open_quote.lines, line => "{line.id}", @columns)
 
-  <data_table.Table table={@table} label="Quote lines" class="in-pane">
+  <data_table.Table table={@table} label="Quote lines">
     view cell(line, field) {
       match field {
         "item.name" => <Name line={line} on.open={on.open(line)}/>
@@ -82,6 +83,9 @@ view LineTable(on.open: Line) {
       }
     }
   </data_table.Table>
+  if @table.page_count > 1 or desk.open_quote.lines.size > usual_page_size {
+    <data_table.Footer table={@table}/>
+  }
 }
 
 view Name(line: Line, on.open) {

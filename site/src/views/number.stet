@@ -41,13 +41,18 @@ view Verdict(outcome: Outcome) {
     }
     <h2>{headline(outcome)}</h2>
     <p>{reason(outcome)}</p>
+    if desk.open_quote.needs_approval() {
+      <span class="sign-off needed">"Needs approval"</span>
+    } else {
+      <span class="sign-off">"Your call"</span>
+    }
   </div>
 }
 
 fn headline(outcome: Outcome) -> Text {
   match outcome {
     :no_number => "What’s their number?"
-    :exact => "Met, to the cent"
+    :exact => "Met exactly"
     :under(by) => "Met, and {show(by)} under"
     :already_under(by) => "Already {show(by)} under"
     :short(gap, _) => "Still {show(gap)} over their number"

@@ -13,7 +13,7 @@ test "typing their number revises the lines" {
   expect text_of(tab, ".amount") == "$950.00 | $0.00"
   expect text_of(tab, ".concession") == "−$50.00 | −$200.00"
   expect text_of(tab, ".cost") == "Cost $50.00 | Under its cost of $100.00"
-  expect verdict(tab) == "Met, to the cent | That takes $250.00 off 2 lines."
+  expect verdict(tab) == "Met exactly | That takes $250.00 off 2 lines."
 
   enter(tab, "Their number", "")
   expect text_of(tab, ".total") == "$1,200.00"

@@ -28,6 +28,6 @@ input:focus-visible::-moz-range-thumb { outline: 2px solid #fff; outline-offset:
 .legend b { color: #fff; font-variant-numeric: tabular-nums }
 
 .aims { display: flex; flex-wrap: wrap; gap: .4rem }
-.aims button { border: 1px solid #6d948a; background: none; color: #fff }
+.aims button { flex: auto; border: 1px solid #6d948a; background: none; color: #fff }
 .aims button:enabled:hover { background: #ffffff1c }
 .aims button[aria-pressed=true]:enabled { border-color: var(--good); background: var(--good); color: var(--ground) }

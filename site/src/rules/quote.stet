@@ -75,6 +75,11 @@ pub fn Quote.apply(edit self, change: Change) {
     total_of(@lines) <= target or total_of(@lines) == lowest_total_of(old @lines)
   }
 
+  // The same goes for a total that she drags to.
+  claim if change is :set_aim(:total(wanted)) {
+    total_of(@lines) <= wanted or total_of(@lines) == lowest_total_of(old @lines)
+  }
+
   match change {
     :set_customer(name) => @customer = name
     :set_currency(currency) => @currency = currency
@@ -115,6 +120,11 @@ fn Quote.repriced(self) -> List<Line> {
 }
 
 fn Quote.priced_without_approval(self) -> List<Line> {
+  claim if @approval_threshold() returns limit {
+    total_of(result) >= limit
+      or every line in result { line.is_locked or line.price == line.item.list }
+  }
+
   threshold = @approval_threshold()
   revised = revise.revise(@lines, @steps, @target else 0)
   if line.total(revised) >= threshold {

@@ -1,4 +1,4 @@
-import ./fixtures { item_of, small_quote }
+import ./fixtures { Sketch, item_of, lines_of, small_quote }
 
 const chair = 0
 const delivery = 1
@@ -70,4 +70,26 @@ test "a saved quote reads back, unless a price in it is under its floor" {
   quote = small_quote([:set_target(950_00), :lock(chair)])
   expect json.try_decode<Quote>(json.encode(quote)) == quote
   expect json.try_decode<Quote>(json.encode(quote).replace(`"price":9500`, `"price":7999`)) is none
+}
+
+test "stopping short needs no approval, unless the list prices do" (
+  sketches: List<Sketch>,
+  policy: Policy,
+  target: Total?,
+) {
+  var quote = Quote(policy: policy)
+  quote.apply(:add(lines_of(sketches[..min(sketches.size, max_lines)]).map(line => line.item)))
+  is_needed_at_list = quote.needs_approval()
+  quote.apply(:set_target(target))
+  quote.apply(:set_aim(:own_limit))
+  expect quote.needs_approval() == is_needed_at_list
+}
+
+test "locking a line changes no price" (sketches: List<Sketch>, percent_off: u8) {
+  var quote = small_quote([])
+  quote.apply(:add(lines_of(sketches[..min(sketches.size, max_lines - 2)]).map(line => line.item)))
+  quote.apply(:set_target(quote.deal().list * (100 - Int(percent_off) % 50) / 100))
+  before = prices(quote)
+  quote.apply(:lock(chair))
+  expect prices(quote) == before
 }

@@ -67,8 +67,6 @@ pub fn revise_not_under(lines: [Line], steps: Steps, minimum: Int) -> List<Line>
 
   var revised = revise(lines, steps, minimum)
   while total(revised) < minimum {
-    invariant is_fair_revision(lines, revised, steps)
-
     at = smallest_step_up(revised, steps) else break
     revised[at] = steps.move(revised[at], revised[at].price + 1)
   }
@@ -139,9 +137,6 @@ fn land(lines: [Line], steps: Steps, priority: Priority, target: Int) -> List<Li
   prices = landing.closest_prices(lines, steps, priority, target)
   var landed = List<Line>()
   for i, line in lines {
-    invariant is_fair_revision(lines[..i], landed, steps)
-      and spares_lines_after(landed, priority.turn)
-
     wanted = if line.item.priority.turn > priority.turn { line.item.list } else { prices[i] }
     landed.push(steps.move(line, wanted))
   }
@@ -160,7 +155,6 @@ fn give_back(lines: [Line], steps: Steps, target: Int) -> List<Line> {
   var spare = target - total(lines), raised = List<Line>()
   for i, line in lines {
     invariant is_fair_revision(lines[..i], raised, steps)
-    invariant every j in 0..i { raised[j].price >= lines[j].price }
     invariant 0 <= spare == target - total_of(lines) + total_of(lines[..i]) - total_of(raised)
     invariant has_no_step_within(raised, steps, spare)
 

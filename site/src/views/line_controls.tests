@@ -63,3 +63,9 @@ test "each bar shows how much of its line's room has been given" {
   expect tab.bounding_boxes(css(".given")).map(box => (box.width * 100.0 / bar.width).round())
     == [25.0, 100.0]
 }
+
+test "a price's tip names its step, which follows the list price" {
+  tab = open_small_quote([:set_target(950_00)])
+  expect tab.attribute("Unit price of Chair", "data-tip")
+    == "Moves in steps of $1.00. Type a price to lock it there."
+}

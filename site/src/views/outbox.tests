@@ -1,4 +1,5 @@
 import test_tabs
+import ../rules/approval { Policy }
 import ./helpers { open_small_quote, text_of }
 
 with test_tabs
@@ -61,4 +62,22 @@ test "the spreadsheet's copy has a row for each line" {
     "Chair|10|100.00|50.00|80.00|Next|95.00|950.00|50.00",
     "Delivery|1|200.00|100.00|0.00|First|0.00|0.00|200.00",
   ]
+}
+
+test "each preview shows what's copied" {
+  tab = open_small_quote([:set_target(950_00)])
+  for reader in Reader.all {
+    tab.click(reader.label)
+    tab.click(reader.button)
+    shown = text_of(tab, ".letter")
+    copied = tab.copied() else ""
+    expect shown.words().list() == copied.words().list()
+  }
+}
+
+test "the manager's note says when it's the margin that needs approval" {
+  tab = open_small_quote([:set_policy(Policy { min_margin: 48 }), :set_target(1_100_00)])
+  tab.click("Manager")
+  expect text_of(tab, ".letter").contains("Discount: 8.3%, within my limit of 10.0%")
+  expect text_of(tab, ".letter").contains("Margin: 45.5%, under my minimum of 48.0%")
 }

@@ -1,5 +1,6 @@
 // When a quote needs a manager. That depends on its total alone, so it can be drawn on the slider.
 import json { Json }
+import ./line { Line, cost_total_of, list_total_of }
 import ./money { Total, max_total }
 
 pub type Percent = Decimal(1)
@@ -19,12 +20,32 @@ pub fn Deal.profit(self) -> Int { @total - @cost }
 // Percentages are counted in tenths.
 const whole = 1000
 
+// The claims use these three, which share no code with the page. A limit of 10% on the discount
+// means that the total is at least 90% of list.
+pub spec fn Policy.allows_discount(self, list: Int, total: Int) -> Bool {
+  total * 1000 >= list * (1000 - @max_discount.units)
+}
+
+// A margin of at least 25% means that the cost is at most 75% of the total.
+pub spec fn Policy.allows_margin(self, cost: Int, total: Int) -> Bool {
+  cost * 1000 <= total * (1000 - @min_margin.units)
+}
+
+// Whether she may sell these lines for this total without asking anyone.
+pub spec fn Policy.allows(self, lines: [Line], total: Int) -> Bool {
+  @allows_discount(list_total_of(lines), total) and @allows_margin(cost_total_of(lines), total)
+}
+
 pub fn Policy.is_discount_too_deep(self, deal: Deal) -> Bool {
+  claim result == not @allows_discount(deal.list, deal.total)
+
   (i128(deal.list) - deal.total) * whole > i128(deal.list) * @max_discount.units
 }
 
 // The margin is the share of the total that isn't cost.
 pub fn Policy.is_margin_too_thin(self, deal: Deal) -> Bool {
+  claim result == not @allows_margin(deal.cost, deal.total)
+
   (i128(deal.total) - deal.cost) * whole < i128(deal.total) * @min_margin.units
 }
 

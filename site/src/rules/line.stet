@@ -67,8 +67,16 @@ pub fn highest_total(lines: [Line]) -> Int {
   lines.sum(line => line.item.quantity * line.highest())
 }
 
-// The claims use these three, which share no code with the page and can't overflow.
+// The claims use these, which share no code with the page and can't overflow.
 pub spec fn total_of(lines: [Line]) -> Int { lines.sum(line => line.item.quantity * line.price) }
+
+pub spec fn list_total_of(lines: [Line]) -> Int {
+  lines.sum(line => line.item.quantity * line.item.list)
+}
+
+pub spec fn cost_total_of(lines: [Line]) -> Int {
+  lines.sum(line => line.item.quantity * line.item.cost)
+}
 
 pub spec fn lowest_total_of(lines: [Line]) -> Int {
   lines.sum(line => line.item.quantity * if line.is_locked { line.price } else { line.item.floor })

@@ -1,7 +1,7 @@
 // A quote, and every change that the page can make to one.
 import json { Json }
 import ./approval { Deal, Policy }
-import ./line { Item, Line, Priority, lowest_total_of, total_of }
+import ./line { Item, Line, Priority, cost_total_of, list_total_of, lowest_total_of, total_of }
 import ./money { Currency, Price, Total }
 import ./revise { is_fair_revision, revise_not_under }
 import ./steps { Steps }
@@ -166,6 +166,7 @@ fn Quote.lock_at(edit self, at: Size, price: Total) {
 
 pub fn Quote.deal(self) -> Deal {
   claim result.total == total_of(@lines)
+  claim result.list == list_total_of(@lines) and result.cost == cost_total_of(@lines)
 
   Deal {
     list: @lines.sum(line => line.list_amount()),
@@ -174,9 +175,18 @@ pub fn Quote.deal(self) -> Deal {
   }
 }
 
-pub fn Quote.needs_approval(self) -> Bool { @policy.needs_approval(@deal()) }
+pub fn Quote.needs_approval(self) -> Bool {
+  claim result == not @policy.allows(@lines, total_of(@lines))
+
+  // Whatever the limits are, a quote that loses money goes to a manager.
+  claim if total_of(@lines) < cost_total_of(@lines) { result }
+
+  @policy.needs_approval(@deal())
+}
 
 pub fn Quote.approval_threshold(self) -> Int {
+  claim every total: Total { @policy.allows(@lines, total) == (total >= result) }
+
   deal = @deal()
   @policy.threshold(deal.list, deal.cost)
 }

@@ -41,6 +41,14 @@ test "a line that's removed twice takes no other with it" {
   expect prices(quote) == [150_00]
 }
 
+test "approval counts every unit's list price and cost, on locked lines too" {
+  var quote = small_quote([:lock_at(chair, 88_00)])
+  expect quote.deal() == Deal { list: 1_200_00, cost: 600_00, total: 1_080_00 }
+  expect quote.approval_threshold() == 1_080_00 and not quote.needs_approval()
+  quote.apply(:replace(chair, Item { ..quote.lines[chair].item, cost: 71_01 }))
+  expect quote.approval_threshold() == 1_080_14 and quote.needs_approval()
+}
+
 test "avoiding approval stops the total at the limit, and follows that limit" {
   var quote = small_quote([:set_target(900_00), :set_aim(:own_limit)])
   expect quote.deal().total == 1_080_00 and not quote.needs_approval()

@@ -1,6 +1,7 @@
 // A quote, and every change that the page can make to one.
 import json { Json }
 import ./approval { Deal, Policy }
+import ./effects { has_lines_after, has_settings_after, is_refused }
 import ./line { Item, Line, Priority, cost_total_of, list_total_of, lowest_total_of, total_of }
 import ./money { Currency, Price, Total }
 import ./revise { is_fair_revision, revise_not_under }
@@ -59,7 +60,23 @@ pub fn Quote.new(currency: Currency = :dollar, policy: Policy = Policy {}) -> Qu
 }
 
 pub fn Quote.apply(edit self, change: Change) {
+  claim fails == is_refused(old @lines, change)
   claim if fails { identical(self, old self) }
+
+  // A change does what it says, and alters nothing else but unlocked prices.
+  claim if succeeds { has_settings_after(old self, change, self) }
+  claim if succeeds { has_lines_after(old @lines, change, @lines) }
+
+  // A locked line stays in the quote, under its own id, until it's unlocked or removed.
+  claim every before in old @lines {
+    if before.is_locked and change != :unlock(before.id) and change != :remove(before.id) {
+      any after in @lines { after.id == before.id }
+    }
+  }
+
+  // An id is never used again, so a change that's meant for a removed line can't reach another.
+  claim @next_id >= old @next_id
+  claim every i in (old @lines).size..@lines.size { @lines[i].id >= old @next_id }
 
   // Until it's unlocked, a locked line keeps its price, whatever else is done to the quote.
   claim every before in old @lines {

@@ -41,6 +41,12 @@ test "a line that's removed twice takes no other with it" {
   expect prices(quote) == [150_00]
 }
 
+test "a new line doesn't take the id of one that was removed" {
+  var quote = small_quote([:lock_at(chair, 91_00), :remove(delivery), :add([item_of(1, 5_00, 0)])])
+  expect quote.lines.map(line => (line.id, line.is_locked)) == [(chair, true), (2, false)]
+  expect quote.apply(:lock(delivery)) fails Refusal.no_such_line
+}
+
 test "approval counts every unit's list price and cost, on locked lines too" {
   var quote = small_quote([:lock_at(chair, 88_00)])
   expect quote.deal() == Deal { list: 1_200_00, cost: 600_00, total: 1_080_00 }

@@ -1,0 +1,84 @@
+// What each change has to do to a quote, and what it has to leave alone. None of this runs. It's
+// what `Quote.apply` is proved against, so it shares no code with that.
+import ./line { Item, Line }
+import ./quote { Change, Quote, max_lines }
+
+pub spec fn is_refused(lines: [Line], change: Change) -> Bool {
+  match change {
+    :add(items) => lines.size + items.size > max_lines
+    :replace(id, item) => not any line in lines {
+      line.id == id and (not line.is_locked or item.floor <= line.price <= item.list)
+    }
+    :lock_at(id, price) => not any line in lines {
+      line.id == id and not line.is_locked and line.item.floor <= price <= line.item.list
+    }
+    :remove(id) | :set_priority(id, _) | :lock(id) | :unlock(id) => not any line in lines {
+      line.id == id
+    }
+    else => false
+  }
+}
+
+pub spec fn has_settings_after(before: Quote, change: Change, after: Quote) -> Bool {
+  customer = if change is :set_customer(given) { given } else { before.customer }
+  currency = if change is :set_currency(given) { given } else { before.currency }
+  target = if change is :set_target(given) { given } else { before.target }
+  steps = if change is :set_steps(given) { given } else { before.steps }
+  policy = if change is :set_policy(given) { given } else { before.policy }
+  aim = match change {
+    :set_aim(given) => given
+    :set_target(_) => :their_number
+    else => before.aim
+  }
+
+  after.customer == customer
+    and after.currency == currency
+    and after.target == target
+    and after.steps == steps
+    and after.policy == policy
+    and after.aim == aim
+}
+
+// Each line of `after` is accounted for, in order.
+pub spec fn has_lines_after(before: [Line], change: Change, after: [Line]) -> Bool {
+  match change {
+    :add(items) => after.size == before.size + items.size
+      and (every i, line in before { is_kept(line, after[i]) })
+      and every i, item in items {
+        after[before.size + i].item == item and not after[before.size + i].is_locked
+      }
+    // Ids rise, so the lines that close the gap are those with higher ones.
+    :remove(id) => after.size == before.size - 1 and every i, line in after {
+      is_kept(before[if before[i].id < id { i } else { i + 1 }], line)
+    }
+    else => after.size == before.size
+      and every i, line in before { is_line_after(line, change, after[i]) }
+  }
+}
+
+spec fn is_line_after(before: Line, change: Change, after: Line) -> Bool {
+  has_item = match change {
+    :replace(id, item) if id == before.id => after.item == item
+    :set_priority(id, priority) if id == before.id => after.item == Item { ..before.item, priority }
+    else => after.item == before.item
+  }
+
+  has_lock = match change {
+    :lock(id) if id == before.id => locked_price(after) == before.price
+    :lock_at(id, price) if id == before.id => locked_price(after) == price
+    :unlock(id) if id == before.id => not after.is_locked
+    else => locked_price(after) == locked_price(before)
+  }
+
+  after.id == before.id and has_item and has_lock
+}
+
+spec fn is_kept(before: Line, after: Line) -> Bool {
+  after.id == before.id
+    and after.item == before.item
+    and locked_price(after) == locked_price(before)
+}
+
+spec fn locked_price(line: Line) -> Int? {
+  if line.is_locked { line.price } else { none }
+}

@@ -1,7 +1,7 @@
 // What each change has to do to a quote, and what it has to leave alone. None of this runs. It's
 // what `Quote.apply` is proved against, so it shares no code with that.
 import ./line { Item, Line }
-import ./quote { Change, Quote, max_lines }
+import ./quote { Aim, Change, Quote, max_lines }
 
 pub spec fn is_refused(lines: [Line], change: Change) -> Bool {
   match change {
@@ -16,6 +16,16 @@ pub spec fn is_refused(lines: [Line], change: Change) -> Bool {
       line.id == id
     }
     else => false
+  }
+}
+
+pub spec fn moves_prices(change: Change, aim: Aim) -> Bool {
+  match change {
+    :set_target(_) | :set_aim(_) | :set_steps(_) => true
+    :add(_) | :replace(_, _) | :remove(_) => true
+    :set_priority(_, _) | :lock_at(_, _) | :unlock(_) => true
+    :set_policy(_) => aim == :own_limit
+    :set_customer(_) | :set_currency(_) | :lock(_) => false
   }
 }
 

@@ -1,7 +1,7 @@
 // One line of a quote, and the prices that it may take.
 import fields
 import json { Json }
-import ./money { Price }
+import ./money { Price, max_price }
 
 pub const max_quantity = 1_000_000
 
@@ -83,5 +83,14 @@ pub spec fn lowest_total_of(lines: [Line]) -> Int {
 }
 
 pub spec fn highest_total_of(lines: [Line]) -> Int {
+  claim result <= lines.size * max_quantity * max_price
+
+  proof sum_bounds(
+    lines,
+    line => line.item.quantity * if line.is_locked { line.price } else { line.item.list },
+    0,
+    max_quantity * max_price,
+  )
+
   lines.sum(line => line.item.quantity * if line.is_locked { line.price } else { line.item.list })
 }

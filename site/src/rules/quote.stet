@@ -1,10 +1,10 @@
 // A quote, and every change that the page can make to one.
 import json { Json }
 import ./approval { Deal, Policy }
-import ./effects { has_lines_after, has_settings_after, is_refused }
+import ./effects { has_lines_after, has_settings_after, is_refused, moves_prices }
 import ./line { Item, Line, Priority, cost_total_of, list_total_of, lowest_total_of, total_of }
 import ./money { Currency, Price, Total }
-import ./revise { is_fair_revision, revise_not_under }
+import ./revise { is_at_list, is_fair_revision, is_priced_for, meets, revise_not_under }
 import ./steps { Steps }
 
 pub const max_lines = 200
@@ -97,6 +97,19 @@ pub fn Quote.apply(edit self, change: Change) {
     total_of(@lines) <= wanted or total_of(@lines) == lowest_total_of(old @lines)
   }
 
+  // After any change that bears on the prices, they're right for her aim. No other moves a price.
+  claim if succeeds and moves_prices(change, @aim) { @suits_aim(@lines) }
+  claim if not moves_prices(change, @aim) {
+    every i, before in old @lines { @lines[i].price == before.price }
+  }
+
+  // So those others, such as a lock, leave a number met if it was.
+  claim if not moves_prices(change, @aim) {
+    every number: Total {
+      if meets(old @lines, number) { meets(@lines, number) }
+    }
+  }
+
   match change {
     :set_customer(name) => @customer = name
     :set_currency(currency) => @currency = currency
@@ -116,6 +129,14 @@ pub fn Quote.apply(edit self, change: Change) {
   if @is_repriced_by(change) { @lines = @repriced() }
 }
 
+spec fn Quote.suits_aim(self, lines: [Line]) -> Bool {
+  match (@aim, @target) {
+    (:total(wanted), _) | (:their_number, some(wanted)) => is_priced_for(lines, @steps, wanted)
+    (:list, _) | (:their_number, none) => is_at_list(lines)
+    (:own_limit, _) => revise.has_tidy_prices(lines, @steps)
+  }
+}
+
 // Many sets of prices reach the same total, so a needless search could shuffle them for no gain.
 fn Quote.is_repriced_by(self, change: Change) -> Bool {
   match change {
@@ -126,7 +147,7 @@ fn Quote.is_repriced_by(self, change: Change) -> Bool {
 }
 
 fn Quote.repriced(self) -> List<Line> {
-  claim is_fair_revision(@lines, result, @steps)
+  claim is_fair_revision(@lines, result, @steps) and @suits_aim(result)
 
   match @aim {
     :their_number => revise.revise(@lines, @steps, @target else money.max_total)

@@ -10,6 +10,23 @@ test "prices follow the number down, and go back to list when it's cleared" {
   expect prices(small_quote([:set_target(950_00), :set_target(none)])) == [100_00, 200_00]
 }
 
+test "the number is met again after each change to the lines" {
+  var quote = small_quote([:set_target(1_100_00)])
+  changes: List<(Change, List<Int>)> = [
+    (:lock_at(delivery, 150_00), [95_00, 150_00]),
+    (:unlock(delivery), [100_00, 100_00]),
+    (:set_priority(delivery, :last), [90_00, 200_00]),
+    (:replace(chair, item_of(12, 100_00, 70_00)), [75_00, 200_00]),
+    (:add([item_of(1, 30_00, 30_00)]), [72_00, 200_00, 30_00]),
+    (:set_steps(:fine), [72_50, 200_00, 30_00]),
+    (:remove(delivery), [89_10, 30_00]),
+  ]
+  for (change, expected) in changes {
+    quote.apply(change)
+    expect prices(quote) == expected
+  }
+}
+
 test "a line is locked where it stands, in both directions, until it's unlocked" {
   var quote = small_quote([:set_target(1_100_00), :lock(delivery), :set_target(950_00)])
   expect prices(quote) == [85_00, 100_00]

@@ -34,8 +34,53 @@ pub spec fn has_no_step_within(lines: [Line], steps: Steps, spare: Int) -> Bool 
   }
 }
 
+// No line gives anything if those of the earlier priorities could reach the target by themselves.
+pub spec fn keeps_priorities(lines: [Line], target: Int) -> Bool {
+  every priority: Priority {
+    if total_through(lines, priority.turn) <= target { spares_lines_after(lines, priority.turn) }
+  }
+}
+
+// The total is at the target or under it, or else as low as the floors and the locks allow.
+pub spec fn meets(lines: [Line], target: Int) -> Bool {
+  total_of(lines) <= target or total_of(lines) == lowest_total_of(lines)
+}
+
+pub spec fn is_at_list(lines: [Line]) -> Bool {
+  every line in lines { line.is_locked or line.price == line.item.list }
+}
+
+pub spec fn has_tidy_prices(lines: [Line], steps: Steps) -> Bool {
+  every line in lines { line.is_locked or is_tidy(line, steps) }
+}
+
+// All that a revision promises, said of the revised lines alone.
+pub spec fn is_priced_for(lines: [Line], steps: Steps, target: Int) -> Bool {
+  meets(lines, target)
+    and has_tidy_prices(lines, steps)
+    and has_no_step_within(lines, steps, target - total_of(lines))
+    and keeps_priorities(lines, target)
+    and if highest_total_of(lines) <= target { is_at_list(lines) }
+}
+
+// A revision moves no floor, list price or lock, so the totals that can be reached stay the same.
+proof fn keeps_reach(before: [Line], after: [Line], steps: Steps, turn: Int) {
+  about is_fair_revision(before, after, steps), total_through(after, turn)
+  claim if is_fair_revision(before, after, steps) {
+    total_through(after, turn) == total_through(before, turn)
+  }
+}
+
+proof fn keeps_bounds(before: [Line], after: [Line], steps: Steps) {
+  about is_fair_revision(before, after, steps)
+  claim if is_fair_revision(before, after, steps) {
+    lowest_total_of(after) == lowest_total_of(before)
+      and highest_total_of(after) == highest_total_of(before)
+  }
+}
+
 pub fn revise(lines: [Line], steps: Steps, target: Int) -> List<Line> {
-  claim is_fair_revision(lines, result, steps)
+  claim is_fair_revision(lines, result, steps) and is_priced_for(result, steps, target)
 
   // The number is met whenever it can be. Otherwise the gap is as small as it can be.
   claim total_of(result) <= target or total_of(result) == lowest_total_of(lines)

@@ -20,7 +20,7 @@ pub fn Deal.profit(self) -> Int { @total - @cost }
 // Percentages are counted in tenths.
 const whole = 1000
 
-// The claims use these three, which share no code with the page. A limit of 10% on the discount
+// The claims use these four, which share no code with the page. A limit of 10% on the discount
 // means that the total is at least 90% of list.
 pub spec fn Policy.allows_discount(self, list: Int, total: Int) -> Bool {
   total * 1000 >= list * (1000 - @max_discount.units)
@@ -34,6 +34,15 @@ pub spec fn Policy.allows_margin(self, cost: Int, total: Int) -> Bool {
 // Whether she may sell these lines for this total without asking anyone.
 pub spec fn Policy.allows(self, lines: [Line], total: Int) -> Bool {
   @allows_discount(list_total_of(lines), total) and @allows_margin(cost_total_of(lines), total)
+}
+
+// The lowest total that's allowed, or one that's over `max_total` if none is.
+pub spec fn Policy.lowest_allowed(self, lines: [Line]) -> Int {
+  claim every total: Total { @allows(lines, total) == (total >= result) }
+
+  by_discount = (list_total_of(lines) * (1000 - @max_discount.units)).ceil_div(1000)
+  by_margin = (cost_total_of(lines) * 1000).ceil_div(1000 - @min_margin.units)
+  min(max(by_discount, by_margin), max_total + 1)
 }
 
 pub fn Policy.is_discount_too_deep(self, deal: Deal) -> Bool {

@@ -2,9 +2,12 @@
 import json { Json }
 import ./approval { Deal, Policy }
 import ./effects { has_lines_after, has_settings_after, is_refused, moves_prices }
-import ./line { Item, Line, Priority, cost_total_of, list_total_of, lowest_total_of, total_of }
+import ./line {
+  Item, Line, Priority, cost_total_of, highest_total_of, list_total_of, lowest_total_of, total_of,
+}
 import ./money { Currency, Price, Total }
-import ./revise { is_at_list, is_fair_revision, is_priced_for, meets, revise_not_under }
+import ./pricing { is_at_list, is_fair_revision, is_priced_for, is_priced_within, meets }
+import ./revise { revise_within }
 import ./steps { Steps }
 
 pub const max_lines = 200
@@ -110,6 +113,11 @@ pub fn Quote.apply(edit self, change: Change) {
     }
   }
 
+  // Stopping short needs no approval, unless the highest prices would too.
+  claim if succeeds and moves_prices(change, @aim) and @aim == :own_limit {
+    @policy.allows(@lines, total_of(@lines)) or not @policy.allows(@lines, highest_total_of(@lines))
+  }
+
   match change {
     :set_customer(name) => @customer = name
     :set_currency(currency) => @currency = currency
@@ -133,7 +141,8 @@ spec fn Quote.suits_aim(self, lines: [Line]) -> Bool {
   match (@aim, @target) {
     (:total(wanted), _) | (:their_number, some(wanted)) => is_priced_for(lines, @steps, wanted)
     (:list, _) | (:their_number, none) => is_at_list(lines)
-    (:own_limit, _) => revise.has_tidy_prices(lines, @steps)
+    (:own_limit, _) =>
+      is_priced_within(lines, @steps, @target else 0, @policy.lowest_allowed(lines))
   }
 }
 
@@ -151,24 +160,9 @@ fn Quote.repriced(self) -> List<Line> {
 
   match @aim {
     :their_number => revise.revise(@lines, @steps, @target else money.max_total)
-    :own_limit => @priced_without_approval()
+    :own_limit => revise_within(@lines, @steps, @target else 0, @approval_threshold())
     :list => revise.revise(@lines, @steps, money.max_total)
     :total(wanted) => revise.revise(@lines, @steps, wanted)
-  }
-}
-
-fn Quote.priced_without_approval(self) -> List<Line> {
-  claim if @approval_threshold() returns limit {
-    total_of(result) >= limit
-      or every line in result { line.is_locked or line.price == line.item.list }
-  }
-
-  threshold = @approval_threshold()
-  revised = revise.revise(@lines, @steps, @target else 0)
-  if line.total(revised) >= threshold {
-    revised
-  } else {
-    revise_not_under(@lines, @steps, threshold)
   }
 }
 
@@ -224,6 +218,7 @@ pub fn Quote.needs_approval(self) -> Bool {
 
 pub fn Quote.approval_threshold(self) -> Int {
   claim every total: Total { @policy.allows(@lines, total) == (total >= result) }
+  claim result == @policy.lowest_allowed(@lines)
 
   deal = @deal()
   @policy.threshold(deal.list, deal.cost)

@@ -81,6 +81,28 @@ test "avoiding approval stops the total at the limit, and follows that limit" {
   expect quote.deal().total == 900_00
 }
 
+// A step is $2,500 on the hundred chairs, and $100 on the installation. The list total is $68,100,
+// and approval is needed under $64,695.
+fn bulk_quote_stopped_short(target: Total, installation: Priority) -> Quote {
+  var quote = Quote(policy: Policy { max_discount: 5 })
+  quote.apply(:add([item_of(100, 649_00, 540_00)]))
+  quote.apply(:add([item_of(1, 3_200_00, 2_200_00, priority: installation)]))
+  quote.apply(:set_steps(:round))
+  quote.apply(:set_target(target))
+  quote.apply(:set_aim(:own_limit))
+  quote
+}
+
+test "stopping short takes the rest of her limit from a small line, if its turn has come" {
+  expect prices(bulk_quote_stopped_short(58_000_00, :first)) == [625_00, 2_200_00]
+  expect prices(bulk_quote_stopped_short(58_000_00, :next)) == [625_00, 2_200_00]
+  expect prices(bulk_quote_stopped_short(58_000_00, :last)) == [625_00, 3_200_00]
+}
+
+test "stopping short meets a number that's just within her limit, and gives no more" {
+  expect prices(bulk_quote_stopped_short(65_000_00, :next)) == [625_00, 2_500_00]
+}
+
 test "she can stop anywhere on the way, until they name a new number" {
   var quote = small_quote([:set_target(900_00), :set_aim(:total(1_050_00))])
   expect quote.deal().total == 1_050_00 and quote.target == 900_00

@@ -1,89 +1,21 @@
 // Works back from the customer's number to unit prices.
 import ./landing
 import ./line { Line, Priority, highest_total, highest_total_of, lowest_total_of, total, total_of }
-import ./steps { Steps, is_fair_move, is_tidy }
+import ./pricing {
+  has_no_step_down, has_no_step_within, has_tidy_prices, is_at_list, is_down_to, is_fair_revision,
+  is_priced_for, is_priced_within, keeps_priorities, spares_lines_after, total_through,
+}
+import ./steps { Steps, is_tidy }
 
 // Discounts are searched in billionths, one of which is a cent of the highest price.
 const whole_price = 1_000_000_000
-
-pub spec fn is_fair_revision(before: [Line], after: [Line], steps: Steps) -> Bool {
-  after.size == before.size
-    and every i in 0..before.size { is_fair_move(before[i], after[i], steps) }
-}
-
-// The total if the lines up to this turn gave all that they can, and the rest gave nothing.
-pub spec fn total_through(lines: [Line], turn: Int) -> Int {
-  lines.sum(line => {
-    bound = if line.item.priority.turn <= turn { line.item.floor } else { line.item.list }
-    line.item.quantity * if line.is_locked { line.price } else { bound }
-  })
-}
-
-pub spec fn spares_lines_after(lines: [Line], turn: Int) -> Bool {
-  every line in lines {
-    line.item.priority.turn <= turn or line.is_locked or line.price == line.item.list
-  }
-}
-
-// Whether one step back up would cost more than `spare` on every line that was lowered.
-pub spec fn has_no_step_within(lines: [Line], steps: Steps, spare: Int) -> Bool {
-  every line in lines {
-    line.is_locked
-      or line.price == line.item.list
-      or line.item.quantity * steps.size_for(line.item.list) > spare
-  }
-}
-
-// No line gives anything if those of the earlier priorities could reach the target by themselves.
-pub spec fn keeps_priorities(lines: [Line], target: Int) -> Bool {
-  every priority: Priority {
-    if total_through(lines, priority.turn) <= target { spares_lines_after(lines, priority.turn) }
-  }
-}
-
-// The total is at the target or under it, or else as low as the floors and the locks allow.
-pub spec fn meets(lines: [Line], target: Int) -> Bool {
-  total_of(lines) <= target or total_of(lines) == lowest_total_of(lines)
-}
-
-pub spec fn is_at_list(lines: [Line]) -> Bool {
-  every line in lines { line.is_locked or line.price == line.item.list }
-}
-
-pub spec fn has_tidy_prices(lines: [Line], steps: Steps) -> Bool {
-  every line in lines { line.is_locked or is_tidy(line, steps) }
-}
-
-// All that a revision promises, said of the revised lines alone.
-pub spec fn is_priced_for(lines: [Line], steps: Steps, target: Int) -> Bool {
-  meets(lines, target)
-    and has_tidy_prices(lines, steps)
-    and has_no_step_within(lines, steps, target - total_of(lines))
-    and keeps_priorities(lines, target)
-    and if highest_total_of(lines) <= target { is_at_list(lines) }
-}
-
-// A revision moves no floor, list price or lock, so the totals that can be reached stay the same.
-proof fn keeps_reach(before: [Line], after: [Line], steps: Steps, turn: Int) {
-  about is_fair_revision(before, after, steps), total_through(after, turn)
-  claim if is_fair_revision(before, after, steps) {
-    total_through(after, turn) == total_through(before, turn)
-  }
-}
-
-proof fn keeps_bounds(before: [Line], after: [Line], steps: Steps) {
-  about is_fair_revision(before, after, steps)
-  claim if is_fair_revision(before, after, steps) {
-    lowest_total_of(after) == lowest_total_of(before)
-      and highest_total_of(after) == highest_total_of(before)
-  }
-}
 
 pub fn revise(lines: [Line], steps: Steps, target: Int) -> List<Line> {
   claim is_fair_revision(lines, result, steps) and is_priced_for(result, steps, target)
 
   // The number is met whenever it can be. Otherwise the gap is as small as it can be.
   claim total_of(result) <= target or total_of(result) == lowest_total_of(lines)
+  claim total_of(result) <= target or every line in result { line.price == line.lowest() }
 
   // Nothing is given away to a customer who would pay the full price.
   claim if highest_total_of(lines) <= target { total_of(result) == highest_total_of(lines) }
@@ -105,18 +37,91 @@ pub fn revise(lines: [Line], steps: Steps, target: Int) -> List<Line> {
   give_back(land(even, steps, priority, target), steps, target)
 }
 
+// Comes as near to the target as it can without going under `minimum`.
+pub fn revise_within(lines: [Line], steps: Steps, target: Int, minimum: Int) -> List<Line> {
+  claim is_fair_revision(lines, result, steps)
+  claim is_priced_within(result, steps, target, minimum)
+
+  revised = revise(lines, steps, max(target, minimum))
+  if total(revised) >= minimum { return revised }
+
+  // The priorities that were enough for the target have just reached `minimum` too.
+  prove every priority: Priority {
+    if spares_lines_after(revised, priority.turn) {
+      total_through(revised, priority.turn) <= total_of(revised)
+    }
+  }
+
+  stopped = revise_not_under(lines, steps, minimum)
+  proof pricing.totals_are_ordered(stopped)
+  if minimum <= total(stopped) <= target { give_back(stopped, steps, target) } else { stopped }
+}
+
 // Comes down to `minimum`, or to just over it if tidy prices don't add up to that.
-pub fn revise_not_under(lines: [Line], steps: Steps, minimum: Int) -> List<Line> {
+fn revise_not_under(lines: [Line], steps: Steps, minimum: Int) -> List<Line> {
   claim is_fair_revision(lines, result, steps)
   claim total_of(result) >= minimum or every line in result { line.price == line.highest() }
+  claim is_down_to(result, steps, minimum)
+  claim keeps_priorities(result, minimum)
+  claim if highest_total_of(lines) <= minimum { is_at_list(result) }
 
-  var revised = revise(lines, steps, minimum)
-  while total(revised) < minimum {
-    at = smallest_step_up(revised, steps) else break
-    revised[at] = steps.move(revised[at], revised[at].price + 1)
+  var revised = step_up_to(revise(lines, steps, minimum), steps, minimum)
+  if total(revised) <= minimum { return revised }
+
+  // A step up on a large line can leave room that smaller lines are able to use.
+  proof pricing.totals_are_ordered(revised)
+  needed = last_priority_needed(lines, steps, minimum)
+  for turn in 1..needed.turn + 1 {
+    invariant is_fair_revision(lines, revised, steps) and total_of(revised) >= minimum
+    invariant spares_lines_after(revised, needed.turn)
+    invariant has_no_step_down(revised, steps, turn - 1, total_of(revised) - minimum)
+
+    revised = take_more(revised, steps, turn, minimum)
   }
 
   revised
+}
+
+// Takes the smallest steps up, until the total is `minimum` or more.
+fn step_up_to(lines: [Line], steps: Steps, minimum: Int) -> List<Line> {
+  proved require has_tidy_prices(lines, steps)
+  claim is_fair_revision(lines, result, steps)
+  claim total_of(result) >= minimum or is_at_list(result)
+  claim every i in 0..lines.size { result[i].price >= lines[i].price }
+
+  var raised: List<Line> = lines
+  while total(raised) < minimum {
+    at = smallest_step_up(raised, steps) else break
+    raised[at] = steps.move(raised[at], raised[at].price + 1)
+  }
+
+  raised
+}
+
+// Lowers any price up to this turn that can go down a step and keep the total at `minimum` or more.
+fn take_more(lines: [Line], steps: Steps, turn: Int, minimum: Int) -> List<Line> {
+  proved require total_of(lines) >= minimum and has_tidy_prices(lines, steps)
+  claim is_fair_revision(lines, result, steps) and total_of(result) >= minimum
+  claim has_no_step_down(result, steps, turn, total_of(result) - minimum)
+  claim every i, line in lines { line.item.priority.turn <= turn or result[i] == line }
+
+  var spare = total(lines) - minimum, lowered = List<Line>()
+  for i, line in lines {
+    invariant is_fair_revision(lines[..i], lowered, steps)
+    invariant 0 <= spare == total_of(lines) - minimum - total_of(lines[..i]) + total_of(lowered)
+    invariant has_no_step_down(lowered, steps, turn, spare)
+
+    lower = if line.item.priority.turn > turn {
+      line
+    } else {
+      steps.move(line, line.price - spare / line.item.quantity)
+    }
+
+    spare -= line.amount() - lower.amount()
+    lowered.push(lower)
+  }
+
+  lowered
 }
 
 // Returns the position of the line whose next step up adds the least to the total.
@@ -153,6 +158,10 @@ fn wanted_price(line: Line, priority: Priority, share: Int) -> Int {
 }
 
 fn last_priority_needed(lines: [Line], steps: Steps, target: Int) -> Priority {
+  claim result == :last or total_through(lines, result.turn) <= target
+  claim result == :first or total_through(lines, 1) > target
+  claim result != :last or total_through(lines, 2) > target
+
   if total(discounted(lines, steps, :first, whole_price)) <= target { return :first }
   if total(discounted(lines, steps, :next, whole_price)) <= target { return :next }
   :last
@@ -196,6 +205,7 @@ fn give_back(lines: [Line], steps: Steps, target: Int) -> List<Line> {
   claim has_no_step_within(result, steps, target - total_of(result))
   claim is_fair_revision(lines, result, steps) and total_of(result) <= target
   claim every i in 0..lines.size { result[i].price >= lines[i].price }
+  claim total_of(result) >= total_of(lines)
 
   var spare = target - total(lines), raised = List<Line>()
   for i, line in lines {

@@ -75,3 +75,9 @@ test "a revision that mustn't go under a minimum stops at it, or a small step ab
   expect total(revise_not_under(lines, :tidy, 5_000_00)) == 1_000_00
   expect total(revise_not_under(lines, :tidy, 0)) == 800_00
 }
+
+test "the room that's left over a minimum is taken from the earlier priority first" {
+  lines = [line_of(1, 100_00, 0), line_of(500, 100_00, 0), line_of(1, 100_00, 0, priority: :first)]
+  revised = revise_within(lines, :tidy, 0, 50_070_00)
+  expect revised.map(line => line.price) == [70_00, 100_00, 0]
+}

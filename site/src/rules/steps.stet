@@ -45,6 +45,9 @@ pub fn Steps.move(self, line: Line, wanted: Int) -> Line {
   claim is_fair_move(line, result, self)
   claim if wanted <= line.item.floor { result.price == line.lowest() }
   claim if wanted >= line.item.list { result.price == line.highest() }
+  claim result.price >= min(wanted, line.highest())
+  claim result.price == line.lowest() or result.price - @size_for(line.item.list) < wanted
+  claim if wanted <= line.price and is_tidy(line, self) { result.price <= line.price }
 
   if line.is_locked { return line }
   if wanted <= line.item.floor { return Line { ..line, price: line.item.floor } }

@@ -1,0 +1,116 @@
+// What a revision's prices have to be. None of this runs. It's what revise.stet and `Quote.apply`
+// are proved against, and it builds up to `is_priced_for` and `is_priced_within`.
+import ./line {
+  Line, Priority, cost_total_of, highest_total_of, list_total_of, lowest_total_of, total_of,
+}
+import ./steps { Steps, is_fair_move, is_tidy }
+
+pub spec fn is_fair_revision(before: [Line], after: [Line], steps: Steps) -> Bool {
+  after.size == before.size
+    and every i in 0..before.size { is_fair_move(before[i], after[i], steps) }
+}
+
+// The total if the lines up to this turn gave all that they can, and the rest gave nothing.
+pub spec fn total_through(lines: [Line], turn: Int) -> Int {
+  lines.sum(line => {
+    bound = if line.item.priority.turn <= turn { line.item.floor } else { line.item.list }
+    line.item.quantity * if line.is_locked { line.price } else { bound }
+  })
+}
+
+pub spec fn spares_lines_after(lines: [Line], turn: Int) -> Bool {
+  every line in lines {
+    line.item.priority.turn <= turn or line.is_locked or line.price == line.item.list
+  }
+}
+
+// Whether one step back up would cost more than `spare` on every line that was lowered.
+pub spec fn has_no_step_within(lines: [Line], steps: Steps, spare: Int) -> Bool {
+  every line in lines {
+    line.is_locked
+      or line.price == line.item.list
+      or line.item.quantity * steps.size_for(line.item.list) > spare
+  }
+}
+
+// No line gives anything if those of the earlier priorities could reach the target by themselves.
+pub spec fn keeps_priorities(lines: [Line], target: Int) -> Bool {
+  every priority: Priority {
+    if total_through(lines, priority.turn) <= target { spares_lines_after(lines, priority.turn) }
+  }
+}
+
+// The total is at the target or under it, or else as low as the floors and the locks allow.
+pub spec fn meets(lines: [Line], target: Int) -> Bool {
+  total_of(lines) <= target or total_of(lines) == lowest_total_of(lines)
+}
+
+pub spec fn is_at_list(lines: [Line]) -> Bool {
+  every line in lines { line.is_locked or line.price == line.item.list }
+}
+
+pub spec fn has_tidy_prices(lines: [Line], steps: Steps) -> Bool {
+  every line in lines { line.is_locked or is_tidy(line, steps) }
+}
+
+pub spec fn gives_no_more_than_needed(lines: [Line], steps: Steps, target: Int) -> Bool {
+  has_no_step_within(lines, steps, target - total_of(lines))
+    and keeps_priorities(lines, target)
+    and if highest_total_of(lines) <= target { is_at_list(lines) }
+}
+
+// All that a revision promises, said of the revised lines alone.
+pub spec fn is_priced_for(lines: [Line], steps: Steps, target: Int) -> Bool {
+  meets(lines, target)
+    and has_tidy_prices(lines, steps)
+    and gives_no_more_than_needed(lines, steps, target)
+}
+
+// Whether one step down would take more than `spare` on every line up to this turn that could fall.
+pub spec fn has_no_step_down(lines: [Line], steps: Steps, turn: Int, spare: Int) -> Bool {
+  every line in lines {
+    line.is_locked
+      or line.item.priority.turn > turn
+      or line.price == line.item.floor
+      or line.item.quantity * steps.size_for(line.item.list) > spare
+  }
+}
+
+// No line whose priority is needed could give another step and keep the total at `minimum`.
+pub spec fn is_down_to(lines: [Line], steps: Steps, minimum: Int) -> Bool {
+  every priority: Priority {
+    total_through(lines, priority.turn - 1) <= minimum
+      or has_no_step_down(lines, steps, priority.turn, total_of(lines) - minimum)
+  }
+}
+
+// All that a revision promises if it mustn't go under `minimum`.
+pub spec fn is_priced_within(lines: [Line], steps: Steps, target: Int, minimum: Int) -> Bool {
+  (total_of(lines) >= minimum or is_at_list(lines))
+    and (total_of(lines) <= target or is_down_to(lines, steps, minimum))
+    and has_tidy_prices(lines, steps)
+    and gives_no_more_than_needed(lines, steps, max(target, minimum))
+}
+
+// A revision moves no floor, list price or lock, so the totals that can be reached stay the same.
+pub proof fn keeps_reach(before: [Line], after: [Line], steps: Steps, turn: Int) {
+  about is_fair_revision(before, after, steps), total_through(after, turn)
+  claim if is_fair_revision(before, after, steps) {
+    total_through(after, turn) == total_through(before, turn)
+  }
+}
+
+pub proof fn keeps_bounds(before: [Line], after: [Line], steps: Steps) {
+  about is_fair_revision(before, after, steps)
+  claim if is_fair_revision(before, after, steps) {
+    lowest_total_of(after) == lowest_total_of(before)
+      and highest_total_of(after) == highest_total_of(before)
+      and list_total_of(after) == list_total_of(before)
+      and cost_total_of(after) == cost_total_of(before)
+  }
+}
+
+pub proof fn totals_are_ordered(lines: [Line]) {
+  claim total_through(lines, 2) <= total_through(lines, 1)
+  claim total_of(lines) <= highest_total_of(lines)
+}

@@ -19,8 +19,17 @@ const sizes: List<Step> = [
   1, 5, 10, 25, 50, 1_00, 5_00, 10_00, 25_00, 50_00, 100_00, 250_00, 500_00, 1_000_00,
 ]
 
+spec fn is_round(cents: Int) -> Bool {
+  cents is 1 | 5 | 10 | 25 | 50
+    or (cents % 100 == 0 and cents / 100 is 1 | 5 | 10 | 25 | 50 | 100 | 250 | 500 | 1000)
+}
+
 pub fn Steps.size_for(self, list: Price) -> Step {
   claim result == 1 or result * @parts <= list
+  claim is_round(result)
+
+  // It isn't needlessly small, since steps of a cent would make every price count as tidy.
+  claim result == 1_000_00 or result * 5 * @parts > list
 
   sizes.last_where(size => size * @parts <= list) else 1
 }

@@ -5,6 +5,7 @@ test "a step suits the size of its price" {
   expect Steps.tidy.size_for(100_00) == 1_00
   expect Steps.tidy.size_for(99_99) == 50
   expect Steps.tidy.size_for(each(0, 12)) == 1
+  expect Steps.round.size_for(money.max_price) == 1_000_00
 }
 
 test "a price walks from its list price to its floor by multiples of its step" {

@@ -1,6 +1,8 @@
+import ./approval { Policy }
 import ./line { Item, Line, Priority, Quantity }
-import ./money { Price }
+import ./money { Currency, Price }
 import ./quote { Change, Quote }
+import ./steps { Steps }
 
 pub fn item_of(quantity: Quantity, list: Price, floor: Price, priority: Priority = :next) -> Item {
   Item { name: "Widget", quantity, list, cost: list / 2, floor, priority }
@@ -26,6 +28,46 @@ pub fn Sketch.line(self, id: Int) -> Line {
 
 pub fn lines_of(sketches: [Sketch]) -> List<Line> {
   List.filled_by(sketches.size, i => sketches[i].line(i))
+}
+
+// A generated quote. Its costs are a share of list, and its number is a share of the way from list
+// to the floors, which runs a little past both.
+pub data Draft {
+  lines: List<(Sketch, u8)>,
+  currency: Currency,
+  steps: Steps,
+  policy: Policy,
+  depth: u8?,
+  stops_short: Bool,
+} where 1 <= lines.size <= 12
+
+pub fn Draft.quote(self) -> Quote {
+  var quote = Quote(currency: @currency, policy: @policy)
+  quote.apply(:set_customer("Acme"))
+  quote.apply(:set_steps(@steps))
+  for id, (sketch, cost_share) in @lines {
+    line = sketch.line(id)
+    cost = line.item.list * cost_share / 200
+    quote.apply(:add([Item { ..line.item, name: "Part-{id}", cost }]))
+    if line.is_locked { quote.apply(:lock_at(id, line.price)) }
+  }
+
+  (high, low) = (line.highest_total(quote.lines), line.lowest_total(quote.lines))
+  if @depth is some(depth) {
+    quote.apply(:set_target(max(0, high - (high - low) * (Int(depth) - 10) / 230)))
+  }
+
+  if @stops_short { quote.apply(:set_aim(:own_limit)) }
+  quote
+}
+
+const punctuation = ascii_set(".,)")
+
+// Reads a figure such as "1,250.00" without the page's own parser. Punctuation may follow it.
+pub fn cents_in(figure: Str) -> Int {
+  (whole, some(fraction)) = figure.trim_chars(punctuation).cut('.') else panic("that has no cents")
+  expect fraction.size == 2
+  "{whole.replace(",", "")}{fraction}".to_int() else panic("that's no figure")
 }
 
 // Ten chairs at $100 that may go down to $80, and a $200 delivery that may be free and goes first.

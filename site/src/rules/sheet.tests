@@ -1,4 +1,4 @@
-import ./fixtures { Sketch, lines_of }
+import ./fixtures { Draft, Sketch, cents_in, lines_of }
 
 const desk = Item {
   name: "Desk",
@@ -41,4 +41,17 @@ test "lines that are written read back" (sketches: List<Sketch>) {
   }
 
   expect read(write(lines)) == lines.map(line => line.item)
+}
+
+test "each row that's written has its revised price, and multiplies out" (draft: Draft) {
+  lines = draft.quote().lines
+  rows = write(lines).lines().map(row => Text(row))
+  expect rows.size == lines.size + 1
+  for i, line in lines {
+    cells = rows[i + 1].split('\t').list()
+    quantity = cells[1].to_int() else panic("that's no quantity")
+    (list, price) = (cents_in(cells[2]), cents_in(cells[6]))
+    expect price == line.price and cents_in(cells[7]) == quantity * price
+    expect cents_in(cells[8]) == quantity * (list - price)
+  }
 }

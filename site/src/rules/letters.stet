@@ -1,30 +1,42 @@
 // The revised quote as plain text. Nothing is lined up with spaces, so it reads well in any font.
 import ./line { Line }
 import ./money { Currency, percent }
-import ./outcome { outcome_of }
+import ./offer { Offer, Row, Standing, look_alike, offer_of, row_of }
 import ./quote { Quote }
 
-// This must never mention a cost, a floor, a margin or an approval.
-pub fn for_customer(quote: Quote) -> Text {
-  currency = quote.currency
+pub fn for_customer(quote: Quote) -> Text { revised_quote(offer_of(quote)) }
+
+// No cost, floor or limit makes any difference to the customer's copy, even to its wording. This is
+// only here to be proved, and nothing calls it.
+pub fn keeps_the_rest_private(a: Quote, b: Quote) -> Bool {
+  proved require look_alike(a, b)
+  claim result
+
+  prove line.total_of(a.lines) == line.total_of(b.lines)
+  prove line.list_total_of(a.lines) == line.list_total_of(b.lines)
+  (first, second) = (offer_of(a), offer_of(b))
+  prove identical(first.rows, second.rows)
+  prove identical(first, second)
+  for_customer(a) == for_customer(b)
+}
+
+fn revised_quote(offer: Offer) -> Text {
   paragraphs([
-    [title("Revised quote", quote)],
-    quote.lines.map(line => priced(line, currency)),
-    totals(quote) + standing(quote, "your"),
-    section("Concessions", conceded(quote).map(line => concession(line, currency))),
+    [title("Revised quote", offer)],
+    offer.rows.map(row => priced(row, offer.currency)),
+    totals(offer) + standing(offer, "your"),
+    section("Concessions", offer.concessions.map(row => concession(row, offer.currency))),
   ])
 }
 
 pub fn for_manager(quote: Quote) -> Text {
-  currency = quote.currency
+  offer = offer_of(quote)
+  conceded = quote.lines.filter(line => line.concession() > 0)
   paragraphs([
-    [title(if quote.needs_approval() { "Approval needed" } else { "No approval needed" }, quote)],
-    totals(quote) + standing(quote, "their"),
+    [title(if quote.needs_approval() { "Approval needed" } else { "No approval needed" }, offer)],
+    totals(offer) + standing(offer, "their"),
     limits(quote),
-    section(
-      "Concessions",
-      conceded(quote).map(line => concession(line, currency) + backing(line, currency)),
-    ),
+    section("Concessions", conceded.map(line => backed_concession(line, offer.currency))),
   ])
 }
 
@@ -36,46 +48,42 @@ fn section(heading: Text, rows: List<Text>) -> List<Text> {
   if rows.is_empty() { [] } else { [heading] + rows }
 }
 
-fn title(subject: Str, quote: Quote) -> Text {
-  if quote.customer.is_blank() { subject } else { "{subject} for {quote.customer}" }
+fn title(subject: Str, offer: Offer) -> Text {
+  if offer.customer.is_blank() { subject } else { "{subject} for {offer.customer}" }
 }
 
-fn priced(line: Line, currency: Currency) -> Text {
-  units = "{line.item.quantity.with_commas()} × {currency.show(line.price)}"
-  "{line.item.name}: {units} = {currency.show(line.amount())}"
+fn priced(row: Row, currency: Currency) -> Text {
+  units = "{row.quantity.with_commas()} × {currency.show(row.price)}"
+  "{row.name}: {units} = {currency.show(row.amount)}"
 }
 
-fn totals(quote: Quote) -> List<Text> {
-  deal = quote.deal()
-  total = "Total: {quote.currency.show(deal.total)}"
-  if deal.concession() == 0 { return [total] }
-  [
-    total,
-    "That’s {quote.currency.show(deal.concession())} off the original {quote.currency.show(deal.list)}.",
-  ]
+fn totals(offer: Offer) -> List<Text> {
+  currency = offer.currency
+  total = "Total: {currency.show(offer.total)}"
+  if offer.saving == 0 { return [total] }
+  [total, "That’s {currency.show(offer.saving)} off the original {currency.show(offer.list)}."]
 }
 
-fn standing(quote: Quote, whose: Str) -> List<Text> {
-  target = quote.target else return []
-  figure = "{whose} figure of {quote.currency.show(target)}"
-  match outcome_of(quote) {
-    :no_number => []
-    :exact => ["It meets {figure}."]
-    :under(by) | :already_under(by) => ["It’s {quote.currency.show(by)} under {figure}."]
-    :short(gap, _) => ["It’s still {quote.currency.show(gap)} over {figure}."]
+fn standing(offer: Offer, whose: Str) -> List<Text> {
+  Standing { target, gap } = offer.standing else return []
+  figure = "{whose} figure of {offer.currency.show(target)}"
+  if gap > 0 {
+    return ["It’s still {offer.currency.show(gap)} over {figure}."]
   }
+
+  if gap < 0 { return ["It’s {offer.currency.show(-gap)} under {figure}."] }
+  ["It meets {figure}."]
 }
 
-fn conceded(quote: Quote) -> List<Line> { quote.lines.filter(line => line.concession() > 0) }
-
-fn concession(line: Line, currency: Currency) -> Text {
-  prices = "{currency.show(line.item.list)} → {currency.show(line.price)}"
-  per_unit = if line.item.quantity > 1 { " each" } else { "" }
-  "• {line.item.name}: {prices}{per_unit}, saving {currency.show(line.concession())}"
+fn concession(row: Row, currency: Currency) -> Text {
+  prices = "{currency.show(row.list)} → {currency.show(row.price)}"
+  per_unit = if row.quantity > 1 { " each" } else { "" }
+  "• {row.name}: {prices}{per_unit}, saving {currency.show(row.saving)}"
 }
 
-fn backing(line: Line, currency: Currency) -> Text {
-  " (floor {currency.show(line.item.floor)}, cost {currency.show(line.item.cost)})"
+fn backed_concession(line: Line, currency: Currency) -> Text {
+  backing = "floor {currency.show(line.item.floor)}, cost {currency.show(line.item.cost)}"
+  "{concession(row_of(line), currency)} ({backing})"
 }
 
 fn limits(quote: Quote) -> List<Text> {

@@ -97,6 +97,21 @@ test "the longest quote comes in pages, under the total of them all" {
   expect tab.count(css(".name")) == 25 and tab.is_visible(css(".lines nav"))
 }
 
+// A JavaScript number would lose cents here, and the rules' own tests don't run as JavaScript.
+test "the page keeps every cent of a huge total" {
+  set_time_limit(120s)
+  tab = open_tab("/")
+  tab.click("New quote")
+  tab.click("Paste lines")
+  tab.paste("Rows", List.filled_by(11, i => "Ship {i},999999,9999999.99,1,9999998.99").join("\n"))
+  tab.click("Add these lines")
+  expect text_of(tab, ".table-total") == "$109,999,889,890,000.11"
+  enter(tab, "Their number", "0.02")
+  expect text_of(tab, ".verdict h2") == "Still $109,999,878,890,011.09 over their number"
+  tab.click("Copy the revised quote")
+  expect (tab.copied() else "").contains("Total: $109,999,878,890,011.11")
+}
+
 test "random use doesn't break the page" {
   set_time_limit(120s)
   open_tab("/").run_random_steps(80)

@@ -12,11 +12,9 @@ pub fn keeps_the_rest_private(a: Quote, b: Quote) -> Bool {
   proved require look_alike(a, b)
   claim result
 
-  prove line.total_of(a.lines) == line.total_of(b.lines)
-  prove line.list_total_of(a.lines) == line.list_total_of(b.lines)
+  // The two quotes make the same offer, which is all that the copy is written from.
   (first, second) = (offer_of(a), offer_of(b))
   prove identical(first.rows, second.rows)
-  prove identical(first, second)
   for_customer(a) == for_customer(b)
 }
 

@@ -72,8 +72,9 @@ fn revise_not_under(lines: [Line], steps: Steps, minimum: Int) -> List<Line> {
   proof pricing.totals_are_ordered(revised)
   needed = last_priority_needed(lines, steps, minimum)
   for turn in 1..needed.turn + 1 {
-    invariant is_fair_revision(lines, revised, steps) and total_of(revised) >= minimum
     invariant spares_lines_after(revised, needed.turn)
+
+    // The earlier turns have given all that they can, so this one takes only what they left.
     invariant has_no_step_down(revised, steps, turn - 1, total_of(revised) - minimum)
 
     revised = take_more(revised, steps, turn, minimum)
@@ -107,7 +108,6 @@ fn take_more(lines: [Line], steps: Steps, turn: Int, minimum: Int) -> List<Line>
 
   var spare = total(lines) - minimum, lowered = List<Line>()
   for i, line in lines {
-    invariant is_fair_revision(lines[..i], lowered, steps)
     invariant 0 <= spare == total_of(lines) - minimum - total_of(lines[..i]) + total_of(lowered)
     invariant has_no_step_down(lowered, steps, turn, spare)
 

@@ -27,32 +27,60 @@ These are proved for every quote, of any call that returns.
 
 - **No price is under its floor,** or over its list price. That's part of a line's type, so wherever
   the compiler can't prove it, as for a saved quote, it's checked as the page runs.
-- **A locked line never moves.** No change to the quote alters its price until it's unlocked, and a
-  change that's refused alters nothing. Undo and New quote replace the whole quote, locks and all.
+- **A locked line never moves.** Locking a line, or typing its price, leaves it locked at that
+  price. It then keeps that price and its id until it's unlocked or removed.
+- **A change does what it says,** and alters nothing else but unlocked prices. It's refused exactly
+  when its line is gone, it would make over 200 lines, it types over a locked price, or it would
+  leave a typed or locked price outside the floor and the list price. Then it alters nothing.
 - **The total is exactly the quantities times the unit prices,** in whole cents.
 - **The gap is exactly the total minus their number,** and is reported whenever there is one.
-- A number that's typed or dragged to is met or undercut, if the floors and locks allow. Otherwise
-  the total is the lowest that they allow.
-- In meeting it, each unlocked price is its list price, its floor or a multiple of its step. No line
-  gives a whole step more than it has to, or gives anything if the earlier priorities are enough.
-- A total needs approval exactly when it's under the approval threshold, and a total that's under
-  the quote's cost always does.
+- **The number that you aim at is met or undercut,** if the floors and locks allow. Otherwise the
+  total is the lowest that they allow. That holds after a typed number, a drag, an unlock, a typed
+  price, a new priority or step size, and a line that's added, edited or removed. After each of those:
+  - Every unlocked price is its list price, its floor or a multiple of its step, a round amount.
+  - No line gives a whole step more than it has to, or anything if the earlier priorities are enough.
+  - Unlocked prices are at list if that meets the number, if there's none, or if you chose Back to list.
+- **A lock, a name or a currency moves no price,** so a number that was met stays met. Nor do your
+  approval limits, unless you're stopping short of approval.
+- **A quote needs approval exactly when its discount or margin is past your limit,** going by its own
+  lines' list prices and costs. That's just when its total is under the approval threshold, and a
+  total that's under the quote's cost always is.
+- **Stop short of approval needs none,** unless the highest prices would too. It meets their number,
+  or else no unlocked line whose priority is needed could give another whole step without approval.
+  It keeps to tidy prices and the priorities, and gives no whole step more than their number needs.
+  That holds after each of the changes above, and after a change of limits.
+- **The figures for the customer's copy multiply and add up.** Each line that's under its list price
+  is among the concessions, and those add up to all that's taken off.
+- **The customer's copy has no costs or floors.** Its text depends only on the names, quantities,
+  list and revised prices, currency and their number. A revised price may itself be at its floor.
+
+The proofs stop here.
+
+- They're about one change at a time. Undo, Redo, New quote, the sample and another tab replace the
+  whole quote, locks and all. A saved quote's prices are checked against their floors and list
+  prices as it loads, but not against its number.
+- A lock doesn't revise the quote, so it keeps the spread that was worked out before it.
+- "No whole step" is about one line at a time. Trading steps among several might come closer.
 
 These are only tested.
 
-- That the page and the copied texts show those figures, and that the customer's copy has no costs
-  or floors. Page tests read them back, and measure the track and the bars.
+- That the page shows those figures, sends the change that each control names, and copies the text
+  that was chosen. Page tests read them back, and measure the track and the bars.
+- Writing the figures into the three copied texts, the percentages, and which concessions the
+  manager's note lists. Tests read each text back on generated quotes.
 - Reading and writing amounts and spreadsheet rows, and turning the handle's place into an amount.
-- Adding up the list prices and the costs that approval is judged by, and so that Stop short of
-  approval needs none, unless the highest prices would too.
-- That the steps are round amounts, that the spread is even, and that it lands exactly on a number.
+- That the spread is even, and that it lands exactly on a number.
 - Saving, Undo, and two tabs at once.
 
 ## Choices that the brief left open
 
 - **Approval** is needed for a discount over 10% or a margin under 25%, on the whole quote. You can
   change both. A line may have a floor under its cost. It's marked when its price goes there, but
-  that alone needs no approval.
+  that alone needs no approval. It's judged to the cent, so a discount of 10.04% needs approval
+  though it's shown as 10.0%.
+- **Stop short of approval** ends at your limit or over it. If a large line's next step would pass
+  the limit, smaller lines take the room that's left, earlier priorities first. A priority that isn't
+  needed stays at list, even if that leaves room unused.
 - **A step** is a round amount of at most 0.1% (Fine), 1% (Tidy) or 4% (Round) of the list price,
   and at least a cent.
 - **Lines of one priority** give up the same percentage. A short search then trades steps between
@@ -66,7 +94,8 @@ These are only tested.
 
 ## The code
 
-site/src/rules has the rules, with no state or views. Start at quote.stet and revise.stet.
+site/src/rules has the rules, with no state or views. Start at quote.stet and revise.stet, which are
+proved against effects.stet and pricing.stet. offer.stet has what the customer may know.
 site/src/desk.stet holds the open quote and its history, and site/src/views draws it.
 
 The page uses Stet's look, data table, dialogs, tabs, toasts, tooltips, shortcuts, icons and undo. It

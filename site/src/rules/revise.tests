@@ -81,3 +81,15 @@ test "the room that's left over a minimum is taken from the earlier priority fir
   revised = revise_within(lines, :tidy, 0, 50_070_00)
   expect revised.map(line => line.price) == [70_00, 100_00, 0]
 }
+
+test "what a large line's step gives away goes back to a Next line before a First one" {
+  lines = [line_of(1, 100_00, 0, priority: :first), line_of(1, 500_00, 0), line_of(500, 100_00, 0)]
+  expect prices(lines, 45_530_00) == [30_00, 500_00, 90_00]
+}
+
+test "small lines share what a large line's step leaves over, in either direction" {
+  lines = List.filled(4, line_of(1, 1_000_00, 600_00)) + [line_of(100, 1_000_00, 800_00)]
+  expect prices(lines, 93_840_00) == [960_00, 960_00, 960_00, 960_00, 900_00]
+  expect revise_within(lines, :tidy, 0, 94_200_00).map(line => line.price)
+    == [800_00, 800_00, 800_00, 800_00, 910_00]
+}

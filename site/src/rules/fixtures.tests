@@ -1,3 +1,4 @@
+import random
 import ./approval { Policy }
 import ./line { Item, Line, Priority, Quantity }
 import ./money { Currency, Price }
@@ -28,6 +29,22 @@ pub fn Sketch.line(self, id: Int) -> Line {
 
 pub fn lines_of(sketches: [Sketch]) -> List<Line> {
   List.filled_by(sketches.size, i => sketches[i].line(i))
+}
+
+// Unlocked lines at everyday prices, with single units beside hundreds, so that one line's step can
+// be worth more than all of another's room. The number that comes with them is within their reach.
+pub fn mixed_lines(seed: u64) -> (List<Line>, Int) {
+  var rng = random.new(seed), lines = List<Line>()
+  for _ in 0..2 + rng.below(6) {
+    quantity = [1, 1, 1, 2, 5, 24, 100, 500][rng.below(8)]
+    dollars = 10 + rng.below(2000)
+    priority = Priority.all[rng.below(3)]
+    drawn = line_of(quantity, dollars * 100, dollars * (50 + rng.below(45)), priority: priority)
+    lines.append(List.filled(1 + rng.below(2), drawn))
+  }
+
+  (high, low) = (line.highest_total(lines), line.lowest_total(lines))
+  (lines, low + rng.below(high - low))
 }
 
 // A generated quote. Its costs are a share of list, and its number is a share of the way from list

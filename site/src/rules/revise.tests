@@ -1,4 +1,4 @@
-import ./fixtures { Sketch, line_of, lines_of }
+import ./fixtures { Sketch, line_of, lines_of, mixed_lines }
 import ./line { lowest_total }
 
 fn prices(lines: [Line], target: Int) -> List<Int> {
@@ -92,4 +92,43 @@ test "small lines share what a large line's step leaves over, in either directio
   expect prices(lines, 93_840_00) == [960_00, 960_00, 960_00, 960_00, 900_00]
   expect revise_within(lines, :tidy, 0, 94_200_00).map(line => line.price)
     == [800_00, 800_00, 800_00, 800_00, 910_00]
+}
+
+// The prices for a number, and those that stop short at it.
+fn both_revisions(seed: u64, steps: Steps) -> List<List<Line>> {
+  (lines, number) = mixed_lines(seed)
+  [revise(lines, steps, number), revise_within(lines, steps, 0, number)]
+}
+
+fn step_of(line: Line, steps: Steps) -> Int { steps.size_for(line.item.list) }
+
+// How far a unit price may stray so that the total lands on a number.
+fn stray_of(line: Line, steps: Steps) -> Int { max(step_of(line, steps), line.item.list * 3 / 100) }
+
+test "no line gives what one of an earlier priority could give in its place" (
+  seed: u64,
+  steps: Steps,
+) {
+  for revised in both_revisions(seed, steps) {
+    for early in revised {
+      unused = early.item.quantity * (early.price - early.item.floor - stray_of(early, steps))
+      for late in revised.filter(line => line.item.priority.turn > early.item.priority.turn) {
+        both_steps = [early, late].sum(line => line.item.quantity * step_of(line, steps))
+        expect min(unused, late.concession()) < both_steps
+      }
+    }
+  }
+}
+
+test "lines that are alike get nearly the same price, wherever they stand" (
+  seed: u64,
+  steps: Steps,
+) {
+  for revised in both_revisions(seed, steps) {
+    for line in revised {
+      for twin in revised.filter(other => other.item == line.item) {
+        expect line.price - twin.price <= 2 * stray_of(line, steps)
+      }
+    }
+  }
 }

@@ -106,17 +106,34 @@ fn take_more(lines: [Line], steps: Steps, turn: Int, minimum: Int) -> List<Line>
   claim has_no_step_down(result, steps, turn, total_of(result) - minimum)
   claim every i, line in lines { line.item.priority.turn <= turn or result[i] == line }
 
+  // Going a percent at a time shares the room evenly, whatever order the lines are in.
+  var lowered: List<Line> = lines
+  for percent in 1..100 {
+    if total(lowered) == minimum { break }
+    lowered = lower_toward(lowered, steps, turn, percent, minimum)
+  }
+
+  lower_toward(lowered, steps, turn, 100, minimum)
+}
+
+// Lowers the lines up to this turn toward `percent` off, as far as `minimum` allows.
+fn lower_toward(lines: [Line], steps: Steps, turn: Int, percent: Int, minimum: Int) -> List<Line> {
+  proved require total_of(lines) >= minimum and has_tidy_prices(lines, steps)
+  claim is_fair_revision(lines, result, steps) and total_of(result) >= minimum
+  claim if percent == 100 {
+    has_no_step_down(result, steps, turn, total_of(result) - minimum)
+  }
+
+  claim every i, line in lines { line.item.priority.turn <= turn or result[i] == line }
+
   var spare = total(lines) - minimum, lowered = List<Line>()
   for i, line in lines {
     invariant 0 <= spare == total_of(lines) - minimum - total_of(lines[..i]) + total_of(lowered)
-    invariant has_no_step_down(lowered, steps, turn, spare)
+    invariant if percent == 100 { has_no_step_down(lowered, steps, turn, spare) }
 
-    lower = if line.item.priority.turn > turn {
-      line
-    } else {
-      steps.move(line, line.price - spare / line.item.quantity)
-    }
-
+    least = line.price - spare / line.item.quantity
+    wanted = if percent == 100 { least } else { price_at(line, percent).clamp(least, line.price) }
+    lower = if line.item.priority.turn > turn { line } else { steps.move(line, wanted) }
     spare -= line.amount() - lower.amount()
     lowered.push(lower)
   }
@@ -124,20 +141,27 @@ fn take_more(lines: [Line], steps: Steps, turn: Int, minimum: Int) -> List<Line>
   lowered
 }
 
-// Returns the position of the line whose next step up adds the least to the total.
+fn price_at(line: Line, percent_off: Int) -> Int { line.item.list * (100 - percent_off) / 100 }
+
+// Returns the position of the line whose next step up adds the least to the total. A tie goes to
+// the lower price, which keeps lines that are alike together.
 fn smallest_step_up(lines: [Line], steps: Steps) -> Int? {
   claim if result is none {
     every line in lines { line.price == line.highest() }
   }
 
-  var found: Int? = none, least = 0
+  var found: Int? = none, least = (0, 0)
   for i, line in lines {
     if line.price == line.highest() { continue }
-    rise = steps.move(line, line.price + 1).amount() - line.amount()
+    rise = (next_rise(line, steps), Int(line.price))
     if found is none or rise < least { (found, least) = (i, rise) }
   }
 
   found
+}
+
+fn next_rise(line: Line, steps: Steps) -> Int {
+  steps.move(line, line.price + 1).amount() - line.amount()
 }
 
 // Takes `share` off the lines that have this priority. Those that come before them go to their
@@ -198,11 +222,36 @@ fn land(lines: [Line], steps: Steps, priority: Priority, target: Int) -> List<Li
   if total(landed) <= target { landed } else { lines }
 }
 
-// Raises any price that can go up a step and still meet the target.
+// Raises any price that can go up a step and still meet the target. The later priorities come
+// first, and going a percent at a time shares each one's rise evenly.
 fn give_back(lines: [Line], steps: Steps, target: Int) -> List<Line> {
-  proved require total_of(lines) <= target
-  proved require every line in lines { line.is_locked or is_tidy(line, steps) }
+  proved require total_of(lines) <= target and has_tidy_prices(lines, steps)
   claim has_no_step_within(result, steps, target - total_of(result))
+  claim is_fair_revision(lines, result, steps) and total_of(result) <= target
+  claim every i in 0..lines.size { result[i].price >= lines[i].price }
+  claim total_of(result) >= total_of(lines)
+
+  var raised: List<Line> = lines
+  for priority in Priority.all.reversed() {
+    for percent in reverse 0..100 {
+      if not can_rise(raised, steps, priority, target) { break }
+      raised = raise_toward(raised, steps, priority.turn, percent, target)
+    }
+  }
+
+  raise_toward(raised, steps, Priority.first.turn, 0, target)
+}
+
+fn can_rise(lines: [Line], steps: Steps, priority: Priority, target: Int) -> Bool {
+  spare = target - total(lines)
+  lines.any(line => line.item.priority == priority and 0 < next_rise(line, steps) <= spare)
+}
+
+// Raises the lines from this turn on toward `percent` off, as far as the target allows.
+fn raise_toward(lines: [Line], steps: Steps, turn: Int, percent: Int, target: Int) -> List<Line> {
+  proved require total_of(lines) <= target and has_tidy_prices(lines, steps)
+  spec is_free = turn == 1 and percent == 0
+  claim if is_free { has_no_step_within(result, steps, target - total_of(result)) }
   claim is_fair_revision(lines, result, steps) and total_of(result) <= target
   claim every i in 0..lines.size { result[i].price >= lines[i].price }
   claim total_of(result) >= total_of(lines)
@@ -211,9 +260,11 @@ fn give_back(lines: [Line], steps: Steps, target: Int) -> List<Line> {
   for i, line in lines {
     invariant is_fair_revision(lines[..i], raised, steps)
     invariant 0 <= spare == target - total_of(lines) + total_of(lines[..i]) - total_of(raised)
-    invariant has_no_step_within(raised, steps, spare)
+    invariant if is_free { has_no_step_within(raised, steps, spare) }
 
-    higher = steps.move_within(line, line.price + spare / line.item.quantity)
+    most = line.price + spare / line.item.quantity
+    limit = if percent == 0 { most } else { price_at(line, percent).clamp(line.price, most) }
+    higher = if line.item.priority.turn < turn { line } else { steps.move_within(line, limit) }
     spare -= higher.amount() - line.amount()
     raised.push(higher)
   }

@@ -127,7 +127,8 @@ test "lines that are alike get nearly the same price, wherever they stand" (
   for revised in both_revisions(seed, steps) {
     for line in revised {
       for twin in revised.filter(other => other.item == line.item) {
-        expect line.price - twin.price <= 2 * stray_of(line, steps)
+        // They may stray in opposite directions, and then one may step up to clear the number.
+        expect line.price - twin.price <= 2 * stray_of(line, steps) + step_of(line, steps)
       }
     }
   }

@@ -146,3 +146,11 @@ test "locking a line changes no price" (sketches: List<Sketch>, percent_off: u8)
   quote.apply(:lock(chair))
   expect prices(quote) == before
 }
+
+test "a large line doesn't give a step that a small one could give for less" {
+  var quote = bulk_quote_stopped_short(65_000_00, :next)
+  quote.apply(:set_aim(:their_number))
+  expect prices(quote) == [625_00, 2_500_00] and not quote.needs_approval()
+  quote.apply(:set_target(67_750_00))
+  expect prices(quote) == [649_00, 2_800_00]
+}

@@ -59,11 +59,33 @@ pub spec fn gives_no_more_than_needed(lines: [Line], steps: Steps, target: Int) 
     and if highest_total_of(lines) <= target { is_at_list(lines) }
 }
 
+pub spec fn last_turn_needed(lines: [Line], target: Int) -> Int {
+  if total_through(lines, 1) <= target { return 1 }
+  if total_through(lines, 2) <= target { 2 } else { 3 }
+}
+
+// What the lines up to this turn could still give, of those whose step is worth `spare` or less.
+pub spec fn small_room_of(lines: [Line], steps: Steps, turn: Int, spare: Int) -> Int {
+  lines.sum(line => {
+    is_small = line.item.quantity * steps.size_for(line.item.list) <= spare
+    is_asked = not line.is_locked and line.item.priority.turn <= turn
+    if is_small and is_asked { line.item.quantity * (line.price - line.item.floor) } else { 0 }
+  })
+}
+
+// No line could take back a step, even if the small lines gave all that they can to make up for it.
+pub spec fn has_no_step_to_trade(lines: [Line], steps: Steps, target: Int) -> Bool {
+  spare = target - total_of(lines)
+  room = small_room_of(lines, steps, last_turn_needed(lines, target), spare)
+  has_no_step_within(lines, steps, spare + room)
+}
+
 // All that a revision promises, said of the revised lines alone.
 pub spec fn is_priced_for(lines: [Line], steps: Steps, target: Int) -> Bool {
   meets(lines, target)
     and has_tidy_prices(lines, steps)
     and gives_no_more_than_needed(lines, steps, target)
+    and has_no_step_to_trade(lines, steps, target)
 }
 
 // Whether one step down would take more than `spare` on every line up to this turn that could fall.

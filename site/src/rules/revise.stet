@@ -3,7 +3,7 @@ import ./landing
 import ./line { Line, Priority, highest_total, highest_total_of, lowest_total_of, total, total_of }
 import ./pricing {
   has_no_step_down, has_no_step_within, has_tidy_prices, is_at_list, is_down_to, is_fair_revision,
-  is_priced_for, is_priced_within, keeps_priorities, spares_lines_after, total_through,
+  is_priced_for, is_priced_within, keeps_priorities, small_room_of, spares_lines_after, total_through,
 }
 import ./steps { Steps, is_tidy }
 
@@ -34,7 +34,8 @@ pub fn revise(lines: [Line], steps: Steps, target: Int) -> List<Line> {
   if total(deepest) > target { return deepest }
 
   even = spread(lines, steps, priority, target)
-  give_back(land(even, steps, priority, target), steps, target)
+  near = give_back(land(even, steps, priority, target), steps, target)
+  trade(near, steps, priority.turn, target)
 }
 
 // Comes as near to the target as it can without going under `minimum`.
@@ -65,22 +66,96 @@ fn revise_not_under(lines: [Line], steps: Steps, minimum: Int) -> List<Line> {
   claim keeps_priorities(result, minimum)
   claim if highest_total_of(lines) <= minimum { is_at_list(result) }
 
-  var revised = step_up_to(revise(lines, steps, minimum), steps, minimum)
+  revised = step_up_to(revise(lines, steps, minimum), steps, minimum)
   if total(revised) <= minimum { return revised }
 
   // A step up on a large line can leave room that smaller lines are able to use.
   proof pricing.totals_are_ordered(revised)
-  needed = last_priority_needed(lines, steps, minimum)
-  for turn in 1..needed.turn + 1 {
-    invariant spares_lines_after(revised, needed.turn)
+  take_in_turn(revised, steps, last_priority_needed(lines, steps, minimum).turn, minimum)
+}
 
-    // The earlier turns have given all that they can, so this one takes only what they left.
-    invariant has_no_step_down(revised, steps, turn - 1, total_of(revised) - minimum)
+// Takes back a large line's step for as long as the small lines can make up for it. Each round ends
+// less than a small line's step under the target, so fewer lines count as small in the next.
+fn trade(lines: [Line], steps: Steps, turn: Int, target: Int) -> List<Line> {
+  proved require total_through(lines, turn) <= target < highest_total_of(lines)
+  proved require total_of(lines) <= target and has_tidy_prices(lines, steps)
+  proved require spares_lines_after(lines, turn)
+  spec spare = target - total_of(result)
+  claim is_fair_revision(lines, result, steps) and spares_lines_after(result, turn) and spare >= 0
+  claim has_no_step_within(result, steps, spare + small_room_of(result, steps, turn, spare))
 
-    revised = take_more(revised, steps, turn, minimum)
+  var traded: List<Line> = lines
+  while can_trade(traded, steps, turn, target - total(traded)) {
+    over = take_in_turn(step_up_to(traded, steps, target), steps, turn, target)
+    traded = give_back(step_down_to(over, steps, turn, target), steps, target)
   }
 
-  revised
+  traded
+}
+
+fn can_trade(lines: [Line], steps: Steps, turn: Int, spare: Int) -> Bool {
+  claim result == not has_no_step_within(lines, steps, spare + small_room_of(lines, steps, turn, spare))
+
+  room = lines.sum(line => {
+    is_asked = line.item.priority.turn <= turn and step_worth(line, steps) <= spare
+    if is_asked { line.item.quantity * (line.price - line.lowest()) } else { 0 }
+  })
+
+  lines.any(line => line.price < line.highest() and step_worth(line, steps) <= spare + room)
+}
+
+fn step_worth(line: Line, steps: Steps) -> Int { line.item.quantity * steps.size_for(line.item.list) }
+
+// Lowers the lines up to this turn, those with the smallest steps first, until the target is met.
+fn step_down_to(lines: [Line], steps: Steps, turn: Int, target: Int) -> List<Line> {
+  proved require has_tidy_prices(lines, steps) and spares_lines_after(lines, turn)
+  claim is_fair_revision(lines, result, steps) and spares_lines_after(result, turn)
+  claim total_of(result) <= target or total_of(result) == total_through(result, turn)
+
+  var lowered: List<Line> = lines
+  while total(lowered) > target {
+    at = smallest_step_down(lowered, steps, turn) else break
+    lowered[at] = steps.move_within(lowered[at], lowered[at].price - 1)
+  }
+
+  lowered
+}
+
+fn smallest_step_down(lines: [Line], steps: Steps, turn: Int) -> Int? {
+  claim match result {
+    none => every line in lines { line.item.priority.turn > turn or line.price == line.lowest() }
+    some(at) => 0 <= at < lines.size and lines[at].item.priority.turn <= turn
+  }
+
+  var found: Int? = none, least = 0
+  for i, line in lines {
+    if line.item.priority.turn > turn or line.price == line.lowest() { continue }
+    worth = step_worth(line, steps)
+    if found is none or worth < least { (found, least) = (i, worth) }
+  }
+
+  found
+}
+
+// Takes the room that's left over `minimum` from each priority in turn.
+fn take_in_turn(lines: [Line], steps: Steps, last_turn: Int, minimum: Int) -> List<Line> {
+  proved require total_of(lines) >= minimum and has_tidy_prices(lines, steps)
+  proved require spares_lines_after(lines, last_turn)
+  claim is_fair_revision(lines, result, steps) and spares_lines_after(result, last_turn)
+  claim total_of(result) >= minimum
+  claim has_no_step_down(result, steps, last_turn, total_of(result) - minimum)
+
+  var lowered: List<Line> = lines
+  for turn in 1..last_turn + 1 {
+    invariant spares_lines_after(lowered, last_turn)
+
+    // The earlier turns have given all that they can, so this one takes only what they left.
+    invariant has_no_step_down(lowered, steps, turn - 1, total_of(lowered) - minimum)
+
+    lowered = take_more(lowered, steps, turn, minimum)
+  }
+
+  lowered
 }
 
 // Takes the smallest steps up, until the total is `minimum` or more.

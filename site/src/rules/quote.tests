@@ -1,4 +1,5 @@
 import ./fixtures { Sketch, item_of, lines_of, small_quote }
+import ./sample { sample_quote }
 
 const chair = 0
 const delivery = 1
@@ -153,4 +154,13 @@ test "a large line doesn't give a step that a small one could give for less" {
   expect prices(quote) == [625_00, 2_500_00] and not quote.needs_approval()
   quote.apply(:set_target(67_750_00))
   expect prices(quote) == [649_00, 2_800_00]
+}
+
+test "correcting a line's name after a lock moves no price" {
+  var quote = sample_quote()
+  quote.apply(:set_target(77_000_00))
+  quote.apply(:lock(5))
+  before = prices(quote)
+  quote.apply(:replace(2, Item { ..quote.lines[2].item, name: "Phone booth" }))
+  expect prices(quote) == before
 }

@@ -3,7 +3,8 @@ import ./landing
 import ./line { Line, Priority, highest_total, highest_total_of, lowest_total_of, total, total_of }
 import ./pricing {
   has_no_step_down, has_no_step_within, has_tidy_prices, is_at_list, is_down_to, is_fair_revision,
-  is_priced_for, is_priced_within, keeps_priorities, small_room_of, spares_lines_after, total_through,
+  is_priced_for, is_priced_within, keeps_priorities, small_room_of, spares_lines_after,
+  total_through,
 }
 import ./steps { Steps, is_tidy }
 
@@ -94,7 +95,8 @@ fn trade(lines: [Line], steps: Steps, turn: Int, target: Int) -> List<Line> {
 }
 
 fn can_trade(lines: [Line], steps: Steps, turn: Int, spare: Int) -> Bool {
-  claim result == not has_no_step_within(lines, steps, spare + small_room_of(lines, steps, turn, spare))
+  claim result
+    == not has_no_step_within(lines, steps, spare + small_room_of(lines, steps, turn, spare))
 
   room = lines.sum(line => {
     is_asked = line.item.priority.turn <= turn and step_worth(line, steps) <= spare
@@ -104,7 +106,9 @@ fn can_trade(lines: [Line], steps: Steps, turn: Int, spare: Int) -> Bool {
   lines.any(line => line.price < line.highest() and step_worth(line, steps) <= spare + room)
 }
 
-fn step_worth(line: Line, steps: Steps) -> Int { line.item.quantity * steps.size_for(line.item.list) }
+fn step_worth(line: Line, steps: Steps) -> Int {
+  line.item.quantity * steps.size_for(line.item.list)
+}
 
 // Lowers the lines up to this turn, those with the smallest steps first, until the target is met.
 fn step_down_to(lines: [Line], steps: Steps, turn: Int, target: Int) -> List<Line> {
@@ -123,7 +127,9 @@ fn step_down_to(lines: [Line], steps: Steps, turn: Int, target: Int) -> List<Lin
 
 fn smallest_step_down(lines: [Line], steps: Steps, turn: Int) -> Int? {
   claim match result {
-    none => every line in lines { line.item.priority.turn > turn or line.price == line.lowest() }
+    none => every line in lines {
+      line.item.priority.turn > turn or line.price == line.lowest()
+    }
     some(at) => 0 <= at < lines.size and lines[at].item.priority.turn <= turn
   }
 

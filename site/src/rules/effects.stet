@@ -19,14 +19,27 @@ pub spec fn is_refused(lines: [Line], change: Change) -> Bool {
   }
 }
 
-pub spec fn moves_prices(change: Change, aim: Aim) -> Bool {
+// Prices move when she names an aim, or alters something that they're worked out from.
+pub spec fn moves_prices(before: Quote, change: Change) -> Bool {
   match change {
-    :set_target(_) | :set_aim(_) | :set_steps(_) => true
-    :add(_) | :replace(_, _) | :remove(_) => true
-    :set_priority(_, _) | :lock_at(_, _) | :unlock(_) => true
-    :set_policy(_) => aim == :own_limit
+    :set_target(_) | :set_aim(_) | :add(_) | :remove(_) | :set_priority(_, _) | :unlock(_) => true
+    :set_steps(steps) => steps != before.steps
+    :set_policy(_) => before.aim == :own_limit
+    :replace(id, item) => any line in before.lines {
+      line.id == id and not are_priced_alike(line.item, item, before.aim)
+    }
+    :lock_at(id, price) => any line in before.lines { line.id == id and line.price != price }
     :set_customer(_) | :set_currency(_) | :lock(_) => false
   }
+}
+
+// A cost matters only to approval.
+spec fn are_priced_alike(a: Item, b: Item, aim: Aim) -> Bool {
+  a.quantity == b.quantity
+    and a.list == b.list
+    and a.floor == b.floor
+    and a.priority == b.priority
+    and (a.cost == b.cost or aim != :own_limit)
 }
 
 pub spec fn has_settings_after(before: Quote, change: Change, after: Quote) -> Bool {

@@ -101,20 +101,20 @@ pub fn Quote.apply(edit self, change: Change) {
   }
 
   // After any change that bears on the prices, they're right for her aim. No other moves a price.
-  claim if succeeds and moves_prices(change, @aim) { @suits_aim(@lines) }
-  claim if not moves_prices(change, @aim) {
+  claim if succeeds and moves_prices(old self, change) { @suits_aim(@lines) }
+  claim if not moves_prices(old self, change) {
     every i, before in old @lines { @lines[i].price == before.price }
   }
 
   // So those others, such as a lock, leave a number met if it was.
-  claim if not moves_prices(change, @aim) {
+  claim if not moves_prices(old self, change) {
     every number: Total {
       if meets(old @lines, number) { meets(@lines, number) }
     }
   }
 
   // Stopping short needs no approval, unless the highest prices would too.
-  claim if succeeds and moves_prices(change, @aim) and @aim == :own_limit {
+  claim if succeeds and moves_prices(old self, change) and @aim == :own_limit {
     @policy.allows(@lines, total_of(@lines)) or not @policy.allows(@lines, highest_total_of(@lines))
   }
 

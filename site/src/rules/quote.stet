@@ -118,6 +118,7 @@ pub fn Quote.apply(edit self, change: Change) {
     @policy.allows(@lines, total_of(@lines)) or not @policy.allows(@lines, highest_total_of(@lines))
   }
 
+  is_repriced = @is_repriced_by(change)
   match change {
     :set_customer(name) => @customer = name
     :set_currency(currency) => @currency = currency
@@ -134,7 +135,7 @@ pub fn Quote.apply(edit self, change: Change) {
     :unlock(id) => @lines[@position_of(id)].is_locked = false
   }
 
-  if @is_repriced_by(change) { @lines = @repriced() }
+  if is_repriced { @lines = @repriced() }
 }
 
 spec fn Quote.suits_aim(self, lines: [Line]) -> Bool {
@@ -150,7 +151,14 @@ spec fn Quote.suits_aim(self, lines: [Line]) -> Bool {
 fn Quote.is_repriced_by(self, change: Change) -> Bool {
   match change {
     :set_customer(_) | :set_currency(_) | :lock(_) => false
+    :set_steps(steps) => steps != @steps
     :set_policy(_) => @aim == :own_limit
+    :lock_at(id, price) => price != @lines[@position_of(id)].price
+    :replace(id, item) => {
+      before = @lines[@position_of(id)].item
+      cost = if @aim == :own_limit { item.cost } else { before.cost }
+      Item { ..item, name: before.name, cost } != before
+    }
     else => true
   }
 }
@@ -183,7 +191,7 @@ fn Quote.add(edit self, items: [Item]) {
 
 fn Quote.replace(edit self, at: Size, item: Item) {
   before = @lines[at]
-  price = if before.is_locked { before.price } else { item.list }
+  price = if before.is_locked { before.price } else { before.price.clamp(item.floor, item.list) }
   if not (item.floor <= price <= item.list) { fail Refusal.locked(price) }
   @lines[at] = Line { ..before, item, price }
 }

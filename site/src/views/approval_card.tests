@@ -43,3 +43,16 @@ test "a quote that needs approval even at list says so" {
   expect text_of(tab, ".total, .verdict p") == "$1,200.00 | Even this total needs approval."
   expect tab.is_visible("Needs approval even at list, $1,200.00")
 }
+
+test "a discount that's just past her limit isn't shown as the limit itself" {
+  tab = open_small_quote([:lock_at(1, 79_52)])
+  expect text_of(tab, ".over strong") == "10.1% discount"
+  tab.click("Manager")
+  expect text_of(tab, ".letter").contains("Discount: 10.1%, over my limit of 10.0%")
+}
+
+test "nor is a margin that's just under hers" {
+  tab = open_small_quote([:set_target(1_100_00)])
+  enter(tab, "Smallest margin without approval", "45.5")
+  expect text_of(tab, ".over strong") == "45.4% margin"
+}

@@ -1,5 +1,5 @@
 // These read the copied texts back as their readers would, without the page's parser or its sums.
-import ./approval { Policy }
+import ./approval { Percent, Policy }
 import ./fixtures { Draft, cents_in }
 
 // Returns the amounts in a row, in cents. The drawn names have no currency symbols in them.
@@ -73,17 +73,19 @@ fn expect_customers_copy(quote: Quote) {
   expect_concessions(parts[3..], quote, false)
 }
 
+fn tenths_in(row: Str) -> Int {
+  row.split(' ').list()[1].replace("%,", "").replace(".", "").replace("−", "-").to_int()
+    else panic("that's no share")
+}
+
 // The row's first percentage has to be within half a tenth of the true share.
 fn expect_share(row: Str, part: Int, whole: Int) {
-  shown = row.split(' ').list()[1]
   if whole == 0 {
-    expect shown == "–,"
+    expect row.split(' ').list()[1] == "–,"
     return
   }
 
-  tenths = shown.replace("%,", "").replace(".", "").replace("−", "-").to_int()
-    else panic("that's no share")
-  expect -whole <= (i128(tenths) * whole - i128(part) * 1000) * 2 <= whole
+  expect -whole <= (i128(tenths_in(row)) * whole - i128(part) * 1000) * 2 <= whole
 }
 
 fn expect_managers_note(quote: Quote) {
@@ -114,6 +116,25 @@ test "the customer's copy multiplies and adds up, and has each concession and an
 
 test "the manager's note has the right verdict, figures and concessions" (draft: Draft) {
   expect_managers_note(draft.quote())
+}
+
+test "the note's percentages bear out its verdicts, however near the limits are" (draft: Draft) {
+  var quote = draft.quote()
+  quote.apply(:set_aim(:their_number))
+  deal = quote.deal()
+  if deal.total == 0 { return }
+
+  for nudge in -1..=1 {
+    most = (deal.concession() * 1000 / deal.list + nudge).clamp(0, 1000)
+    least = (deal.profit() * 1000 / deal.total + nudge).clamp(0, 999)
+    policy = Policy { max_discount: Percent.units(most), min_margin: Percent.units(least) }
+    quote.apply(:set_policy(policy))
+    expect_managers_note(quote)
+
+    [discount, margin] = paragraphs_of(for_manager(quote))[2] else panic("there are two limits")
+    expect discount.contains(" over ") == (tenths_in(discount) > most)
+    expect margin.contains(" under ") == (tenths_in(margin) < least)
+  }
 }
 
 test "the customer's copy has no word of costs, floors or approval" (draft: Draft) {

@@ -1,7 +1,7 @@
 // When a quote needs a manager. That depends on its total alone, so it can be drawn on the slider.
 import json { Json }
 import ./line { Line, cost_total_of, list_total_of }
-import ./money { Total, max_total }
+import ./money { Total, max_total, share }
 
 pub type Percent = Decimal(1)
 pub type DiscountLimit = Percent where 0 <= it <= 100, "Enter a percentage from 0 to 100."
@@ -56,6 +56,28 @@ pub fn Policy.is_margin_too_thin(self, deal: Deal) -> Bool {
   claim result == not @allows_margin(deal.cost, deal.total)
 
   (i128(deal.total) - deal.cost) * whole < i128(deal.total) * @min_margin.units
+}
+
+// The discount to show, in tenths of a percent. One that's past the limit isn't rounded back to it.
+pub fn Policy.shown_discount(self, deal: Deal) -> i128? {
+  claim (result is none) == (deal.list == 0)
+  claim if result is some(tenths) {
+    (tenths <= @max_discount.units) == @allows_discount(deal.list, deal.total)
+  }
+
+  nearest = try share(deal.concession(), deal.list)
+  if @is_discount_too_deep(deal) { max(nearest, i128(@max_discount.units) + 1) } else { nearest }
+}
+
+// The same for the margin.
+pub fn Policy.shown_margin(self, deal: Deal) -> i128? {
+  claim (result is none) == (deal.total == 0)
+  claim if result is some(tenths) {
+    (tenths >= @min_margin.units) == @allows_margin(deal.cost, deal.total)
+  }
+
+  nearest = try share(deal.profit(), deal.total)
+  if @is_margin_too_thin(deal) { min(nearest, i128(@min_margin.units) - 1) } else { nearest }
 }
 
 pub fn Policy.needs_approval(self, deal: Deal) -> Bool {

@@ -89,7 +89,7 @@ fn limits(quote: Quote) -> List<Text> {
   discount = if policy.is_discount_too_deep(deal) { "over" } else { "within" }
   margin = if policy.is_margin_too_thin(deal) { "under" } else { "meeting" }
   [
-    "Discount: {percent(deal.concession(), deal.list)}, {discount} my limit of {policy.max_discount}%",
-    "Margin: {percent(deal.profit(), deal.total)}, {margin} my minimum of {policy.min_margin}%",
+    "Discount: {percent(policy.shown_discount(deal))}, {discount} my limit of {policy.max_discount}%",
+    "Margin: {percent(policy.shown_margin(deal))}, {margin} my minimum of {policy.min_margin}%",
   ]
 }

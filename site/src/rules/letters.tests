@@ -78,11 +78,20 @@ fn tenths_in(row: Str) -> Int {
     else panic("that's no share")
 }
 
-// The row's first percentage has to be within half a tenth of the true share.
-fn expect_share(row: Str, part: Int, whole: Int) {
+// The row's first percentage has to be within half a tenth of the true share. But one that's
+// past a limit, and would be rounded to it, has to be the next tenth beyond.
+fn expect_share(row: Str, part: Int, whole: Int, passed_limit: Int?) {
   if whole == 0 {
     expect row.split(' ').list()[1] == "–,"
     return
+  }
+
+  if passed_limit is some(limit) {
+    beyond = i128(part) * 1000 - i128(limit) * whole
+    if beyond.abs() * 2 <= whole {
+      expect tenths_in(row) == if beyond > 0 { limit + 1 } else { limit - 1 }
+      return
+    }
   }
 
   expect -whole <= (i128(tenths_in(row)) * whole - i128(part) * 1000) * 2 <= whole
@@ -101,9 +110,9 @@ fn expect_managers_note(quote: Quote) {
     == ["{if is_deep or is_thin { "Approval" } else { "No approval" }} needed for Acme"]
   expect_totals(parts[1], quote)
   [discount, margin] = parts[2] else panic("there are two limits")
-  expect_share(discount, list - total, list)
+  expect_share(discount, list - total, list, if is_deep { max_discount.units } else { none })
   expect discount.ends_with("{if is_deep { "over" } else { "within" }} my limit of {max_discount}%")
-  expect_share(margin, total - cost, total)
+  expect_share(margin, total - cost, total, if is_thin { min_margin.units } else { none })
   expect margin.ends_with("{if is_thin { "under" } else { "meeting" }} my minimum of {min_margin}%")
   expect_concessions(parts[3..], quote, true)
 }

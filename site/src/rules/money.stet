@@ -66,10 +66,16 @@ fn without_commas(digits: Str) -> Text? {
   digits.replace(",", "")
 }
 
-// Writes a share to the nearest tenth of a percent, or a dash if it's a share of nothing.
-pub fn percent(part: Int, whole: Int) -> Text {
-  if whole <= 0 { return "–" }
+// Returns a share in the nearest tenths of a percent, or none if it's a share of nothing.
+pub fn share(part: Int, whole: Total) -> i128? {
+  if whole == 0 { return none }
   tenths = (i128(part.abs()) * 2000 + whole) / (i128(whole) * 2)
-  sign = if part < 0 { "−" } else { "" }
-  "{sign}{tenths / 10}.{tenths % 10}%"
+  if part < 0 { -tenths } else { tenths }
+}
+
+// Writes a share as in "12.5%", or a dash for none.
+pub fn percent(tenths: i128?) -> Text {
+  count = tenths else return "–"
+  sign = if count < 0 { "−" } else { "" }
+  "{sign}{count.abs() / 10}.{count.abs() % 10}%"
 }

@@ -24,9 +24,9 @@ test "an amount that would need a guess is refused" {
 }
 
 test "shares are rounded to the nearest tenth of a percent" {
-  expect percent(1, 3) == "33.3%"
-  expect percent(2, 3) == "66.7%"
-  expect percent(-1, 8) == "−12.5%"
-  expect percent(max_total, max_total) == "100.0%"
-  expect percent(5, 0) == "–"
+  expect percent(share(1, 3)) == "33.3%"
+  expect percent(share(2, 3)) == "66.7%"
+  expect percent(share(-1, 8)) == "−12.5%"
+  expect percent(share(max_total, max_total)) == "100.0%"
+  expect percent(share(5, 0)) == "–"
 }

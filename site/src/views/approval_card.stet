@@ -15,7 +15,7 @@ pub view ApprovalCard() {
       if is_needed { "Needs your manager’s approval" } else { "Your call: no approval needed" }
     </h2>
     <div class="measure discount" class.over={policy.is_discount_too_deep(deal)}>
-      <strong>"{percent(deal.concession(), deal.list)} discount"</strong>
+      <strong>"{percent(policy.shown_discount(deal))} discount"</strong>
       <small>"{show(deal.concession())} off list"</small>
       <label>
         if policy.is_discount_too_deep(deal) { "Over your" } else { "At most" }
@@ -29,7 +29,7 @@ pub view ApprovalCard() {
       </label>
     </div>
     <div class="measure margin" class.over={policy.is_margin_too_thin(deal)}>
-      <strong>"{percent(deal.profit(), deal.total)} margin"</strong>
+      <strong>"{percent(policy.shown_margin(deal))} margin"</strong>
       <small>"{show(deal.profit())} after cost"</small>
       <label>
         if policy.is_margin_too_thin(deal) { "Under your" } else { "At least" }

@@ -69,3 +69,10 @@ test "a price's tip names its step, which follows the list price" {
   expect tab.attribute("Unit price of Chair", "data-tip")
     == "Moves in steps of $1.00. Type a price to lock it there."
 }
+
+test "typing the price that's already shown locks it too" {
+  tab = open_small_quote([:set_target(950_00)])
+  enter(tab, "Unit price of Chair", "95.00")
+  enter(tab, "Their number", "900")
+  expect prices(tab) == ["95.00", "0.00"]
+}

@@ -5,7 +5,11 @@ import ../rules/money { Total }
 // It sends none if it's left blank. Text that isn't an amount is turned down, so that the field
 // never goes on showing a figure that the quote doesn't have.
 pub view AmountField(amount: Total?, on.enter: Total?, ...input) {
+  live shown = amount.map(cents => money.grouped(cents)) else ""
+  var is_typing = false
+
   fn enter(text: Str) {
+    @is_typing = false
     if text.is_blank() {
       on.enter(none)
     } else if money.parse(text) is some(cents) {
@@ -15,11 +19,19 @@ pub view AmountField(amount: Total?, on.enter: Total?, ...input) {
     }
   }
 
+  // The browser reports no change if she types just what was there, but she means it all the same.
+  fn enter_if_retyped(text: Str) {
+    if @is_typing and text == @shown { enter(text) }
+  }
+
   <input
     inputmode="decimal"
     autocomplete="off"
-    value={amount.map(cents => money.grouped(cents)) else ""}
+    value={@shown}
+    on.beforeinput={@is_typing = true}
     on.change={enter(value)}
+    on.keydown.enter={enter_if_retyped(value)}
+    on.blur={enter_if_retyped(value)}
     ...
   />
 }

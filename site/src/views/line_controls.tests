@@ -43,6 +43,13 @@ test "typing a price and then pressing its padlock locks that price" {
   expect tab.is_focused("Lock Chair") and prices(tab) == ["100.00", "100.00"]
 }
 
+test "the same goes for the price that's already shown" {
+  tab = open_small_quote([:set_target(950_00)])
+  tab.type("Unit price of Chair", "95.00")
+  if each(true, false) { tab.click("Lock Chair") } else { tab.tap("Lock Chair") }
+  expect tab.attribute("Lock Chair", "aria-pressed") == "true"
+}
+
 test "changing a priority moves the concession" {
   tab = open_small_quote([:set_target(1_150_00)])
   tab.type("When to discount Delivery", "Last")

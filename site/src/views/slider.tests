@@ -73,3 +73,9 @@ test "the buttons take the total where they say" {
   tab.click("Go to their number")
   expect text_of(tab, ".total") == "$900.00"
 }
+
+test "no total is called hers if the locks keep them all under her limit" {
+  tab = open_small_quote([:lock_at(0, 85_00)])
+  expect tab.texts(css(".legend li"))
+    == ["Out of reach under $850.00", "Needs approval up to $1,050.00", "Locks rule out any higher"]
+}

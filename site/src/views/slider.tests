@@ -1,4 +1,5 @@
 import test_tabs { BrowserTab, css }
+import ../rules/fixtures { cents_in }
 import ./helpers { open_small_quote, text_of }
 
 with test_tabs
@@ -78,4 +79,15 @@ test "no total is called hers if the locks keep them all under her limit" {
   tab = open_small_quote([:lock_at(0, 85_00)])
   expect tab.texts(css(".legend li"))
     == ["Out of reach under $850.00", "Needs approval up to $1,050.00", "Locks rule out any higher"]
+}
+
+test "the track's open part is just where the handle can go" {
+  set_time_limit(120s)
+  tab = open_small_quote([each(:lock_at(0, 85_00), :lock_at(0, 95_00), :lock_at(1, 50_00))])
+  hatched = tab.bounding_boxes(css(".zone.beyond"))
+  expect hatched.size == 2
+  for (key, x) in [("home", hatched[0].x + hatched[0].width), ("end", hatched[1].x)] {
+    tab.press_in(handle, key)
+    expect dollars_at(tab, x) * 100.0 == F64(cents_in(text_of(tab, ".total")[1..]))
+  }
 }

@@ -3,6 +3,7 @@
 .track { position: absolute; inset: 40px calc(var(--handle) / 2) auto; height: 20px }
 .zone { position: absolute; inset: 0 auto 0 0; border-radius: 5px 0 0 5px }
 .zone.own { width: 100%; border-radius: 5px }
+.zone.above { right: 0; border-radius: 0 5px 5px 0 }
 .own { background: #4fbf94 }
 .manager { background: var(--caution) }
 .beyond { background: repeating-linear-gradient(135deg, #5b7a73 0 2px, #21453e 2px 6px) }

@@ -1,12 +1,13 @@
 // The slider that drags the total, over a track that shows how far it can go.
 import ../desk { show }
-import ../rules/line { lowest_total }
+import ../rules/line { highest_total, lowest_total }
 import ../rules/quote { Aim }
 import ../rules/scale { Scale, scale_for }
 
 pub view TotalSlider() {
   live ruler = scale_for(desk.open_quote)
   live lowest = lowest_total(desk.open_quote.lines)
+  live highest = highest_total(desk.open_quote.lines)
   live threshold = max(desk.open_quote.approval_threshold(), @lowest)
 
   <div class="slider">
@@ -14,6 +15,9 @@ pub view TotalSlider() {
       <div class="zone own"></div>
       <div class="zone manager" style.width="{@ruler.percent_at(@threshold)}%"></div>
       <div class="zone beyond" style.width="{@ruler.percent_at(@lowest)}%"></div>
+      if @highest < desk.deal.list {
+        <div class="zone beyond above" style.left="{@ruler.percent_at(@highest)}%"></div>
+      }
       if desk.open_quote.target is some(target) { <Flag ruler={@ruler} target={target}/> }
     </div>
     <input
@@ -29,7 +33,7 @@ pub view TotalSlider() {
     />
   </div>
   <div class="under-track">
-    <Legend lowest={@lowest} threshold={@threshold}/>
+    <Legend lowest={@lowest} highest={@highest} threshold={@threshold}/>
     <div class="aims" role="group" aria-label="Move your total">
       <AimButton
         aim={:their_number}
@@ -55,18 +59,22 @@ view Flag(ruler: Scale, target: Int) {
   </span>
 }
 
-view Legend(lowest: Int, threshold: Int) {
+view Legend(lowest: Int, highest: Int, threshold: Int) {
+  reaches_list = highest == desk.deal.list
+
   <ul class="legend">
     if lowest > 0 {
       <li><i class="beyond"></i>"Out of reach under " <b>{show(lowest)}</b></li>
     }
-    if threshold > desk.deal.list {
-      <li><i class="manager"></i>"Needs approval even at list, " <b>{show(desk.deal.list)}</b></li>
+    if threshold > highest {
+      extent = if reaches_list { "even at list," } else { "up to" }
+      <li><i class="manager"></i>"Needs approval {extent} " <b>{show(highest)}</b></li>
     } else {
       if threshold > lowest {
         <li><i class="manager"></i>"Needs approval under " <b>{show(threshold)}</b></li>
       }
-      <li><i class="own"></i>"Your call up to list, " <b>{show(desk.deal.list)}</b></li>
+      extent = if reaches_list { "up to list," } else { "up to" }
+      <li><i class="own"></i>"Your call {extent} " <b>{show(highest)}</b></li>
     }
   </ul>
 }

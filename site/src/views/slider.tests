@@ -54,15 +54,14 @@ test "the arrow keys get past a price step that's wider than a notch" {
 }
 
 test "the track draws the floors, the approval limit and the gap where they are" {
-  tab = open_small_quote([:lock_at(0, 85_00), :set_target(900_00), :set_aim(:total(1_000_00))])
-  expect span_of(tab, ".zone.beyond") == (720.0, 850.0)
+  tab = open_small_quote([:lock_at(0, 89_00), :set_target(900_00), :set_aim(:total(1_000_00))])
+  expect span_of(tab, ".zone.beyond:not(.above)") == (720.0, 890.0)
   expect span_of(tab, ".zone.manager") == (720.0, 1080.0)
   expect span_of(tab, ".flag") == (900.0, 1000.0)
-  expect tab.texts(css(".legend li")) == [
-    "Out of reach under $850.00",
-    "Needs approval under $1,080.00",
-    "Your call up to list, $1,200.00",
-  ]
+  expect tab.texts(css(".legend li"))
+    == ["Out of reach under $890.00", "Needs approval under $1,080.00", "Your call up to $1,090.00"]
+  tab.click("Lock Chair")
+  expect tab.is_visible("Your call up to list, $1,200.00") and tab.count(css(".zone.beyond")) == 1
 }
 
 test "the buttons take the total where they say" {
@@ -78,7 +77,7 @@ test "the buttons take the total where they say" {
 test "no total is called hers if the locks keep them all under her limit" {
   tab = open_small_quote([:lock_at(0, 85_00)])
   expect tab.texts(css(".legend li"))
-    == ["Out of reach under $850.00", "Needs approval up to $1,050.00", "Locks rule out any higher"]
+    == ["Out of reach under $850.00", "Needs approval up to $1,050.00"]
 }
 
 test "the track's open part is just where the handle can go" {

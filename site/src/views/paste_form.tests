@@ -26,3 +26,10 @@ test "too many rows add none" {
   tab.click("Cancel")
   expect text_of(tab, ".table-total") == "$1,200.00"
 }
+
+test "more rows than a quote can hold are turned down before they're added up" {
+  tab = open_small_quote([])
+  tab.click("Paste lines")
+  tab.paste("Rows", "Ship,1000000,10000000,1,1\n".repeat(201))
+  expect text_of(tab, ".reading") == "A quote can have up to 200 lines."
+}

@@ -3,9 +3,15 @@ import csv
 import extra/data_table/clipboard_text
 import ./entry { Entry, Field }
 import ./line { Item, Line, Priority }
-import ./money
+import ./money { Total }
+import ./quote { max_lines }
 
 pub data Unreadable { message: Text }
+
+// No more than a quote can hold, so that they can be added up.
+pub type Items = List<Item> where it.size <= max_lines
+
+pub fn list_total(items: Items) -> Total { items.sum(item => item.quantity * item.list) }
 
 // Each field's column, counted from 0.
 type Columns = Map<Field, Int>
@@ -28,7 +34,7 @@ pub fn write(lines: [Line]) -> Text {
 fn plain(cents: Int) -> Text { money.grouped(cents).replace(",", "") }
 
 // Reads every row or fails, since a quote with a line left out would have the wrong total.
-pub fn read(text: Str) -> List<Item> {
+pub fn read(text: Str) -> Items {
   rows = cells_of(text).filter(row => not row.all(cell => cell.is_blank()))
   first = rows.first() else return []
   has_headings = first.all(cell => money.parse(cell) is none)

@@ -1,10 +1,9 @@
 // The form that adds lines from a spreadsheet's rows.
 import widgets/dialog
 import ../desk { show }
-import ../rules/line { Item }
-import ../rules/sheet
+import ../rules/sheet { Items }
 
-type Reading = items(List<Item>) | problem(Text)
+type Reading = items(Items) | problem(Text)
 
 fn reading_of(text: Str) -> Reading {
   items = sheet.read(text) catch e { return :problem(e.message) }
@@ -64,7 +63,7 @@ fn describe(reading: Reading) -> Text {
     :problem(message) => message
     :items([]) => "No lines yet."
     :items(items) => {
-      at_list = items.sum(item => item.quantity * item.list)
+      at_list = sheet.list_total(items)
       "{items.size.with_noun("line", "lines")}, coming to {show(at_list)} at list."
     }
   }

@@ -56,7 +56,7 @@ pub fn read(text: Str) -> Items {
     items.push(item)
   }
 
-  items
+  Items.of(items) else fail Unreadable { message: "A quote can have up to {max_lines} lines." }
 }
 
 fn cells_of(text: Str) -> List<List<Text>> {

@@ -35,7 +35,7 @@ test "one bad row stops them all, and is named" {
 }
 
 test "lines that are written read back" (sketches: List<Sketch>) {
-  var lines = lines_of(sketches)
+  var lines = lines_of(sketches[..min(sketches.size, max_lines)])
   for i, edit line in lines {
     line.item.name = [`27" screen`, "=1+1", "Nuts, bolts", "100"][i % 4]
   }

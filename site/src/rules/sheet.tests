@@ -55,3 +55,16 @@ test "each row that's written has its revised price, and multiplies out" (draft:
     expect cents_in(cells[8]) == quantity * (list - price)
   }
 }
+
+test "a number's own comma doesn't shift the cells after it" {
+  expect problem("Cable, 1,200, 5, 2, 3").starts_with("Row 1: A number seems to have a comma")
+}
+
+test "a stray quotation mark doesn't make one row part of another's name" {
+  expect problem("Desk\t1\t100\t50\t80\n\"\t2\t90\t40\t70\n\"\t3\t80\t30\t60")
+    .starts_with("Row 2: A quotation mark")
+}
+
+test "a bad row's number counts the blank rows above it" {
+  expect problem("Desk,2,100,50,80\n\n,,,,\nLamp,x,20,10,15").starts_with("Row 4: Quantity")
+}

@@ -68,3 +68,44 @@ test "a stray quotation mark doesn't make one row part of another's name" {
 test "a bad row's number counts the blank rows above it" {
   expect problem("Desk,2,100,50,80\n\n,,,,\nLamp,x,20,10,15").starts_with("Row 4: Quantity")
 }
+
+table Label | text: Str {
+  plain     | "Desk"
+  ditto     | `"`
+  inches    | `Screen 27"`
+}
+
+table Figure | text: Str | value: Int {
+  small      | "2"       | 2
+  medium     | "150"     | 150
+  large      | "1,200"   | 1200
+}
+
+data Written { label: Label, quantity: Figure, list: Figure, cost: Figure, floor: Figure }
+
+test "rows that are written by hand are read as they were meant, or refused" (
+  first: Written,
+  second: Written,
+  has_tabs: Bool,
+) {
+  rows = [first, second]
+  lines = rows.map(row => {
+    cells = [row.label.text, row.quantity.text, row.list.text, row.cost.text, row.floor.text]
+    cells.join(if has_tabs { "\t" } else { ", " })
+  })
+
+  items = read(lines.join("\n")) catch _ {
+    expect rows.any(row => {
+      has_comma = [row.quantity, row.list, row.cost, row.floor].has(:large)
+      row.label != :plain or row.floor.value > row.list.value or (has_comma and not has_tabs)
+    })
+
+    return
+  }
+
+  expect items.size == 2
+  for i, row in rows {
+    expect items[i].quantity == row.quantity.value and items[i].list == row.list.value * 100
+    expect items[i].cost == row.cost.value * 100 and items[i].floor == row.floor.value * 100
+  }
+}

@@ -35,8 +35,9 @@ fn plain(cents: Int) -> Text { money.grouped(cents).replace(",", "") }
 
 // Reads every row or fails, since a quote with a line left out would have the wrong total.
 pub fn read(text: Str) -> Items {
-  rows = cells_of(text).filter(row => not row.all(cell => cell.is_blank()))
-  first = rows.first() else return []
+  rows = cells_of(text)
+  start = rows.find_where(row => not is_blank(row)) else return []
+  first = rows[start]
   has_headings = first.all(cell => money.parse(cell) is none)
   columns = if has_headings {
     columns_under(first)
@@ -48,8 +49,8 @@ pub fn read(text: Str) -> Items {
 
   var items = List<Item>()
   for i, row in rows {
-    if i == 0 and has_headings { continue }
-    item = read_row(row, columns, width) catch e {
+    if is_blank(row) or (i == start and has_headings) { continue }
+    item = read_row(row, columns, width, is_csv(text)) catch e {
       fail Unreadable { message: "Row {i + 1}: {e.message}" }
     }
 
@@ -59,8 +60,12 @@ pub fn read(text: Str) -> Items {
   Items.of(items) else fail Unreadable { message: "A quote can have up to {max_lines} lines." }
 }
 
+fn is_blank(cells: [Text]) -> Bool { cells.all(cell => cell.is_blank()) }
+
+fn is_csv(text: Str) -> Bool { not text.has('\t') }
+
 fn cells_of(text: Str) -> List<List<Text>> {
-  if text.has('\t') { return clipboard_text.read(text) }
+  if not is_csv(text) { return clipboard_text.read(text) }
   csv.rows(text, ',') catch e {
     fail Unreadable { message: "This can’t be read as CSV: {e}" }
   }
@@ -94,10 +99,18 @@ fn columns_under(row: [Text]) -> Columns {
   columns
 }
 
-fn read_row(row: [Text], columns: Columns, width: Size) -> Item {
+fn read_row(row: [Text], columns: Columns, width: Size, has_commas: Bool) -> Item {
   // In CSV, the comma of an amount such as 1,250 would shift each cell after it.
-  if row.size > width and not row[width..].all(cell => cell.is_blank()) {
+  if row.size > width and not is_blank(row[width..]) {
     fail Unreadable { message: "It has more than {width} cells." }
+  }
+
+  if has_commas and has_split_number(row) {
+    fail Unreadable { message: "A number seems to have a comma in it. Write 1,250 as 1250." }
+  }
+
+  if row.any(cell => holds_a_row(cell)) {
+    fail Unreadable { message: "A quotation mark runs this row into the next. Take it out." }
   }
 
   typed = Entry {
@@ -110,6 +123,24 @@ fn read_row(row: [Text], columns: Columns, width: Size) -> Item {
   }
 
   typed.item() catch mistake { fail Unreadable { message: mistake.message } }
+}
+
+// As in "Cable, 1,200, 5", where the commas between cells are the ones with a space after them.
+fn has_split_number(row: [Text]) -> Bool {
+  for i in 1..row.size {
+    if row[i - 1].starts_with(" ") and money.parse("{row[i - 1]},{row[i]}") is not none {
+      return true
+    }
+  }
+
+  false
+}
+
+// A quotation mark that starts a cell, such as a ditto mark, takes in everything up to the next
+// one.
+fn holds_a_row(cell: Str) -> Bool {
+  (first, some(_)) = cell.cut('\n') else return false
+  first.replace("\t", ",").split(',').list().count(part => money.parse(part) is not none) >= 4
 }
 
 fn cell_for(field: Field, row: [Text], columns: Columns) -> Text {

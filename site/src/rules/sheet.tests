@@ -66,7 +66,8 @@ test "a stray quotation mark doesn't make one row part of another's name" {
 }
 
 test "a bad row's number counts the blank rows above it" {
-  expect problem("Desk,2,100,50,80\n\n,,,,\nLamp,x,20,10,15").starts_with("Row 4: Quantity")
+  expect problem("Desk,2,100,50,80\n,,,,\nLamp,x,20,10,15").starts_with("Row 3: Quantity")
+  expect problem("Desk\t2\t100\t50\t80\n\n\t\t\nLamp\tx").starts_with("Row 4: Quantity")
 }
 
 table Label | text: Str {
@@ -108,4 +109,9 @@ test "rows that are written by hand are read as they were meant, or refused" (
     expect items[i].quantity == row.quantity.value and items[i].list == row.list.value * 100
     expect items[i].cost == row.cost.value * 100 and items[i].floor == row.floor.value * 100
   }
+}
+
+test "a quoted name may still have commas and several lines" {
+  expect read("\"Desk, oak,\n140, 160\",2,1149,690,960.5")
+    == [Item { ..desk, name: "Desk, oak, 140, 160" }]
 }

@@ -7,6 +7,7 @@ import ./views/lines { Lines }
 import ./views/masthead { Masthead }
 import ./views/number { NumberPanel }
 import ./views/outbox { Outbox }
+import ./views/unsaved { AskBeforeLeaving }
 
 type Shortcut = undo | redo
 
@@ -24,9 +25,21 @@ fn run(shortcut: Shortcut) {
 
 view Page() {
   var keys = shortcuts.Listener()
+
+  // A field isn't saved until Enter, or until it's left. One that closes with its dialog is never
+  // left, but the focus does arrive somewhere else.
+  var is_typing = false
   live has_lines = not desk.open_quote.lines.is_empty()
 
-  <main class="page" on.keydown={if @keys.press(event, commands) is some(command) { run(command) }}>
+  <main
+    class="page"
+    on.keydown={if @keys.press(event, commands) is some(command) { run(command) }}
+    on.beforeinput={@is_typing = true}
+    on.change={@is_typing = false}
+    on.focusout={@is_typing = false}
+    on.focusin={@is_typing = false}
+  >
+    if @is_typing { <AskBeforeLeaving/> }
     <Masthead/>
     if desk.is_unreadable {
       <p class="alert warning" role="alert">

@@ -4,10 +4,12 @@ import ../desk
 import ../rules/entry { Entry, Field, entry_of }
 import ../rules/line { Line, Priority }
 import ../rules/quote { Change }
+import ./unsaved { AskBeforeLeaving }
 
 // `line` is as it was when the form opened, or none for a new one.
 pub view LineForm(line: Line?, on.close) {
-  var typed = if line is some(opened) { entry_of(opened.item) } else { Entry {} }
+  live untouched = if line is some(opened) { entry_of(opened.item) } else { Entry {} }
+  var typed = @untouched
   var problem: Text? = none
 
   fn submit() {
@@ -68,6 +70,7 @@ pub view LineForm(line: Line?, on.close) {
       </footer>
     </form>
   </dialog.AlertDialog>
+  if @typed != @untouched { <AskBeforeLeaving/> }
 }
 
 fn is_current(opened: Line) -> Bool {

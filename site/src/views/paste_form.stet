@@ -2,6 +2,7 @@
 import widgets/dialog
 import ../desk { show }
 import ../rules/sheet { Items }
+import ./unsaved { AskBeforeLeaving }
 
 type Reading = items(Items) | problem(Text)
 
@@ -56,6 +57,7 @@ pub view PasteForm(on.close) {
       </footer>
     </form>
   </dialog.AlertDialog>
+  if not @text.is_blank() { <AskBeforeLeaving/> }
 }
 
 fn describe(reading: Reading) -> Text {

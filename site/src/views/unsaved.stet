@@ -1,0 +1,8 @@
+import router
+
+// While this is drawn, the browser asks before the page is reloaded or closed.
+pub view AskBeforeLeaving() {
+  task ask {
+    await router.ask_before_leaving("Leave, and lose what you’re typing?")
+  }
+}

@@ -1,5 +1,5 @@
 // How the quote stands against the customer's number.
-import ./line { highest_total, lowest_total, lowest_total_of, total_of }
+import ./line { highest_total, highest_total_of, lowest_total, lowest_total_of, total_of }
 import ./quote { Quote }
 
 pub type Obstacle = floors | approval | choice
@@ -20,7 +20,15 @@ pub fn outcome_of(quote: Quote) -> Outcome {
     :short(gap, _) => quote.target is some(number) and 0 < gap == sum - number
   }
 
-  claim if result is :short(_, :floors) { sum == lowest_total_of(quote.lines) }
+  // She's told that there's no more room, or that nothing had to come down, exactly when that's so.
+  claim if result is :short(_, reason) {
+    (reason == :floors) == (sum == lowest_total_of(quote.lines))
+      and (reason == :floors or (reason == :approval) == (quote.aim == :own_limit))
+  }
+
+  claim if result is :under(_) | :already_under(_) {
+    (result is :already_under(_)) == (sum == highest_total_of(quote.lines))
+  }
 
   target = quote.target else return :no_number
   total = line.total(quote.lines)

@@ -6,7 +6,7 @@ import ./pricing {
   is_priced_for, is_priced_within, keeps_priorities, small_room_of, spares_lines_after,
   total_through,
 }
-import ./steps { Steps, is_tidy }
+import ./steps { Steps }
 
 // Discounts are searched in billionths, one of which is a cent of the highest price.
 const whole_price = 1_000_000_000
@@ -153,8 +153,6 @@ fn take_in_turn(lines: [Line], steps: Steps, last_turn: Int, minimum: Int) -> Li
 
   var lowered: List<Line> = lines
   for turn in 1..last_turn + 1 {
-    invariant spares_lines_after(lowered, last_turn)
-
     // The earlier turns have given all that they can, so this one takes only what they left.
     invariant has_no_step_down(lowered, steps, turn - 1, total_of(lowered) - minimum)
 

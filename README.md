@@ -11,6 +11,25 @@ It's written in Stet, whose pages are experimental. It has only been tried in Ch
     stet prove          # proves the claims
     stet release        # writes the site to site/dist
 
+## Questions for the owner
+
+The brief doesn't settle these, and each can cost a user something.
+
+1. **May a later priority be asked when an earlier one's step is too large?** It isn't. Take 100
+   chairs at $649 (Next) and a $3,200 installation (Last), with Round steps and a 5% limit. A number
+   of $65,000 gives $63,200 and needs approval, and Stop short ends at $65,700. Asking the
+   installation would meet it exactly, with no approval.
+2. **Should a line that's sold under its cost need approval?** It's marked, but only the whole
+   quote's discount and margin are judged.
+3. **Should New quote ask first, or keep the old one?** Only Undo brings it back, and not after a
+   reload or a change in another tab. A browser that crashes may also lose its last minute of saves.
+4. **Should Stop short of approval need a number?** With none, it gives her whole allowance away.
+5. **Should a dragged total outlast a change of lines?** It does, so a large new line can send every
+   price to its floor. It could go back to their number instead.
+6. **Should an amount in another currency be refused?** `€1,000` in a dollar quote is read as $1,000.
+7. **Should a saved quote be revised as it loads?** It keeps the prices that she may have sent, even
+   if an older version worked them out. Any gap is still stated.
+
 ## Using it
 
 1. Try the sample, or press **New quote** and add lines, by hand or from a spreadsheet. Each has a
@@ -36,15 +55,21 @@ These are proved for every quote, of any call that returns.
 - **The gap is exactly the total minus their number,** and is reported whenever there is one.
 - **The number that you aim at is met or undercut,** if the floors and locks allow. Otherwise the
   total is the lowest that they allow. That holds after a typed number, a drag, an unlock, a typed
-  price, a new priority or step size, and a line that's added, edited or removed. After each of those:
+  price, a new priority or step size, and a line that's added, edited or removed, but for the
+  changes in the next rule. After each of those:
   - Every unlocked price is its list price, its floor or a multiple of its step, a round amount.
   - No line gives a whole step more than it has to, or anything if the earlier priorities are enough.
-  - Unlocked prices are at list if that meets the number, if there's none, or if you chose Back to list.
-- **A lock, a name or a currency moves no price,** so a number that was met stays met. Nor do your
-  approval limits, unless you're stopping short of approval.
+  - If the total is under the number, no line gives a whole step that the small lines could cover.
+    Those are the lines whose priority is needed, and whose own step fits in that difference.
+  - Unlocked prices are at list if that meets the number, if you aim at theirs and there's none, or
+    if you chose Back to list.
+- **A lock, a name or a currency moves no price,** so a number that was met stays met. Nor does
+  typing the price that's shown, or choosing the same steps again. Nor do a cost or your approval
+  limits, unless you're stopping short of approval.
 - **A quote needs approval exactly when its discount or margin is past your limit,** going by its own
   lines' list prices and costs. That's just when its total is under the approval threshold, and a
-  total that's under the quote's cost always is.
+  total that's under the quote's cost always is. The rounded discount and margin are past your limits
+  exactly when the true ones are.
 - **Stop short of approval needs none,** unless the highest prices would too. It meets their number,
   or else no unlocked line whose priority is needed could give another whole step without approval.
   It keeps to tidy prices and the priorities, and gives no whole step more than their number needs.
@@ -60,7 +85,9 @@ The proofs stop here.
   whole quote, locks and all. A saved quote's prices are checked against their floors and list
   prices as it loads, but not against its number.
 - A lock doesn't revise the quote, so it keeps the spread that was worked out before it.
-- "No whole step" is about one line at a time. Trading steps among several might come closer.
+- The total isn't proved to be the closest possible. Trading steps among several large lines might
+  come closer, and Stop short's "no whole step" is about one line at a time.
+- They say that a priority which isn't needed gives nothing, and not how the others share the rest.
 
 These are only tested.
 
@@ -69,24 +96,27 @@ These are only tested.
 - Writing the figures into the three copied texts, the percentages, and which concessions the
   manager's note lists. Tests read each text back on generated quotes.
 - Reading and writing amounts and spreadsheet rows, and turning the handle's place into an amount.
-- That the spread is even, and that it lands exactly on a number.
-- Saving, Undo, and two tabs at once.
+- That earlier priorities give before later ones that are also needed, that the spread is even, and
+  that it lands exactly on a number.
+- Saving, Undo, two tabs at once, and that a reload asks before it loses what you're typing.
 
 ## Choices that the brief left open
 
 - **Approval** is needed for a discount over 10% or a margin under 25%, on the whole quote. You can
   change both. A line may have a floor under its cost. It's marked when its price goes there, but
-  that alone needs no approval. It's judged to the cent, so a discount of 10.04% needs approval
-  though it's shown as 10.0%.
+  that alone needs no approval. It's judged to the cent, so a discount of 10.04% needs approval.
+  It's shown as 10.1%, since a figure that's past a limit is never rounded back to it.
 - **Stop short of approval** ends at your limit or over it. If a large line's next step would pass
   the limit, smaller lines take the room that's left, earlier priorities first. A priority that isn't
   needed stays at list, even if that leaves room unused.
 - **A step** is a round amount of at most 0.1% (Fine), 1% (Tidy) or 4% (Round) of the list price,
   and at least a cent.
 - **Lines of one priority** give up the same percentage. A short search then trades steps between
-  lines, by about 3% each, to land exactly on the number. If it finds no way, the total ends a little
+  lines, by about 3% each, to land exactly on the number. If it finds no way, the total ends
   under, and the page says by how much. So a First line may sit just over its floor, and an unlocked
   price may rise as the total falls.
+- **A line of many units** has a large step, and the small lines make up the difference, evenly and
+  by priority. So they may give much more or much less than it does.
 - **A quote** has up to 200 lines, each of up to 1,000,000 whole units at up to 10,000,000.00. There's
   no tax. Amounts have a decimal point in every currency, and `12,50` is refused.
 - **One quote is kept at a time.** The spreadsheet rows can be pasted back another day, which brings

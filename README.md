@@ -11,25 +11,6 @@ It's written in Stet, whose pages are experimental. It has only been tried in Ch
     stet prove          # proves the claims
     stet release        # writes the site to site/dist
 
-## Questions for the owner
-
-The brief doesn't settle these, and each can cost a user something.
-
-1. **May a later priority be asked when an earlier one's step is too large?** It isn't. Take 100
-   chairs at $649 (Next) and a $3,200 installation (Last), with Round steps and a 5% limit. A number
-   of $65,000 gives $63,200 and needs approval, and Stop short ends at $65,700. Asking the
-   installation would meet it exactly, with no approval.
-2. **Should a line that's sold under its cost need approval?** It's marked, but only the whole
-   quote's discount and margin are judged.
-3. **Should New quote ask first, or keep the old one?** Only Undo brings it back, and not after a
-   reload or a change in another tab. A browser that crashes may also lose its last minute of saves.
-4. **Should Stop short of approval need a number?** With none, it gives her whole allowance away.
-5. **Should a dragged total outlast a change of lines?** It does, so a large new line can send every
-   price to its floor. It could go back to their number instead.
-6. **Should an amount in another currency be refused?** `€1,000` in a dollar quote is read as $1,000.
-7. **Should a saved quote be revised as it loads?** It keeps the prices that she may have sent, even
-   if an older version worked them out. Any gap is still stated.
-
 ## Using it
 
 1. Try the sample, or press **New quote** and add lines, by hand or from a spreadsheet. Each has a
@@ -108,7 +89,10 @@ These are only tested.
   It's shown as 10.1%, since a figure that's past a limit is never rounded back to it.
 - **Stop short of approval** ends at your limit or over it. If a large line's next step would pass
   the limit, smaller lines take the room that's left, earlier priorities first. A priority that isn't
-  needed stays at list, even if that leaves room unused.
+  needed stays at list, even if that leaves room unused. It works without a number, and then gives
+  your whole allowance away.
+- **A dragged total** outlasts a change of lines, so a large new line can send every price to its
+  floor.
 - **A step** is a round amount of at most 0.1% (Fine), 1% (Tidy) or 4% (Round) of the list price,
   and at least a cent.
 - **Lines of one priority** give up the same percentage. A short search then trades steps between
@@ -120,7 +104,12 @@ These are only tested.
 - **A quote** has up to 200 lines, each of up to 1,000,000 whole units at up to 10,000,000.00. There's
   no tax. Amounts have a decimal point in every currency, and `12,50` is refused.
 - **One quote is kept at a time.** The spreadsheet rows can be pasted back another day, which brings
-  back the lines but not their locks or revised prices.
+  back the lines but not their locks or revised prices. A browser that crashes may lose its last
+  minute of saves.
+- **A saved quote** keeps its prices as it loads, since you may have sent them, even if an older
+  version worked them out. Any gap is still stated.
+- **In a pasted row with no spaces,** every comma separates cells, so `Cable,1,200,5,2,3` is read as
+  six cells: one cable at 200.00.
 
 ## The code
 

@@ -97,3 +97,23 @@ pub fn small_quote(changes: [Change]) -> Quote {
   for change in changes { quote.apply(change) }
   quote
 }
+
+pub const installation = Item {
+  name: "Installation",
+  quantity: 1,
+  list: 3_200_00,
+  cost: 1_900_00,
+  floor: 2_200_00,
+  priority: :last,
+}
+
+// A hundred chairs at $649, which are Next, and the installation. A step is $2,500 on the chairs and
+// $100 on the installation. The list total is $68,100, and approval is needed under $64,695.
+pub fn chairs_quote(changes: [Change]) -> Quote {
+  chairs = Item { ..item_of(100, 649_00, 500_00), name: "Chair", cost: 300_00 }
+  var quote = Quote(policy: Policy { max_discount: 5 })
+  quote.apply(:add([chairs, installation]))
+  quote.apply(:set_steps(:round))
+  for change in changes { quote.apply(change) }
+  quote
+}

@@ -1,4 +1,4 @@
-import ./fixtures { Sketch, item_of, lines_of, small_quote }
+import ./fixtures { Sketch, chairs_quote, item_of, lines_of, small_quote }
 import ./sample { sample_quote }
 
 const chair = 0
@@ -163,4 +163,30 @@ test "correcting a line's name after a lock moves no price" {
   before = prices(quote)
   quote.apply(:replace(2, Item { ..quote.lines[2].item, name: "Phone booth" }))
   expect prices(quote) == before
+}
+
+test "a later priority is asked before a large step gives money away" {
+  aim = each(Aim.their_number, Aim.own_limit)
+  quote = chairs_quote([:set_target(65_000_00), :set_aim(aim)])
+  expect prices(quote) == [625_00, 2_500_00] and not quote.needs_approval()
+  expect prices(chairs_quote([:set_target(67_500_00), :set_aim(aim)])) == [649_00, 2_600_00]
+}
+
+test "it stays at list if asking it brings the total no closer" {
+  expect prices(chairs_quote([:set_target(each(65_700_00, 65_750_00))])) == [625_00, 3_200_00]
+  expect prices(chairs_quote([:set_target(64_000_00)])) == [600_00, 3_200_00]
+  expect prices(chairs_quote([:lock(1), :set_target(65_000_00)])) == [600_00, 3_200_00]
+}
+
+test "stopping short takes the room that's left from a later priority" {
+  quote = chairs_quote([:set_target(60_000_00), :set_aim(:own_limit)])
+  expect prices(quote) == [625_00, 2_200_00] and not quote.needs_approval()
+}
+
+test "of the priorities that aren't needed, Next is asked before Last" {
+  training = Item { ..fixtures.installation, priority: :next }
+  var quote = chairs_quote([:set_priority(chair, :first), :add([training]), :set_target(68_200_00)])
+  expect prices(quote) == [625_00, 3_200_00, 2_500_00]
+  quote.apply(:set_target(68_250_00))
+  expect prices(quote) == [625_00, 3_200_00, 2_500_00]
 }

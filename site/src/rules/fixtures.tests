@@ -107,8 +107,8 @@ pub const installation = Item {
   priority: :last,
 }
 
-// A hundred chairs at $649, which are Next, and the installation. A step is $2,500 on the chairs and
-// $100 on the installation. The list total is $68,100, and approval is needed under $64,695.
+// A hundred chairs at $649, which are Next, and the installation. A step is $2,500 on the chairs
+// and $100 on the installation. The list total is $68,100, and approval is needed under $64,695.
 pub fn chairs_quote(changes: [Change]) -> Quote {
   chairs = Item { ..item_of(100, 649_00, 500_00), name: "Chair", cost: 300_00 }
   var quote = Quote(policy: Policy { max_discount: 5 })

@@ -1,5 +1,6 @@
-// What a revision's prices have to be. None of this runs. It's what revise.stet and `Quote.apply`
-// are proved against, and it builds up to `is_priced_for` and `is_priced_within`.
+// What a revision's prices have to be. None of this runs. It builds up to `is_priced_for` and
+// `is_priced_within`, which revise.stet is proved against, and then to `is_settled_for` and
+// `is_settled_within`, for settle.stet and `Quote.apply`.
 import ./line {
   Line, Priority, cost_total_of, highest_total_of, list_total_of, lowest_total_of, total_of,
 }
@@ -80,7 +81,7 @@ pub spec fn has_no_step_to_trade(lines: [Line], steps: Steps, target: Int) -> Bo
   has_no_step_within(lines, steps, spare + room)
 }
 
-// All that a revision promises, said of the revised lines alone.
+// All that a revision by the needed priorities promises, said of the revised lines alone.
 pub spec fn is_priced_for(lines: [Line], steps: Steps, target: Int) -> Bool {
   meets(lines, target)
     and has_tidy_prices(lines, steps)
@@ -106,12 +107,80 @@ pub spec fn is_down_to(lines: [Line], steps: Steps, minimum: Int) -> Bool {
   }
 }
 
-// All that a revision promises if it mustn't go under `minimum`.
+// All that it promises if it mustn't go under `minimum`.
 pub spec fn is_priced_within(lines: [Line], steps: Steps, target: Int, minimum: Int) -> Bool {
   (total_of(lines) >= minimum or is_at_list(lines))
     and (total_of(lines) <= target or is_down_to(lines, steps, minimum))
     and has_tidy_prices(lines, steps)
     and gives_no_more_than_needed(lines, steps, max(target, minimum))
+}
+
+// No line gives a whole step that the small lines, of any priority, could cover.
+pub spec fn has_no_step_to_cover(lines: [Line], steps: Steps, target: Int) -> Bool {
+  spare = target - total_of(lines)
+  has_no_step_within(lines, steps, spare + small_room_of(lines, steps, Priority.last.turn, spare))
+}
+
+// Whether `early` could give one more whole step, and `late` take back at least as much, without
+// raising the total by more than `spare`.
+pub spec fn could_give_instead(early: Line, late: Line, steps: Steps, spare: Int) -> Bool {
+  step = steps.size_for(early.item.list)
+  worth = early.item.quantity * step
+  early.item.priority.turn < late.item.priority.turn
+    and not (early.is_locked or late.is_locked)
+    and early.price % step == 0
+    and early.price - step >= early.item.floor
+    and any price in late.price..=late.item.list {
+      (price == late.item.list or price % steps.size_for(late.item.list) == 0)
+        and worth <= late.item.quantity * (price - late.price) <= worth + spare
+    }
+}
+
+// No line after this turn gives what an earlier line could give in its place.
+pub spec fn has_no_step_to_hand_over(lines: [Line], steps: Steps, turn: Int, spare: Int) -> Bool {
+  every late in lines {
+    late.item.priority.turn <= turn
+      or every early in lines { not could_give_instead(early, late, steps, spare) }
+  }
+}
+
+// The prices that the needed priorities reach are changed only to come closer to the target, and
+// only if they miss it or give away a step that could be covered.
+pub spec fn improves_on(plain: [Line], lines: [Line], steps: Steps, target: Int) -> Bool {
+  is_better = if total_of(plain) > target {
+    total_of(lines) < total_of(plain)
+  } else {
+    total_of(plain) < total_of(lines) <= target and not has_no_step_to_cover(plain, steps, target)
+  }
+
+  is_fair_revision(plain, lines, steps) and (lines == plain or is_better)
+}
+
+// All that the prices for a number promise, once any priority may have been asked.
+pub spec fn is_settled_for(lines: [Line], steps: Steps, target: Int) -> Bool {
+  needed = last_turn_needed(lines, target)
+  meets(lines, target)
+    and has_tidy_prices(lines, steps)
+    and has_no_step_to_cover(lines, steps, target)
+    and has_no_step_to_hand_over(lines, steps, needed, target - total_of(lines))
+    and (if highest_total_of(lines) <= target { is_at_list(lines) })
+    and any plain: List<Line> {
+      is_priced_for(plain, steps, target) and improves_on(plain, lines, steps, target)
+    }
+}
+
+// All that they promise if they mustn't go under `minimum`.
+pub spec fn is_settled_within(lines: [Line], steps: Steps, target: Int, minimum: Int) -> Bool {
+  needed = last_turn_needed(lines, max(target, minimum))
+  room = total_of(lines) - minimum
+  (room >= 0 or is_at_list(lines))
+    and (total_of(lines) <= target or has_no_step_down(lines, steps, Priority.last.turn, room))
+    and has_tidy_prices(lines, steps)
+    and has_no_step_to_cover(lines, steps, target)
+    and has_no_step_to_hand_over(lines, steps, needed, target - total_of(lines))
+    and any plain: List<Line> {
+      is_priced_within(plain, steps, target, minimum) and improves_on(plain, lines, steps, target)
+    }
 }
 
 // A revision moves no floor, list price or lock, so the totals that can be reached stay the same.

@@ -6,7 +6,7 @@ import ./line {
   Item, Line, Priority, cost_total_of, highest_total_of, list_total_of, lowest_total_of, total_of,
 }
 import ./money { Currency, Price, Total }
-import ./pricing { is_at_list, is_fair_revision, is_priced_for, is_priced_within, meets }
+import ./pricing { is_at_list, is_fair_revision, is_settled_for, is_settled_within, meets }
 import ./revise { revise_within }
 import ./steps { Steps }
 
@@ -140,10 +140,10 @@ pub fn Quote.apply(edit self, change: Change) {
 
 spec fn Quote.suits_aim(self, lines: [Line]) -> Bool {
   match (@aim, @target) {
-    (:total(wanted), _) | (:their_number, some(wanted)) => is_priced_for(lines, @steps, wanted)
+    (:total(wanted), _) | (:their_number, some(wanted)) => is_settled_for(lines, @steps, wanted)
     (:list, _) | (:their_number, none) => is_at_list(lines)
     (:own_limit, _) =>
-      is_priced_within(lines, @steps, @target else 0, @policy.lowest_allowed(lines))
+      is_settled_within(lines, @steps, @target else 0, @policy.lowest_allowed(lines))
   }
 }
 

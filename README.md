@@ -39,9 +39,9 @@ These are proved for every quote, of any call that returns.
   price, a new priority or step size, and a line that's added, edited or removed, but for the
   changes in the next rule. After each of those:
   - Every unlocked price is its list price, its floor or a multiple of its step, a round amount.
-  - No line gives a whole step more than it has to, or anything if the earlier priorities are enough.
+  - No line gives a whole step more than it has to.
   - If the total is under the number, no line gives a whole step that the small lines could cover.
-    Those are the lines whose priority is needed, and whose own step fits in that difference.
+    Those are the unlocked lines, of any priority, whose own step fits in that difference.
   - Unlocked prices are at list if that meets the number, if you aim at theirs and there's none, or
     if you chose Back to list.
 - **A lock, a name or a currency moves no price,** so a number that was met stays met. Nor does
@@ -52,9 +52,14 @@ These are proved for every quote, of any call that returns.
   total that's under the quote's cost always is. The rounded discount and margin are past your limits
   exactly when the true ones are.
 - **Stop short of approval needs none,** unless the highest prices would too. It meets their number,
-  or else no unlocked line whose priority is needed could give another whole step without approval.
-  It keeps to tidy prices and the priorities, and gives no whole step more than their number needs.
-  That holds after each of the changes above, and after a change of limits.
+  or else no unlocked line of any priority could give another whole step without approval. It keeps
+  to tidy prices, and gives no whole step that their number doesn't need or that the small lines
+  could cover. That holds after each of the changes above, and after a change of limits.
+- **A priority that isn't needed is asked only to come closer.** It isn't needed if the earlier ones
+  could reach the number, or your limit, by themselves. The prices are first worked out without it.
+  They stay that way unless they give a step that the small lines could cover, or stop short of the
+  number, and then they change only if the total ends closer. When the number is met, none of its
+  lines gives what an earlier line could give by one more whole step, with the total as close.
 - **The figures for the customer's copy multiply and add up.** Each line that's under its list price
   is among the concessions, and those add up to all that's taken off.
 - **The customer's copy has no costs or floors.** Its text depends only on the names, quantities,
@@ -68,7 +73,7 @@ The proofs stop here.
 - A lock doesn't revise the quote, so it keeps the spread that was worked out before it.
 - The total isn't proved to be the closest possible. Trading steps among several large lines might
   come closer, and Stop short's "no whole step" is about one line at a time.
-- They say that a priority which isn't needed gives nothing, and not how the others share the rest.
+- They say when a priority that isn't needed may give, and not how the needed ones share the rest.
 
 These are only tested.
 
@@ -79,6 +84,8 @@ These are only tested.
 - Reading and writing amounts and spreadsheet rows, and turning the handle's place into an amount.
 - That earlier priorities give before later ones that are also needed, that the spread is even, and
   that it lands exactly on a number.
+- That Last is asked only if it comes closer than Next alone does, and that the earlier priorities
+  use your room first when Stop short misses the number.
 - Saving, Undo, two tabs at once, and that a reload asks before it loses what you're typing.
 
 ## Choices that the brief left open
@@ -88,9 +95,10 @@ These are only tested.
   that alone needs no approval. It's judged to the cent, so a discount of 10.04% needs approval.
   It's shown as 10.1%, since a figure that's past a limit is never rounded back to it.
 - **Stop short of approval** ends at your limit or over it. If a large line's next step would pass
-  the limit, smaller lines take the room that's left, earlier priorities first. A priority that isn't
-  needed stays at list, even if that leaves room unused. It works without a number, and then gives
-  your whole allowance away.
+  the limit, smaller lines of any priority take the room that's left, the earlier ones first. It
+  works without a number, and then gives your whole allowance away.
+- **Meeting their number counts as closer than missing it,** by any amount. So Stop short will ask a
+  later priority to end $90 under the number, where it would have ended $10 over.
 - **A dragged total** outlasts a change of lines, so a large new line can send every price to its
   floor.
 - **A step** is a round amount of at most 0.1% (Fine), 1% (Tidy) or 4% (Round) of the list price,
@@ -113,9 +121,9 @@ These are only tested.
 
 ## The code
 
-site/src/rules has the rules, with no state or views. Start at quote.stet and revise.stet, which are
-proved against effects.stet and pricing.stet. offer.stet has what the customer may know.
-site/src/desk.stet holds the open quote and its history, and site/src/views draws it.
+site/src/rules has the rules, with no state or views. Start at quote.stet, revise.stet and
+settle.stet, which are proved against effects.stet and pricing.stet. offer.stet has what the customer
+may know. site/src/desk.stet holds the open quote and its history, and site/src/views draws it.
 
 The page uses Stet's look, data table, dialogs, tabs, toasts, tooltips, shortcuts, icons and undo. It
 leaves out two parts that might have fitted. The range slider has two thumbs, so the one handle here

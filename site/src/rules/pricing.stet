@@ -121,6 +121,14 @@ pub spec fn has_no_step_to_cover(lines: [Line], steps: Steps, target: Int) -> Bo
   has_no_step_within(lines, steps, spare + small_room_of(lines, steps, Priority.last.turn, spare))
 }
 
+// The total if every line whose step is worth `spare` or less went to its floor.
+pub spec fn total_without_small(lines: [Line], steps: Steps, spare: Int) -> Int {
+  lines.sum(line => {
+    is_small = line.item.quantity * steps.size_for(line.item.list) <= spare
+    line.item.quantity * if is_small and not line.is_locked { line.item.floor } else { line.price }
+  })
+}
+
 // Whether `early` could give one more whole step, and `late` take back at least as much, without
 // raising the total by more than `spare`.
 pub spec fn could_give_instead(early: Line, late: Line, steps: Steps, spare: Int) -> Bool {
@@ -204,4 +212,35 @@ pub proof fn keeps_bounds(before: [Line], after: [Line], steps: Steps) {
 pub proof fn totals_are_ordered(lines: [Line]) {
   claim total_through(lines, 2) <= total_through(lines, 1)
   claim total_of(lines) <= highest_total_of(lines)
+}
+
+// These three show that the small lines do cover a step, if they have the room for it.
+pub proof fn small_room_adds_up(lines: [Line], steps: Steps, spare: Int) {
+  claim total_without_small(lines, steps, spare)
+      + small_room_of(lines, steps, Priority.last.turn, spare)
+    == total_of(lines)
+}
+
+pub proof fn lowering_keeps_cover(before: [Line], after: [Line], steps: Steps, spare: Int) {
+  about is_fair_revision(before, after, steps), total_without_small(before, steps, spare)
+  claim if is_fair_revision(before, after, steps)
+      and (every i in 0..before.size { after[i].price <= before[i].price }) {
+    total_without_small(after, steps, spare) <= total_without_small(before, steps, spare)
+  }
+}
+
+pub proof fn small_lines_run_out(lines: [Line], steps: Steps, spare: Int) {
+  about total_without_small(lines, steps, spare)
+  claim if has_no_step_down(lines, steps, Priority.last.turn, spare) {
+    total_without_small(lines, steps, spare) == total_of(lines)
+  }
+}
+
+// Any price that's lowered shows in the total.
+pub proof fn lowering_shows(before: [Line], after: [Line], steps: Steps) {
+  require is_fair_revision(before, after, steps)
+  require every i in 0..before.size { after[i].price <= before[i].price }
+  claim after == before or total_of(after) < total_of(before)
+
+  if before.size > 0 { lowering_shows(before[1..], after[1..], steps) }
 }

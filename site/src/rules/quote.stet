@@ -7,7 +7,7 @@ import ./line {
 }
 import ./money { Currency, Price, Total }
 import ./pricing { is_at_list, is_fair_revision, is_settled_for, is_settled_within, meets }
-import ./revise { revise_within }
+import ./settle { settle_within }
 import ./steps { Steps }
 
 pub const max_lines = 200
@@ -167,10 +167,10 @@ fn Quote.repriced(self) -> List<Line> {
   claim is_fair_revision(@lines, result, @steps) and @suits_aim(result)
 
   match @aim {
-    :their_number => revise.revise(@lines, @steps, @target else money.max_total)
-    :own_limit => revise_within(@lines, @steps, @target else 0, @approval_threshold())
-    :list => revise.revise(@lines, @steps, money.max_total)
-    :total(wanted) => revise.revise(@lines, @steps, wanted)
+    :their_number => settle.settle(@lines, @steps, @target else money.max_total)
+    :own_limit => settle_within(@lines, @steps, @target else 0, @approval_threshold())
+    :list => settle.settle(@lines, @steps, money.max_total)
+    :total(wanted) => settle.settle(@lines, @steps, wanted)
   }
 }
 

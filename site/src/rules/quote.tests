@@ -18,7 +18,7 @@ test "the number is met again after each change to the lines" {
     (:unlock(delivery), [100_00, 100_00]),
     (:set_priority(delivery, :last), [90_00, 200_00]),
     (:replace(chair, item_of(12, 100_00, 70_00)), [75_00, 200_00]),
-    (:add([item_of(1, 30_00, 30_00)]), [72_00, 200_00, 30_00]),
+    (:add([item_of(1, 30_00, 30_00)]), [73_00, 194_00, 30_00]),
     (:set_steps(:fine), [72_50, 200_00, 30_00]),
     (:remove(delivery), [89_10, 30_00]),
   ]
@@ -94,10 +94,10 @@ fn bulk_quote_stopped_short(target: Total, installation: Priority) -> Quote {
   quote
 }
 
-test "stopping short takes the rest of her limit from a small line, if its turn has come" {
+test "stopping short takes the rest of her limit from a small line, of any priority" {
   expect prices(bulk_quote_stopped_short(58_000_00, :first)) == [625_00, 2_200_00]
   expect prices(bulk_quote_stopped_short(58_000_00, :next)) == [625_00, 2_200_00]
-  expect prices(bulk_quote_stopped_short(58_000_00, :last)) == [625_00, 3_200_00]
+  expect prices(bulk_quote_stopped_short(58_000_00, :last)) == [625_00, 2_200_00]
 }
 
 test "stopping short meets a number that's just within her limit, and gives no more" {

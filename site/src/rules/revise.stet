@@ -1,10 +1,10 @@
-// Works back from the customer's number to unit prices.
+// Works back from the customer's number to unit prices, asking only the priorities that it needs.
 import ./landing
 import ./line { Line, Priority, highest_total, highest_total_of, lowest_total_of, total, total_of }
 import ./pricing {
   has_no_step_down, has_no_step_within, has_tidy_prices, is_at_list, is_down_to, is_fair_revision,
   is_priced_for, is_priced_within, keeps_priorities, small_room_of, spares_lines_after,
-  total_through,
+  total_through, total_without_small,
 }
 import ./steps { Steps }
 
@@ -87,6 +87,8 @@ fn trade(lines: [Line], steps: Steps, turn: Int, target: Int) -> List<Line> {
 
   var traded: List<Line> = lines
   while can_trade(traded, steps, turn, target - total(traded)) {
+    invariant spares_lines_after(traded, turn)
+
     over = take_in_turn(step_up_to(traded, steps, target), steps, turn, target)
     traded = give_back(step_down_to(over, steps, turn, target), steps, target)
   }
@@ -94,7 +96,7 @@ fn trade(lines: [Line], steps: Steps, turn: Int, target: Int) -> List<Line> {
   traded
 }
 
-fn can_trade(lines: [Line], steps: Steps, turn: Int, spare: Int) -> Bool {
+pub fn can_trade(lines: [Line], steps: Steps, turn: Int, spare: Int) -> Bool {
   claim result
     == not has_no_step_within(lines, steps, spare + small_room_of(lines, steps, turn, spare))
 
@@ -111,15 +113,49 @@ fn step_worth(line: Line, steps: Steps) -> Int {
 }
 
 // Lowers the lines up to this turn, those with the smallest steps first, until the target is met.
-fn step_down_to(lines: [Line], steps: Steps, turn: Int, target: Int) -> List<Line> {
-  proved require has_tidy_prices(lines, steps) and spares_lines_after(lines, turn)
-  claim is_fair_revision(lines, result, steps) and spares_lines_after(result, turn)
-  claim total_of(result) <= target or total_of(result) == total_through(result, turn)
+pub fn step_down_to(lines: [Line], steps: Steps, turn: Int, target: Int) -> List<Line> {
+  proved require has_tidy_prices(lines, steps)
+  spec asks_all = turn == Priority.last.turn
+  claim is_fair_revision(lines, result, steps)
+  claim if spares_lines_after(lines, turn) {
+    spares_lines_after(result, turn)
+      and (total_of(result) <= target or total_of(result) == total_through(result, turn))
+  }
+
+  // If the small lines are enough, it ends less than one of their steps under the target.
+  claim every small: Int {
+    if asks_all and total_without_small(lines, steps, small) <= target < total_of(lines) + small {
+      total_of(result) <= target < total_of(result) + small
+    }
+  }
 
   var lowered: List<Line> = lines
   while total(lowered) > target {
+    invariant every small: Int {
+      if asks_all and total_without_small(lines, steps, small) <= target < total_of(lines) + small {
+        total_without_small(lowered, steps, small) <= target < total_of(lowered) + small
+      }
+    }
+
     at = smallest_step_down(lowered, steps, turn) else break
+    prove every small: Int {
+      if asks_all and total_without_small(lowered, steps, small) <= target {
+        step_worth(lowered[at], steps) <= small
+      }
+    } by {
+      pricing.small_lines_run_out(lowered, steps, small)
+    }
+
+    spec before = lowered
     lowered[at] = steps.move_within(lowered[at], lowered[at].price - 1)
+    prove 0 <= before[at].price - lowered[at].price <= steps.size_for(before[at].item.list)
+    prove total_of(before) - total_of(lowered) <= step_worth(before[at], steps)
+    prove is_fair_revision(before, lowered, steps)
+    prove every small: Int {
+      total_without_small(lowered, steps, small) <= total_without_small(before, steps, small)
+    } by {
+      pricing.lowering_keeps_cover(before, lowered, steps, small)
+    }
   }
 
   lowered
@@ -130,11 +166,27 @@ fn smallest_step_down(lines: [Line], steps: Steps, turn: Int) -> Int? {
     none => every line in lines {
       line.item.priority.turn > turn or line.price == line.lowest()
     }
-    some(at) => 0 <= at < lines.size and lines[at].item.priority.turn <= turn
+    some(at) => 0 <= at < lines.size
+      and lines[at].item.priority.turn <= turn
+      and every line in lines {
+        line.item.priority.turn > turn
+          or line.price == line.lowest()
+          or step_worth(lines[at], steps) <= step_worth(line, steps)
+      }
   }
 
   var found: Int? = none, least = 0
   for i, line in lines {
+    invariant if found is some(at) {
+      0 <= at < i and lines[at].item.priority.turn <= turn and least == step_worth(lines[at], steps)
+    }
+
+    invariant every done in lines[..i] {
+      done.item.priority.turn > turn
+        or done.price == done.lowest()
+        or (found is not none and least <= step_worth(done, steps))
+    }
+
     if line.item.priority.turn > turn or line.price == line.lowest() { continue }
     worth = step_worth(line, steps)
     if found is none or worth < least { (found, least) = (i, worth) }
@@ -144,12 +196,12 @@ fn smallest_step_down(lines: [Line], steps: Steps, turn: Int) -> Int? {
 }
 
 // Takes the room that's left over `minimum` from each priority in turn.
-fn take_in_turn(lines: [Line], steps: Steps, last_turn: Int, minimum: Int) -> List<Line> {
+pub fn take_in_turn(lines: [Line], steps: Steps, last_turn: Int, minimum: Int) -> List<Line> {
   proved require total_of(lines) >= minimum and has_tidy_prices(lines, steps)
-  proved require spares_lines_after(lines, last_turn)
-  claim is_fair_revision(lines, result, steps) and spares_lines_after(result, last_turn)
-  claim total_of(result) >= minimum
+  claim is_fair_revision(lines, result, steps) and total_of(result) >= minimum
+  claim if spares_lines_after(lines, last_turn) { spares_lines_after(result, last_turn) }
   claim has_no_step_down(result, steps, last_turn, total_of(result) - minimum)
+  claim every i in 0..lines.size { result[i].price <= lines[i].price }
 
   var lowered: List<Line> = lines
   for turn in 1..last_turn + 1 {
@@ -184,6 +236,7 @@ fn take_more(lines: [Line], steps: Steps, turn: Int, minimum: Int) -> List<Line>
   claim is_fair_revision(lines, result, steps) and total_of(result) >= minimum
   claim has_no_step_down(result, steps, turn, total_of(result) - minimum)
   claim every i, line in lines { line.item.priority.turn <= turn or result[i] == line }
+  claim every i in 0..lines.size { result[i].price <= lines[i].price }
 
   // Going a percent at a time shares the room evenly, whatever order the lines are in.
   var lowered: List<Line> = lines
@@ -204,6 +257,7 @@ fn lower_toward(lines: [Line], steps: Steps, turn: Int, percent: Int, minimum: I
   }
 
   claim every i, line in lines { line.item.priority.turn <= turn or result[i] == line }
+  claim every i in 0..lines.size { result[i].price <= lines[i].price }
 
   var spare = total(lines) - minimum, lowered = List<Line>()
   for i, line in lines {
@@ -224,13 +278,28 @@ fn price_at(line: Line, percent_off: Int) -> Int { line.item.list * (100 - perce
 
 // Returns the position of the line whose next step up adds the least to the total. A tie goes to
 // the lower price, which keeps lines that are alike together.
-fn smallest_step_up(lines: [Line], steps: Steps) -> Int? {
-  claim if result is none {
-    every line in lines { line.price == line.highest() }
+pub fn smallest_step_up(lines: [Line], steps: Steps) -> Int? {
+  claim match result {
+    none => every line in lines { line.price == line.highest() }
+    some(at) => 0 <= at < lines.size
+      and lines[at].price < lines[at].highest()
+      and every line in lines {
+        line.price == line.highest() or next_rise(lines[at], steps) <= step_worth(line, steps)
+      }
   }
 
   var found: Int? = none, least = (0, 0)
   for i, line in lines {
+    invariant if found is some(at) {
+      0 <= at < i
+        and lines[at].price < lines[at].highest()
+        and least.0 == next_rise(lines[at], steps)
+    }
+
+    invariant every done in lines[..i] {
+      done.price == done.highest() or (found is not none and least.0 <= step_worth(done, steps))
+    }
+
     if line.price == line.highest() { continue }
     rise = (next_rise(line, steps), Int(line.price))
     if found is none or rise < least { (found, least) = (i, rise) }
@@ -240,6 +309,8 @@ fn smallest_step_up(lines: [Line], steps: Steps) -> Int? {
 }
 
 fn next_rise(line: Line, steps: Steps) -> Int {
+  claim result <= step_worth(line, steps)
+
   steps.move(line, line.price + 1).amount() - line.amount()
 }
 
@@ -260,7 +331,7 @@ fn wanted_price(line: Line, priority: Priority, share: Int) -> Int {
   line.item.list - line.item.list * share / whole_price
 }
 
-fn last_priority_needed(lines: [Line], steps: Steps, target: Int) -> Priority {
+pub fn last_priority_needed(lines: [Line], steps: Steps, target: Int) -> Priority {
   claim result == :last or total_through(lines, result.turn) <= target
   claim result == :first or total_through(lines, 1) > target
   claim result != :last or total_through(lines, 2) > target
@@ -303,7 +374,7 @@ fn land(lines: [Line], steps: Steps, priority: Priority, target: Int) -> List<Li
 
 // Raises any price that can go up a step and still meet the target. The later priorities come
 // first, and going a percent at a time shares each one's rise evenly.
-fn give_back(lines: [Line], steps: Steps, target: Int) -> List<Line> {
+pub fn give_back(lines: [Line], steps: Steps, target: Int) -> List<Line> {
   proved require total_of(lines) <= target and has_tidy_prices(lines, steps)
   claim has_no_step_within(result, steps, target - total_of(result))
   claim is_fair_revision(lines, result, steps) and total_of(result) <= target

@@ -1,5 +1,6 @@
 import ./fixtures { Sketch, line_of, lines_of, mixed_lines }
 import ./line { lowest_total }
+import ./settle { settle_within }
 
 fn prices(lines: [Line], target: Int) -> List<Int> {
   revise(lines, :tidy, target).map(line => line.price)
@@ -94,10 +95,15 @@ test "small lines share what a large line's step leaves over, in either directio
     == [800_00, 800_00, 800_00, 800_00, 910_00]
 }
 
-// The prices for a number, and those that stop short at it.
-fn both_revisions(seed: u64, steps: Steps) -> List<List<Line>> {
+// The prices for a number, and those that stop short at it, before and after they're settled.
+fn all_revisions(seed: u64, steps: Steps) -> List<List<Line>> {
   (lines, number) = mixed_lines(seed)
-  [revise(lines, steps, number), revise_within(lines, steps, 0, number)]
+  [
+    revise(lines, steps, number),
+    revise_within(lines, steps, 0, number),
+    settle.settle(lines, steps, number),
+    settle_within(lines, steps, 0, number),
+  ]
 }
 
 fn step_of(line: Line, steps: Steps) -> Int { steps.size_for(line.item.list) }
@@ -109,7 +115,7 @@ test "no line gives what one of an earlier priority could give in its place" (
   seed: u64,
   steps: Steps,
 ) {
-  for revised in both_revisions(seed, steps) {
+  for revised in all_revisions(seed, steps) {
     for early in revised {
       unused = early.item.quantity * (early.price - early.item.floor - stray_of(early, steps))
       for late in revised.filter(line => line.item.priority.turn > early.item.priority.turn) {
@@ -124,7 +130,7 @@ test "lines that are alike get nearly the same price, wherever they stand" (
   seed: u64,
   steps: Steps,
 ) {
-  for revised in both_revisions(seed, steps) {
+  for revised in all_revisions(seed, steps) {
     for line in revised {
       for twin in revised.filter(other => other.item == line.item) {
         // They may stray in opposite directions, and then one may step up to clear the number.

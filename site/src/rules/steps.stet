@@ -70,6 +70,9 @@ pub fn Steps.move_within(self, line: Line, limit: Int) -> Line {
   claim if limit >= line.price { result.price <= limit }
   claim if limit >= line.price and is_tidy(line, self) { result.price >= line.price }
   claim result.price == line.highest() or result.price + @size_for(line.item.list) > limit
+  claim every price in 0..=min(limit, line.highest()) {
+    if price == line.item.list or price % @size_for(line.item.list) == 0 { price <= result.price }
+  }
 
   step = @size_for(line.item.list)
   @move(line, if limit >= line.item.list { limit } else { limit.floor_div(step) * step })

@@ -1,0 +1,178 @@
+// A revision asks only the priorities that it needs. If their steps are too large to come close to
+// the number, this goes on to ask the later ones.
+import ./line { Line, Priority, total, total_of }
+import ./pricing {
+  could_give_instead, has_no_step_to_cover, has_no_step_to_hand_over, has_tidy_prices, improves_on,
+  is_fair_revision, is_priced_for, is_priced_within, is_settled_for, is_settled_within,
+  keeps_priorities, last_turn_needed, total_without_small,
+}
+import ./revise {
+  can_trade, give_back, last_priority_needed, revise_within, smallest_step_up, step_down_to,
+  take_in_turn,
+}
+import ./steps { Steps, is_fair_move }
+
+const last_turn = Priority.last.turn
+
+pub fn settle(lines: [Line], steps: Steps, target: Int) -> List<Line> {
+  claim is_fair_revision(lines, result, steps) and is_settled_for(result, steps, target)
+
+  plain = revise.revise(lines, steps, target)
+  if total(plain) > target { plain } else { close_in(plain, steps, target) }
+}
+
+// Comes as near to the target as it can without going under `minimum`.
+pub fn settle_within(lines: [Line], steps: Steps, target: Int, minimum: Int) -> List<Line> {
+  claim is_fair_revision(lines, result, steps) and is_settled_within(result, steps, target, minimum)
+
+  plain = revise_within(lines, steps, target, minimum)
+  if total(plain) < minimum { return plain }
+  if total(plain) <= target { return close_in(plain, steps, target) }
+
+  var taken = take_in_turn(plain, steps, last_turn, minimum)
+  proof pricing.lowering_shows(plain, taken, steps)
+  if total(taken) <= target {
+    taken = close_in(give_back(taken, steps, target), steps, target)
+  }
+
+  if target < minimum { return taken }
+
+  // Trading steps can meet a number that taking one step after another would miss.
+  traded = settle(lines, steps, target)
+  if not (minimum <= total(traded) <= target) { return taken }
+  if total(taken) <= target and merit(taken) > merit(traded) { taken } else { traded }
+}
+
+// Of two ways to meet a number, the better one gives less, or else asks fewer priorities.
+fn merit(lines: [Line]) -> (Int, Int) {
+  asked = lines.filter(line => line.price < line.highest()).map(line => line.item.priority.turn)
+  (total(lines), -(asked.max() else 0))
+}
+
+// Brings a total that meets the target closer to it. Each round either raises the total, or moves
+// some of the concession to an earlier priority.
+fn close_in(lines: [Line], steps: Steps, target: Int) -> List<Line> {
+  proved require total_of(lines) <= target and has_tidy_prices(lines, steps)
+  spec spare = target - total_of(result)
+  claim is_fair_revision(lines, result, steps) and total_of(lines) <= total_of(result) <= target
+  claim has_no_step_to_cover(result, steps, target)
+  claim has_no_step_to_hand_over(result, steps, last_turn_needed(lines, target), spare)
+  claim if keeps_priorities(lines, target) { improves_on(lines, result, steps, target) }
+
+  needed = last_priority_needed(lines, steps, target).turn
+  var closer: List<Line> = lines
+  loop {
+    if hand_over(closer, steps, needed, target) is some(handed) {
+      closer = give_back(handed, steps, target)
+    } else if can_trade(closer, steps, last_turn, target - total(closer)) {
+      closer = cover_a_step(closer, steps, needed, target)
+    } else {
+      return closer
+    }
+  }
+}
+
+// Takes back the smallest step. A priority makes up for it only if those before it can't do so and
+// leave the total closer.
+fn cover_a_step(lines: [Line], steps: Steps, needed: Int, target: Int) -> List<Line> {
+  proved require total_of(lines) <= target and has_tidy_prices(lines, steps)
+  proved require not has_no_step_to_cover(lines, steps, target)
+  claim is_fair_revision(lines, result, steps) and total_of(lines) < total_of(result) <= target
+
+  at = smallest_step_up(lines, steps) else panic("some line gives a step")
+  var raised: List<Line> = lines
+  raised[at] = steps.move(lines[at], lines[at].price + 1)
+  if total(raised) <= target { return raised }
+
+  spec spare = target - total_of(lines)
+  proof pricing.small_room_adds_up(lines, steps, spare)
+  prove total_of(raised) - total_of(lines)
+    <= spare + pricing.small_room_of(lines, steps, last_turn, spare)
+  prove total_without_small(raised, steps, spare) <= target
+  for turn in needed..last_turn {
+    tried = make_up(raised, steps, turn, target)
+    if total(lines) < total(tried) <= target { return tried }
+  }
+
+  make_up(raised, steps, last_turn, target)
+}
+
+// Has the lines up to this turn bring the total down to the target, if they can.
+fn make_up(lines: [Line], steps: Steps, turn: Int, target: Int) -> List<Line> {
+  proved require total_of(lines) >= target and has_tidy_prices(lines, steps)
+  claim is_fair_revision(lines, result, steps)
+  claim every small: Int {
+    if turn == last_turn and small > 0 and total_without_small(lines, steps, small) <= target {
+      target - small < total_of(result) <= target
+    }
+  }
+
+  over = take_in_turn(lines, steps, turn, target)
+  prove every small: Int {
+    total_without_small(over, steps, small) <= total_without_small(lines, steps, small)
+  } by {
+    pricing.lowering_keeps_cover(lines, over, steps, small)
+  }
+
+  lowered = step_down_to(over, steps, turn, target)
+  if total(lowered) > target { lowered } else { give_back(lowered, steps, target) }
+}
+
+// Has an earlier line give one more step in the place of a line whose priority isn't needed.
+// Returns none if that can't be done without ending farther from the target.
+fn hand_over(lines: [Line], steps: Steps, needed: Int, target: Int) -> List<Line>? {
+  proved require total_of(lines) <= target and has_tidy_prices(lines, steps)
+  claim match result {
+    none => has_no_step_to_hand_over(lines, steps, needed, target - total_of(lines))
+    some(handed) => is_fair_revision(lines, handed, steps)
+      and total_of(lines) <= total_of(handed) <= target
+      and not pricing.spares_lines_after(lines, needed)
+  }
+
+  spare = target - total(lines)
+  for i, late in lines {
+    invariant every done in lines[..i] {
+      done.item.priority.turn <= needed
+        or every early in lines { not could_give_instead(early, done, steps, spare) }
+    }
+
+    if late.item.priority.turn <= needed or late.price == late.highest() { continue }
+    for j, early in lines {
+      invariant every done in lines[..j] { not could_give_instead(done, late, steps, spare) }
+
+      (lower, higher) = exchange(early, late, steps, spare) else continue
+      var handed: List<Line> = lines
+      handed[i] = higher
+      handed[j] = lower
+      return handed
+    }
+  }
+
+  none
+}
+
+// Returns `early` a step lower, and `late` higher by as much or by up to `spare` more.
+fn exchange(early: Line, late: Line, steps: Steps, spare: Int) -> (Line, Line)? {
+  claim if result is none { not could_give_instead(early, late, steps, spare) }
+
+  if early.item.priority.turn >= late.item.priority.turn { return none }
+  lower = steps.move_within(early, early.price - 1)
+  spec step = steps.size_for(early.item.list)
+  prove if not early.is_locked
+      and early.price % step == 0
+      and early.price - step >= early.item.floor {
+    lower.price == early.price - step
+  }
+
+  given = early.amount() - lower.amount()
+  higher = steps.move_within(late, late.price + (given + spare) / late.item.quantity)
+  prove every price in late.price..=late.item.list {
+    if not late.is_locked
+        and (price == late.item.list or price % steps.size_for(late.item.list) == 0)
+        and late.item.quantity * (price - late.price) <= given + spare {
+      price <= higher.price
+    }
+  }
+
+  if 0 < given <= higher.amount() - late.amount() { (lower, higher) } else { none }
+}

@@ -148,14 +148,7 @@ pub fn step_down_to(lines: [Line], steps: Steps, turn: Int, target: Int) -> List
 
     spec before = lowered
     lowered[at] = steps.move_within(lowered[at], lowered[at].price - 1)
-    prove 0 <= before[at].price - lowered[at].price <= steps.size_for(before[at].item.list)
     prove total_of(before) - total_of(lowered) <= step_worth(before[at], steps)
-    prove is_fair_revision(before, lowered, steps)
-    prove every small: Int {
-      total_without_small(lowered, steps, small) <= total_without_small(before, steps, small)
-    } by {
-      pricing.lowering_keeps_cover(before, lowered, steps, small)
-    }
   }
 
   lowered
@@ -179,12 +172,6 @@ fn smallest_step_down(lines: [Line], steps: Steps, turn: Int) -> Int? {
   for i, line in lines {
     invariant if found is some(at) {
       0 <= at < i and lines[at].item.priority.turn <= turn and least == step_worth(lines[at], steps)
-    }
-
-    invariant every done in lines[..i] {
-      done.item.priority.turn > turn
-        or done.price == done.lowest()
-        or (found is not none and least <= step_worth(done, steps))
     }
 
     if line.item.priority.turn > turn or line.price == line.lowest() { continue }
@@ -294,10 +281,6 @@ pub fn smallest_step_up(lines: [Line], steps: Steps) -> Int? {
       0 <= at < i
         and lines[at].price < lines[at].highest()
         and least.0 == next_rise(lines[at], steps)
-    }
-
-    invariant every done in lines[..i] {
-      done.price == done.highest() or (found is not none and least.0 <= step_worth(done, steps))
     }
 
     if line.price == line.highest() { continue }

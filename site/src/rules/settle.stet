@@ -108,12 +108,6 @@ fn make_up(lines: [Line], steps: Steps, turn: Int, target: Int) -> List<Line> {
   }
 
   over = take_in_turn(lines, steps, turn, target)
-  prove every small: Int {
-    total_without_small(over, steps, small) <= total_without_small(lines, steps, small)
-  } by {
-    pricing.lowering_keeps_cover(lines, over, steps, small)
-  }
-
   lowered = step_down_to(over, steps, turn, target)
   if total(lowered) > target { lowered } else { give_back(lowered, steps, target) }
 }

@@ -59,7 +59,8 @@ These are proved for every quote, of any call that returns.
   could reach the number, or your limit, by themselves. The prices are first worked out without it.
   They stay that way unless they give a step that the small lines could cover, or stop short of the
   number, and then they change only if the total ends closer. When the number is met, none of its
-  lines gives what an earlier line could give by one more whole step, with the total as close.
+  lines gives what an earlier line could give by one more whole step, with the total as close. The
+  quote records exactly which lines were asked in this way.
 - **The figures for the customer's copy multiply and add up.** Each line that's under its list price
   is among the concessions, and those add up to all that's taken off.
 - **The customer's copy has no costs or floors.** Its text depends only on the names, quantities,
@@ -108,7 +109,8 @@ These are only tested.
   under, and the page says by how much. So a First line may sit just over its floor, and an unlocked
   price may rise as the total falls.
 - **A line of many units** has a large step, and the small lines make up the difference, evenly and
-  by priority. So they may give much more or much less than it does.
+  by priority. So they may give much more or much less than it does. If that takes a
+  priority which isn't needed, a sentence over the table says why, until the prices are next revised.
 - **A quote** has up to 200 lines, each of up to 1,000,000 whole units at up to 10,000,000.00. There's
   no tax. Amounts have a decimal point in every currency, and `12,50` is refused.
 - **One quote is kept at a time.** The spreadsheet rows can be pasted back another day, which brings

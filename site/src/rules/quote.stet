@@ -6,8 +6,10 @@ import ./line {
   Item, Line, Priority, cost_total_of, highest_total_of, list_total_of, lowest_total_of, total_of,
 }
 import ./money { Currency, Price, Total }
-import ./pricing { is_at_list, is_fair_revision, is_settled_for, is_settled_within, meets }
-import ./settle { settle_within }
+import ./pricing {
+  ids_out_of_turn, is_at_list, is_fair_revision, is_settled_for, is_settled_within, meets,
+}
+import ./settle { find_out_of_turn, settle_within }
 import ./steps { Steps }
 
 pub const max_lines = 200
@@ -24,6 +26,9 @@ pub type Quote {
   pub readonly aim: Aim = :their_number,
   pub readonly steps: Steps = :tidy,
   pub readonly policy: Policy = Policy {},
+  // The ids of the lines that the last revision lowered although their priority wasn't needed. The
+  // prices can't tell, since a lock changes which priorities are needed and revises nothing.
+  pub readonly out_of_turn: List<Int> = [],
   next_id: Int = 0,
 }
   claim @lines.size <= max_lines
@@ -118,6 +123,13 @@ pub fn Quote.apply(edit self, change: Change) {
     @policy.allows(@lines, total_of(@lines)) or not @policy.allows(@lines, highest_total_of(@lines))
   }
 
+  // The lines that are said to give out of turn are just those that did at the last revision.
+  claim if succeeds and moves_prices(old self, change) {
+    @out_of_turn == @ids_asked_early()
+  } else {
+    @out_of_turn == old @out_of_turn
+  }
+
   is_repriced = @is_repriced_by(change)
   match change {
     :set_customer(name) => @customer = name
@@ -135,7 +147,10 @@ pub fn Quote.apply(edit self, change: Change) {
     :unlock(id) => @lines[@position_of(id)].is_locked = false
   }
 
-  if is_repriced { @lines = @repriced() }
+  if is_repriced {
+    @lines = @repriced()
+    @out_of_turn = find_out_of_turn(@lines, @steps, @aimed_total())
+  }
 }
 
 spec fn Quote.suits_aim(self, lines: [Line]) -> Bool {
@@ -144,6 +159,14 @@ spec fn Quote.suits_aim(self, lines: [Line]) -> Bool {
     (:list, _) | (:their_number, none) => is_at_list(lines)
     (:own_limit, _) =>
       is_settled_within(lines, @steps, @target else 0, @policy.lowest_allowed(lines))
+  }
+}
+
+spec fn Quote.ids_asked_early(self) -> [Int] {
+  match (@aim, @target) {
+    (:total(wanted), _) | (:their_number, some(wanted)) => ids_out_of_turn(@lines, wanted)
+    (:list, _) | (:their_number, none) => []
+    (:own_limit, _) => ids_out_of_turn(@lines, max(@target else 0, @policy.lowest_allowed(@lines)))
   }
 }
 
@@ -166,11 +189,19 @@ fn Quote.is_repriced_by(self, change: Change) -> Bool {
 fn Quote.repriced(self) -> List<Line> {
   claim is_fair_revision(@lines, result, @steps) and @suits_aim(result)
 
+  if @aim == :own_limit {
+    settle_within(@lines, @steps, @target else 0, @approval_threshold())
+  } else {
+    settle.settle(@lines, @steps, @aimed_total())
+  }
+}
+
+fn Quote.aimed_total(self) -> Int {
   match @aim {
-    :their_number => settle.settle(@lines, @steps, @target else money.max_total)
-    :own_limit => settle_within(@lines, @steps, @target else 0, @approval_threshold())
-    :list => settle.settle(@lines, @steps, money.max_total)
-    :total(wanted) => settle.settle(@lines, @steps, wanted)
+    :their_number => @target else money.max_total
+    :own_limit => max(@target else 0, @approval_threshold())
+    :list => money.max_total
+    :total(wanted) => wanted
   }
 }
 

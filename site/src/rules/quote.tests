@@ -190,3 +190,25 @@ test "of the priorities that aren't needed, Next is asked before Last" {
   quote.apply(:set_target(68_250_00))
   expect prices(quote) == [625_00, 3_200_00, 2_500_00]
 }
+
+test "a lock doesn't make a line that was needed seem to give out of turn" {
+  items = [
+    item_of(100, 910_00, 791_70, priority: :last),
+    item_of(1, 1_101_00, 550_50),
+    item_of(1, 108_00, 93_96, priority: :last),
+  ]
+  var quote = Quote()
+  quote.apply(:add(items))
+  quote.apply(:set_target(83_037_46))
+  quote.apply(:lock(0))
+  expect prices(quote) == [820_00, 930_00, 107_00] and quote.out_of_turn.is_empty()
+}
+
+test "a quote that was saved before lines gave out of turn keeps its prices" {
+  quote = chairs_quote([:set_target(64_000_00)])
+  saved = json.encode(quote).replace(`"out_of_turn":[],`, "").replace("6400000", "6500000")
+  expect not saved.contains("out_of_turn")
+  loaded = json.decode<Quote>(saved)
+  expect loaded.target == 65_000_00 and prices(loaded) == [600_00, 3_200_00]
+  expect loaded.out_of_turn.is_empty()
+}

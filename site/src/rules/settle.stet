@@ -2,7 +2,7 @@
 // the number, this goes on to ask the later ones.
 import ./line { Line, Priority, total, total_of }
 import ./pricing {
-  could_give_instead, has_no_step_to_cover, has_no_step_to_hand_over, has_tidy_prices, improves_on,
+  could_give_instead, has_no_step_to_cover, has_no_step_to_hand_over, has_tidy_prices, ids_out_of_turn, improves_on,
   is_fair_revision, is_priced_for, is_priced_within, is_settled_for, is_settled_within,
   keeps_priorities, last_turn_needed, total_without_small,
 }
@@ -41,6 +41,13 @@ pub fn settle_within(lines: [Line], steps: Steps, target: Int, minimum: Int) -> 
   traded = settle(lines, steps, target)
   if not (minimum <= total(traded) <= target) { return taken }
   if total(taken) <= target and merit(taken) > merit(traded) { taken } else { traded }
+}
+
+pub fn find_out_of_turn(lines: [Line], steps: Steps, target: Int) -> List<Int> {
+  claim result == ids_out_of_turn(lines, target)
+
+  needed = last_priority_needed(lines, steps, target).turn
+  lines.filter(line => line.item.priority.turn > needed and line.price < line.highest()).map(line => line.id)
 }
 
 // Of two ways to meet a number, the better one gives less, or else asks fewer priorities.

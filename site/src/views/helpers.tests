@@ -1,12 +1,14 @@
 import json
 import test_tabs { BrowserTab, css, open_blank_tab }
 import ../rules/fixtures { small_quote }
-import ../rules/quote { Change }
+import ../rules/quote { Change, Quote }
 
 // Opens the page on the small quote, whose figures are easy to work out by hand.
-pub fn open_small_quote(changes: [Change]) -> BrowserTab {
+pub fn open_small_quote(changes: [Change]) -> BrowserTab { open_on(small_quote(changes)) }
+
+pub fn open_on(quote: Quote) -> BrowserTab {
   tab = open_blank_tab()
-  tab.store(:local, "quote", json.encode(small_quote(changes)))
+  tab.store(:local, "quote", json.encode(quote))
   tab.visit("/")
   tab
 }

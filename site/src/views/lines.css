@@ -8,6 +8,7 @@
 .name :global(svg) { display: inline; width: .8em; height: .8em; margin-left: .45em; color: var(--muted-foreground); vertical-align: baseline }
 header { display: flex; flex-wrap: wrap; align-items: center; justify-content: space-between; gap: .5rem 1rem }
 header p { font-size: .82rem }
+header .out-of-turn { color: var(--primary-text) }
 footer { display: flex; flex-wrap: wrap; align-items: center; gap: .5rem }
 footer p { margin-left: auto }
 .table-total { margin-left: .75rem; font-size: 1.15rem; font-variant-numeric: tabular-nums }

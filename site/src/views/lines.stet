@@ -3,6 +3,7 @@ import icons { Icon }
 import extra/data_table { column }
 import ../desk { show }
 import ../rules/line { Line }
+import ../rules/quote { Quote }
 import ./line_controls { PriorityChoice, StepsChoice, UnitPrice }
 import ./line_form { LineForm }
 import ./paste_form { PasteForm }
@@ -22,7 +23,13 @@ pub view Lines() {
       <header>
         <hgroup>
           <h2>"Lines"</h2>
-          <p>"Discounts come from First lines, then Next, then Last. Locked prices stay put."</p>
+          <p
+            class="turns"
+            class.out-of-turn={not desk.open_quote.out_of_turn.is_empty()}
+            aria-live="polite"
+          >
+            {explain_turns(desk.open_quote)}
+          </p>
         </hgroup>
         <StepsChoice/>
       </header>
@@ -39,6 +46,20 @@ pub view Lines() {
     :new_line => <LineForm key="new" line={none} on.close={@form = :closed}/>
     :old_line(line) => <LineForm key={line.id} line={line} on.close={@form = :closed}/>
   }
+}
+
+// These are about equally long, so that the table holds still as one takes another's place.
+fn explain_turns(quote: Quote) -> Text {
+  asked = quote.lines.filter(line => quote.out_of_turn.has(line.id))
+  who = match asked {
+    [] => return "Discounts come from First lines, then Next, then Last. Locked prices stay put."
+    [only] => "{only.item.name} was"
+    else => "{asked.size} later lines were"
+  }
+
+  is_stopped = quote.aim == :own_limit and quote.deal().total > (quote.target else 0)
+  harm = if is_stopped { "need approval" } else { "give away more" }
+  "{who} asked, because an earlier line’s step would {harm}."
 }
 
 view NoLines(children: view()) {

@@ -1,0 +1,59 @@
+import test_tabs { css }
+import ../rules/fixtures { chairs_quote, installation }
+import ./helpers { enter, open_on, text_of }
+
+with test_tabs
+
+const usual = "Discounts come from First lines, then Next, then Last. Locked prices stay put."
+
+test "the page says why a later priority was asked, and only when it was" {
+  tab = open_on(chairs_quote([]))
+  enter(tab, "Their number", "65,000")
+  tab.click(each("Go to their number", "Stop short of approval"))
+  tab.reload()
+  expect text_of(tab, ".total, .verdict h2, .sign-off") == "$65,000.00 | Met exactly | Your call"
+  expect text_of(tab, ".turns")
+    == "Installation was asked, because an earlier line’s step would give away more."
+
+  enter(tab, "Their number", "65,700")
+  expect text_of(tab, ".verdict h2, .turns") == "Met exactly | {usual}"
+  enter(tab, "Their number", "65,750")
+  expect text_of(tab, ".verdict h2, .turns") == "Met, and $50.00 under | {usual}"
+
+  // The chairs are at their floor, so the installation's turn has come.
+  enter(tab, "Their number", "53,000")
+  expect text_of(tab, ".turns, .amount") == "{usual} | $50,000.00 | $3,000.00"
+}
+
+test "when she stops short of their number, the reason is her limit" {
+  tab = open_on(chairs_quote([:set_target(60_000_00)]))
+  tab.click("Stop short of approval")
+  expect text_of(tab, ".total, .verdict h2, .sign-off")
+    == "$64,700.00 | Still $4,700.00 over their number | Your call"
+  expect text_of(tab, ".turns")
+    == "Installation was asked, because an earlier line’s step would need approval."
+}
+
+test "several lines that are asked are counted, for a dragged total too" {
+  tab = open_on(chairs_quote([:add([installation]), :set_aim(:total(68_200_00))]))
+  expect text_of(tab, ".turns").starts_with("2 later lines were asked, because")
+}
+
+test "the copied texts list that concession like any other" {
+  tab = open_on(chairs_quote([:set_target(65_000_00)]))
+  for reader in ["Customer", "Manager"] {
+    tab.click(reader)
+    expect text_of(tab, ".letter").contains("• Installation: $3,200.00 → $2,500.00, saving $700.00")
+  }
+
+  tab.click("Spreadsheet")
+  expect text_of(tab, ".letter").ends_with("Last 2500.00 2500.00 700.00")
+}
+
+test "the table holds still as the reason appears" {
+  tab = open_on(chairs_quote([:set_target(65_700_00)]))
+  tab.resize(each(390, 1280), 800)
+  room = tab.bounding_box(css(".lines > header")).height
+  enter(tab, "Their number", "65,000")
+  expect tab.bounding_box(css(".lines > header")).height == room
+}

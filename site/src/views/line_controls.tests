@@ -1,4 +1,4 @@
-import test_tabs { BrowserTab, css }
+import test_tabs { BrowserTab, css, open_tab }
 import ./helpers { enter, open_small_quote, text_of }
 
 with test_tabs
@@ -82,4 +82,18 @@ test "typing the price that's already shown locks it too" {
   enter(tab, "Unit price of Chair", "95.00")
   enter(tab, "Their number", "900")
   expect prices(tab) == ["95.00", "0.00"]
+}
+
+test "a padlock locks the price that's showing, even while their number is being typed" {
+  tab = open_tab("/")
+  tab.type("Their number", "70,000")
+  tab.click("Lock Task chair")
+  expect tab.value("Unit price of Task chair") == "590.00"
+  expect tab.attribute("Lock Task chair", "aria-pressed") == "true"
+  expect tab.value("Their number") == "70,000.00"
+
+  in_order = open_tab("/", browser: "another")
+  in_order.click("Lock Task chair")
+  enter(in_order, "Their number", "70,000")
+  expect text_of(tab, ".amount") == text_of(in_order, ".amount")
 }

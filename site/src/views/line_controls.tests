@@ -1,4 +1,6 @@
+import json
 import test_tabs { BrowserTab, css, open_tab }
+import ../rules/fixtures { small_quote }
 import ./helpers { enter, open_small_quote, text_of }
 
 with test_tabs
@@ -96,4 +98,34 @@ test "a padlock locks the price that's showing, even while their number is being
   in_order.click("Lock Task chair")
   enter(in_order, "Their number", "70,000")
   expect text_of(tab, ".amount") == text_of(in_order, ".amount")
+}
+
+// Each of these would move the delivery from $80.
+const entries = [
+  ("Their number", "1150"),
+  ("Unit price of Chair", "95"),
+  ("Largest discount without approval", "5"),
+  ("Smallest margin without approval", "48"),
+]
+
+test "whatever she's typing and however she presses, the lock comes first" {
+  set_time_limit(120s)
+  (field, text) = entries[each(0..entries.size)]
+  tab = open_small_quote([:set_target(900_00), :set_aim(:own_limit)])
+  tab.type(field, text)
+  if each(true, false) { tab.click("Lock Delivery") } else { tab.tap("Lock Delivery") }
+  expect tab.value("Unit price of Delivery") == "80.00"
+  hurried = tab.stored(:local, "quote")
+
+  for _ in 0..2 { tab.click("Undo") }
+  tab.click("Lock Delivery")
+  enter(tab, field, text)
+  expect tab.stored(:local, "quote") == hurried
+}
+
+test "it locks the price that's showing, even if this tab has missed another's change" {
+  tab = open_small_quote([:set_target(1_150_00)])
+  tab.store(:local, "quote", json.encode(small_quote([:set_target(1_100_00)])), is_heard: false)
+  tab.click("Lock Delivery")
+  expect prices(tab) == ["95.00", "150.00"]
 }

@@ -80,6 +80,8 @@ These are only tested.
 
 - That the page shows those figures, sends the change that each control names, and copies the text
   that was chosen. Page tests read them back, and measure the track and the bars.
+- That a padlock locks the price that's showing, before an unfinished entry in another field takes
+  effect, and locks a price that's being typed on its own line.
 - Writing the figures into the three copied texts, the percentages, and which concessions the
   manager's note lists. Tests read each text back on generated quotes.
 - Reading and writing amounts and spreadsheet rows, and turning the handle's place into an amount.

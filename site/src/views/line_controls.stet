@@ -17,10 +17,11 @@ pub view PriorityChoice(line: Line) {
 }
 
 pub view UnitPrice(line: Line) {
+  var is_in_field = false
   step = show(desk.open_quote.steps.size_for(line.item.list))
 
   <div class="unit-price" class.locked={line.is_locked}>
-    <LockButton line={line}/>
+    <LockButton line={line} is_in_field={@is_in_field}/>
     <AmountField
       class="price"
       aria-label="Unit price of {line.item.name}"
@@ -33,15 +34,24 @@ pub view UnitPrice(line: Line) {
       }
       readonly={line.is_locked}
       amount={line.price}
+      on.focusin={@is_in_field = true}
+      on.focusout={@is_in_field = false}
       on.enter={if value is some(price) { desk.apply(:lock_at(line.id, price)) }}
     />
   </div>
 }
 
-view LockButton(line: Line) {
+// `is_in_field` says whether the focus is in this line's own price.
+view LockButton(line: Line, is_in_field: Bool) {
   fn toggle() {
-    desk.apply(if line.is_locked { :unlock(line.id) } else { :lock(line.id) })
+    desk.apply(if line.is_locked { :unlock(line.id) } else { :lock_at(line.id, line.price) })
     Window.focus("lock-{line.id}")
+  }
+
+  // Leaving another field could revise this price before the click comes. So the focus stays there
+  // until `toggle` has locked the line.
+  fn press(event: PointerEvent) {
+    if not (line.is_locked or is_in_field) { event.prevent_default() }
   }
 
   // A press here may leave a typed price, which locks the line before the click comes. The key then
@@ -53,6 +63,7 @@ view LockButton(line: Line) {
     aria-label="Lock {line.item.name}"
     aria-pressed={line.is_locked}
     data-tip={if line.is_locked { "Unlock this price" } else { "Lock this price" }}
+    on.mousedown={press(event)}
     on.click={toggle()}
   >
     <Icon name={if line.is_locked { icons.lock } else { icons.lock_open }}/>

@@ -89,7 +89,8 @@ These are only tested.
   that it lands exactly on a number.
 - That Last is asked only if it comes closer than Next alone does, and that the earlier priorities
   use your room first when Stop short misses the number.
-- Saving, Undo, two tabs at once, and that a reload asks before it loses what you're typing.
+- Saving, Undo, two tabs at once, that New quote asks first, and that a reload asks before it loses
+  what you're typing.
 
 ## Choices that the brief left open
 
@@ -118,6 +119,8 @@ These are only tested.
 - **One quote is kept at a time.** The spreadsheet rows can be pasted back another day, which brings
   back the lines but not their locks or revised prices. A browser that crashes may lose its last
   minute of saves.
+- **New quote** asks first, unless the quote has no lines or is the untouched sample. Your currency
+  and approval limits don't count as changes to the sample, since they carry over to the new quote.
 - **A saved quote** keeps its prices as it loads, since you may have sent them, even if an older
   version worked them out. Any gap is still stated.
 - **In a pasted row with no spaces,** every comma separates cells, so `Cable,1,200,5,2,3` is read as

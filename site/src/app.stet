@@ -1,3 +1,4 @@
+import widgets/dialog
 import widgets/shortcuts
 import widgets/toasts
 import widgets/tooltips
@@ -51,6 +52,7 @@ view Page() {
       <Lines/>
       if @has_lines { <aside><ApprovalCard/><Outbox/></aside> }
     </div>
+    <dialog.ConfirmDialog/>
     <toasts.ToastList/>
     <tooltips.Tooltips/>
   </main>

@@ -53,11 +53,14 @@ test "a new quote keeps her limits, and one Undo brings the last one back" {
   tab = open_small_quote([:set_target(950_00)])
   enter(tab, "Largest discount without approval", "15")
   tab.double_click("New quote")
+  tab.click("Replace it")
+  tab.click("New quote")
   expect tab.is_visible("Start with the quote you sent")
   tab.click("Undo")
   expect text_of(tab, ".total") == "$950.00"
 
   tab.click("New quote")
+  tab.click("Replace it")
   tab.click("Or open the sample")
   expect text_of(tab, ".total") == "$73,000.00"
   expect tab.value("Largest discount without approval") == "15.0"

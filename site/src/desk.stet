@@ -52,15 +52,18 @@ fn save(change: Change) -> Quote? {
   if before == @saved.value { none } else { before }
 }
 
+// An untouched sample is no loss, since it can be opened again.
+pub fn has_work_to_lose() -> Bool { not @open_quote.lines.is_empty() and @open_quote != her_sample() }
+
 // Her currency and her approval limits carry over to the next quote.
 pub fn start_new() {
   replace_with(Quote(currency: @open_quote.currency, policy: @open_quote.policy))
   toasts.show("Started a new quote. Undo brings the last one back.")
 }
 
-pub fn open_sample() {
-  replace_with(sample_quote(currency: @open_quote.currency, policy: @open_quote.policy))
-}
+pub fn open_sample() { replace_with(her_sample()) }
+
+fn her_sample() -> Quote { sample_quote(currency: @open_quote.currency, policy: @open_quote.policy) }
 
 fn replace_with(next: Quote) {
   if next == @open_quote { return }

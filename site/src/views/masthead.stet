@@ -1,10 +1,27 @@
 // The top of the page, with what applies to the quote as a whole.
 import icons { Icon }
 import unicode
+import widgets/dialog
 import ../desk
 import ../rules/money { Currency }
 
 pub view Masthead() {
+  action start_new() {
+    skip if running
+
+    if desk.has_work_to_lose() {
+      agrees = await dialog.confirm(
+        "Start a new quote?",
+        detail: "This quote will be replaced. Undo brings it back, until you reload or leave.",
+        accept: "Replace it",
+        is_destructive: true,
+      )
+      if not agrees { return }
+    }
+
+    desk.start_new()
+  }
+
   <header>
     <h1>"Meet the Customer’s Number"</h1>
     <label>
@@ -43,7 +60,7 @@ pub view Masthead() {
       >
         <Icon name={icons.redo_2}/>
       </button>
-      <button on.click={desk.start_new()}><Icon name={icons.file_plus}/>"New quote"</button>
+      <button on.click={start_new()}><Icon name={icons.file_plus}/>"New quote"</button>
     </div>
   </header>
 }

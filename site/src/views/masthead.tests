@@ -21,3 +21,26 @@ test "New quote asks first, and replaces the quote only if she agrees" {
   tab.click("Undo")
   expect tab.stored(:local, "quote") == saved and text_of(tab, ".total") == "$72,000.00"
 }
+
+test "it asks after any change to the sample, and a second Enter doesn't agree" {
+  tab = open_tab("/")
+  tab.click(each("Lock Task chair", "Round", "Back to list"))
+  tab.press_in("New quote", "enter")
+  expect tab.count(css("dialog")) == 1
+  tab.press("enter")
+  expect tab.count(css(".name")) == 7 and tab.is_focused("New quote")
+}
+
+test "it doesn't ask about an untouched sample, or a quote with no lines" {
+  tab = open_tab("/")
+  tab.click("New quote")
+  enter(tab, "Quote for", "Acme")
+  tab.click("New quote")
+  expect tab.value("Quote for") == ""
+
+  tab.type("Currency", "Euros")
+  tab.click("Or open the sample")
+  tab.reload()
+  tab.click("New quote")
+  expect tab.is_visible("Start with the quote you sent")
+}

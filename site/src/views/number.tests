@@ -1,4 +1,4 @@
-import test_tabs { BrowserTab }
+import test_tabs { BrowserTab, open_tab }
 import ./helpers { enter, open_small_quote, text_of }
 
 with test_tabs
@@ -42,4 +42,18 @@ test "text that isn't an amount changes nothing" {
   enter(tab, "Their number", "9,50")
   expect tab.screen().contains("“9,50” isn’t an amount.")
   expect tab.value("Their number") == "1,100.00" and text_of(tab, ".total") == "$1,100.00"
+}
+
+test "a number in another currency is refused" {
+  tab = open_tab("/")
+  enter(tab, "Their number", "€70,000")
+  expect tab.value("Their number") == "73,000.00"
+  expect tab.screen().contains("“€70,000” is in another currency. This quote is in dollars ($).")
+
+  tab.type("Currency", "Euros")
+  enter(tab, "Their number", "$70,000")
+  expect tab.value("Their number") == "73,000.00"
+  expect tab.screen().contains("This quote is in euros (€).")
+  enter(tab, "Their number", "€70,000")
+  expect text_of(tab, ".total") == "€70,000.00"
 }

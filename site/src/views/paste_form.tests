@@ -33,3 +33,12 @@ test "more rows than a quote can hold are turned down before they're added up" {
   tab.paste("Rows", "Ship,1000000,10000000,1,1\n".repeat(201))
   expect text_of(tab, ".reading") == "A quote can have up to 200 lines."
 }
+
+test "a first row in another currency is refused as a row, and not taken for headings" {
+  tab = open_small_quote([])
+  tab.click("Paste lines")
+  tab.paste("Rows", "Lamp, 2, £90, 40, 70")
+  expect text_of(tab, ".reading")
+    == "Row 1: List price is in another currency. This quote is in dollars ($)."
+  expect tab.is_disabled("Add these lines")
+}

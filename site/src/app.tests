@@ -1,4 +1,5 @@
 import test_tabs { BrowserTab, css, open_tab }
+import ./rules/money { Currency }
 import ./views/helpers { enter, open_small_quote, text_of }
 
 with test_tabs
@@ -72,6 +73,36 @@ test "a saved price that's under its floor isn't shown" {
   tab.store(:local, "quote", saved.replace(`"price":10000`, `"price":100`))
   tab.reload()
   expect tab.is_visible("Your saved quote couldn’t be read, so this is the sample.")
+}
+
+// Gives the page this amount in one of the places that read one. 90 would do in any of them.
+fn offer_amount(tab: BrowserTab, place: Str, amount: Str) {
+  match place {
+    "list" | "cost" | "floor" => {
+      tab.click("Edit Chair")
+      enter(tab, css("#entry-{place}"), amount)
+    }
+    "Rows" => {
+      tab.click("Paste lines")
+      tab.paste("Rows", each("A,1,{amount},1,1", "A,1,99,{amount},1", "A\t1\t99\t1\t{amount}"))
+      if tab.is_enabled("Add these lines") { tab.click("Add these lines") }
+    }
+    else => enter(tab, place, amount)
+  }
+}
+
+test "wherever an amount is read, it's taken only with the quote's own symbol" {
+  set_time_limit(120s)
+  currency = Currency.all[each(0..Currency.all.size)]
+  place = each("Their number", "Unit price of Chair", "list", "cost", "floor", "Rows")
+  symbol = each("$", "€", "£", "¥")
+  tab = open_small_quote([:set_currency(currency)])
+  before = tab.stored(:local, "quote")
+  offer_amount(tab, place, "{symbol}90")
+
+  is_refused = symbol != currency.symbol
+  expect (tab.stored(:local, "quote") == before) == is_refused
+  expect tab.screen().contains("This quote is in {currency.name}s") == is_refused
 }
 
 test "the page fits a phone, a tablet and a laptop" {

@@ -53,7 +53,9 @@ fn save(change: Change) -> Quote? {
 }
 
 // An untouched sample is no loss, since it can be opened again.
-pub fn has_work_to_lose() -> Bool { not @open_quote.lines.is_empty() and @open_quote != her_sample() }
+pub fn has_work_to_lose() -> Bool {
+  not @open_quote.lines.is_empty() and @open_quote != her_sample()
+}
 
 // Her currency and her approval limits carry over to the next quote.
 pub fn start_new() {
@@ -63,7 +65,9 @@ pub fn start_new() {
 
 pub fn open_sample() { replace_with(her_sample()) }
 
-fn her_sample() -> Quote { sample_quote(currency: @open_quote.currency, policy: @open_quote.policy) }
+fn her_sample() -> Quote {
+  sample_quote(currency: @open_quote.currency, policy: @open_quote.policy)
+}
 
 fn replace_with(next: Quote) {
   if next == @open_quote { return }

@@ -193,9 +193,13 @@ pub spec fn is_settled_within(lines: [Line], steps: Steps, target: Int, minimum:
 
 // The unlocked lines that give something, although the earlier priorities could reach the target.
 pub spec fn ids_out_of_turn(lines: [Line], target: Int) -> [Int] {
-  lines.filter(line => {
-    not line.is_locked and line.price < line.item.list and line.item.priority.turn > last_turn_needed(lines, target)
-  }).map(line => line.id)
+  lines
+    .filter(line => {
+      not line.is_locked
+        and line.price < line.item.list
+        and line.item.priority.turn > last_turn_needed(lines, target)
+    })
+    .map(line => line.id)
 }
 
 // A revision moves no floor, list price or lock, so the totals that can be reached stay the same.

@@ -2,9 +2,9 @@
 // the number, this goes on to ask the later ones.
 import ./line { Line, Priority, total, total_of }
 import ./pricing {
-  could_give_instead, has_no_step_to_cover, has_no_step_to_hand_over, has_tidy_prices, ids_out_of_turn, improves_on,
-  is_fair_revision, is_priced_for, is_priced_within, is_settled_for, is_settled_within,
-  keeps_priorities, last_turn_needed, total_without_small,
+  could_give_instead, has_no_step_to_cover, has_no_step_to_hand_over, has_tidy_prices,
+  ids_out_of_turn, improves_on, is_fair_revision, is_priced_for, is_priced_within, is_settled_for,
+  is_settled_within, keeps_priorities, last_turn_needed, total_without_small,
 }
 import ./revise {
   can_trade, give_back, last_priority_needed, revise_within, smallest_step_up, step_down_to,
@@ -47,7 +47,9 @@ pub fn find_out_of_turn(lines: [Line], steps: Steps, target: Int) -> List<Int> {
   claim result == ids_out_of_turn(lines, target)
 
   needed = last_priority_needed(lines, steps, target).turn
-  lines.filter(line => line.item.priority.turn > needed and line.price < line.highest()).map(line => line.id)
+  lines
+    .filter(line => line.item.priority.turn > needed and line.price < line.highest())
+    .map(line => line.id)
 }
 
 // Of two ways to meet a number, the better one gives less, or else asks fewer priorities.

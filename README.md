@@ -115,7 +115,8 @@ These are only tested.
   by priority. So they may give much more or much less than it does. If that takes a
   priority which isn't needed, a sentence over the table says why, until the prices are next revised.
 - **A quote** has up to 200 lines, each of up to 1,000,000 whole units at up to 10,000,000.00. There's
-  no tax. Amounts have a decimal point in every currency, and `12,50` is refused.
+  no tax. Amounts have a decimal point in every currency, and `12,50` is refused. So is an amount
+  with another currency's symbol, such as `€70,000` in a dollar quote.
 - **One quote is kept at a time.** The spreadsheet rows can be pasted back another day, which brings
   back the lines but not their locks or revised prices. A browser that crashes may lose its last
   minute of saves.

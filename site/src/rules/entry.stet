@@ -1,7 +1,7 @@
 // An item as someone has typed or pasted it.
 import unicode
 import ./line { Item, Priority, Quantity, max_quantity }
-import ./money { Price, grouped, max_price }
+import ./money { Currency, Price, grouped, max_price }
 
 pub table Field | label: Str {
   item          | "Item"
@@ -36,16 +36,16 @@ pub fn entry_of(item: Item) -> Entry {
 
 // Fails with the first Mistake. A blank floor or cost is one, since a zero in its place could give
 // the item away.
-pub fn Entry.item(self) -> Item {
+pub fn Entry.item(self, currency: Currency) -> Item {
   name = unicode.trim(@name.lines().join(" "))
   if name.is_empty() {
     fail Mistake { field: :item, message: "The item needs a name." }
   }
 
   quantity = read_quantity(@quantity)
-  list = read_price(@list, :list)
-  cost = read_price(@cost, :cost)
-  floor = read_price(@floor, :floor)
+  list = read_price(@list, :list, currency)
+  cost = read_price(@cost, :cost, currency)
+  floor = read_price(@floor, :floor, currency)
   if floor > list {
     fail Mistake { field: :floor, message: "The floor can’t be over the list price." }
   }
@@ -62,9 +62,16 @@ fn read_quantity(text: Str) -> Quantity {
   fail Mistake { field: :quantity, message }
 }
 
-fn read_price(text: Str, field: Field) -> Price {
-  cents = money.parse(text)
-    else fail Mistake { field, message: "{field.label} has to be an amount like 1,250.00." }
+fn read_price(text: Str, field: Field, currency: Currency) -> Price {
+  cents = currency.read(text) catch misreading {
+    message = match misreading {
+      :not_an_amount => "{field.label} has to be an amount like 1,250.00."
+      :other_currency => currency.explain_other(field.label)
+    }
+
+    fail Mistake { field, message }
+  }
+
   Price.of(cents)
     else fail Mistake { field, message: "{field.label} can be up to {grouped(max_price)}." }
 }

@@ -26,9 +26,29 @@ pub fn Currency.show(self, cents: Int) -> Text {
 // Writes an amount as in "1,250.00".
 pub fn grouped(cents: Total) -> Text { "{(cents / 100).with_commas()}.{(cents % 100).zero_pad(2)}" }
 
-// Reads an amount as it comes in a message, such as "1250", "$1,250.50" or "48.5k". Anything that
-// would need a guess, such as "12,50" or a fraction of a cent, gives none.
-pub fn parse(text: Str) -> Total? {
+pub type Misreading = not_an_amount | other_currency
+
+// Reads an amount as it comes in a message, such as "1250", "$1,250.50" or "48.5k".
+pub fn Currency.read(self, text: Str) -> Total {
+  for character in text.chars {
+    if unicode.category(character) == :currency_symbol and "{character}" != @symbol {
+      fail Misreading.other_currency
+    }
+  }
+
+  parse(text) else fail Misreading.not_an_amount
+}
+
+pub fn Currency.explain_other(self, subject: Str) -> Text {
+  "{subject} is in another currency. This quote is in {@label.lower_ascii()} ({@symbol})."
+}
+
+// Whether some currency would read it.
+pub fn is_amount(text: Str) -> Bool { parse(text) is not none }
+
+// Anything that would need a guess, such as "12,50" or a fraction of a cent, gives none. This takes
+// any currency's symbol, so it's kept private.
+fn parse(text: Str) -> Total? {
   amount = without_symbol(unicode.trim(text)).lower_ascii()
   cents = if amount.strip_suffix("k") is some(thousands) {
     parse_decimal(thousands, 5)

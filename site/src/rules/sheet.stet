@@ -3,7 +3,7 @@ import csv
 import extra/data_table/clipboard_text
 import ./entry { Entry, Field }
 import ./line { Item, Line, Priority }
-import ./money { Total }
+import ./money { Currency, Total }
 import ./quote { max_lines }
 
 pub data Unreadable { message: Text }
@@ -34,11 +34,11 @@ pub fn write(lines: [Line]) -> Text {
 fn plain(cents: Int) -> Text { money.grouped(cents).replace(",", "") }
 
 // Reads every row or fails, since a quote with a line left out would have the wrong total.
-pub fn read(text: Str) -> Items {
+pub fn read(text: Str, currency: Currency) -> Items {
   rows = cells_of(text)
   start = rows.find_where(row => not is_blank(row)) else return []
   first = rows[start]
-  has_headings = first.all(cell => money.parse(cell) is none)
+  has_headings = not first.any(cell => money.is_amount(cell))
   columns = if has_headings {
     columns_under(first)
   } else {
@@ -50,7 +50,7 @@ pub fn read(text: Str) -> Items {
   var items = List<Item>()
   for i, row in rows {
     if is_blank(row) or (i == start and has_headings) { continue }
-    item = read_row(row, columns, width, is_csv(text)) catch e {
+    item = read_row(row, columns, width, is_csv(text), currency) catch e {
       fail Unreadable { message: "Row {i + 1}: {e.message}" }
     }
 
@@ -99,7 +99,13 @@ fn columns_under(row: [Text]) -> Columns {
   columns
 }
 
-fn read_row(row: [Text], columns: Columns, width: Size, has_commas: Bool) -> Item {
+fn read_row(
+  row: [Text],
+  columns: Columns,
+  width: Size,
+  has_commas: Bool,
+  currency: Currency,
+) -> Item {
   // In CSV, the comma of an amount such as 1,250 would shift each cell after it.
   if row.size > width and not is_blank(row[width..]) {
     fail Unreadable { message: "It has more than {width} cells." }
@@ -122,15 +128,13 @@ fn read_row(row: [Text], columns: Columns, width: Size, has_commas: Bool) -> Ite
     priority: read_priority(cell_for(:priority, row, columns)),
   }
 
-  typed.item() catch mistake { fail Unreadable { message: mistake.message } }
+  typed.item(currency) catch mistake { fail Unreadable { message: mistake.message } }
 }
 
 // As in "Cable, 1,200, 5", where the commas between cells are the ones with a space after them.
 fn has_split_number(row: [Text]) -> Bool {
   for i in 1..row.size {
-    if row[i - 1].starts_with(" ") and money.parse("{row[i - 1]},{row[i]}") is not none {
-      return true
-    }
+    if row[i - 1].starts_with(" ") and money.is_amount("{row[i - 1]},{row[i]}") { return true }
   }
 
   false
@@ -140,7 +144,7 @@ fn has_split_number(row: [Text]) -> Bool {
 // one.
 fn holds_a_row(cell: Str) -> Bool {
   (first, some(_)) = cell.cut('\n') else return false
-  first.replace("\t", ",").split(',').list().count(part => money.parse(part) is not none) >= 4
+  first.replace("\t", ",").split(',').list().count(part => money.is_amount(part)) >= 4
 }
 
 fn cell_for(field: Field, row: [Text], columns: Columns) -> Text {

@@ -10,18 +10,19 @@ const desk = Item {
 }
 
 fn problem(text: Str) -> Text {
-  _ = read(text) catch e { return e.message }
+  _ = read(text, :dollar) catch e { return e.message }
   ""
 }
 
 test "rows without headings are read in order, from tabs or commas" {
-  expect read("Desk\t2\t$1,149.00\t690\t960.5\r\n\r\n") == [desk]
-  expect read(`Desk, 2,"1,149", 690, 960.50, 3`) == [Item { ..desk, priority: :last }]
-  expect read(" \n").is_empty()
+  expect read("Desk\t2\t$1,149.00\t690\t960.5\r\n\r\n", :dollar) == [desk]
+  expect read(`Desk, 2,"1,149", 690, 960.50, 3`, :dollar) == [Item { ..desk, priority: :last }]
+  expect read(" \n", :dollar).is_empty()
 }
 
 test "headings may come in any order, among others" {
-  expect read("SKU,Floor,Qty,Price,List Price,Cost,Product\nD-1,960.5,2,5,1149,690,Desk") == [desk]
+  expect read("SKU,Floor,Qty,Price,List Price,Cost,Product\nD-1,960.5,2,5,1149,690,Desk", :dollar)
+    == [desk]
 }
 
 test "one bad row stops them all, and is named" {
@@ -40,7 +41,7 @@ test "lines that are written read back" (sketches: List<Sketch>) {
     line.item.name = [`27" screen`, "=1+1", "Nuts, bolts", "100"][i % 4]
   }
 
-  expect read(write(lines)) == lines.map(line => line.item)
+  expect read(write(lines), :dollar) == lines.map(line => line.item)
 }
 
 test "each row that's written has its revised price, and multiplies out" (draft: Draft) {
@@ -95,7 +96,7 @@ test "rows that are written by hand are read as they were meant, or refused" (
     cells.join(if has_tabs { "\t" } else { ", " })
   })
 
-  items = read(lines.join("\n")) catch _ {
+  items = read(lines.join("\n"), :dollar) catch _ {
     expect rows.any(row => {
       has_comma = [row.quantity, row.list, row.cost, row.floor].has(:large)
       row.label != :plain or row.floor.value > row.list.value or (has_comma and not has_tabs)
@@ -112,6 +113,11 @@ test "rows that are written by hand are read as they were meant, or refused" (
 }
 
 test "a quoted name may still have commas and several lines" {
-  expect read("\"Desk, oak,\n140, 160\",2,1149,690,960.5")
+  expect read("\"Desk, oak,\n140, 160\",2,1149,690,960.5", :dollar)
     == [Item { ..desk, name: "Desk, oak, 140, 160" }]
+}
+
+test "a symbol in a name, or in a column that isn't read, is no other currency" {
+  rows = "Item,Qty,List,Cost,Floor,Abroad\n$5 desk,2,€1149,690,960.5,£999"
+  expect read(rows, :euro) == [Item { ..desk, name: "$5 desk" }]
 }

@@ -1,5 +1,6 @@
 // A field for an amount of money, which takes effect at Enter or when it's left.
 import widgets/toasts
+import ../desk
 import ../rules/money { Total }
 
 // It sends none if it's left blank. Text that isn't an amount is turned down, so that the field
@@ -12,11 +13,21 @@ pub view AmountField(amount: Total?, on.enter: Total?, ...input) {
     @is_typing = false
     if text.is_blank() {
       on.enter(none)
-    } else if money.parse(text) is some(cents) {
-      on.enter(cents)
-    } else {
-      toasts.show("“{text}” isn’t an amount. Write one like 1,250.00 or 48.5k.", kind: :warning)
+      return
     }
+
+    currency = desk.open_quote.currency
+    cents = currency.read(text) catch misreading {
+      message = match misreading {
+        :not_an_amount => "“{text}” isn’t an amount. Write one like 1,250.00 or 48.5k."
+        :other_currency => currency.explain_other("“{text}”")
+      }
+
+      toasts.show(message, kind: :warning)
+      return
+    }
+
+    on.enter(cents)
   }
 
   // The browser reports no change if she types just what was there, but she means it all the same.

@@ -13,7 +13,7 @@ pub view LineForm(line: Line?, on.close) {
   var problem: Text? = none
 
   fn submit() {
-    item = @typed.item() catch mistake {
+    item = @typed.item(desk.open_quote.currency) catch mistake {
       @problem = mistake.message
       Window.focus("entry-{mistake.field.name}")
       return

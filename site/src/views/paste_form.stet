@@ -7,7 +7,7 @@ import ./unsaved { AskBeforeLeaving }
 type Reading = items(Items) | problem(Text)
 
 fn reading_of(text: Str) -> Reading {
-  items = sheet.read(text) catch e { return :problem(e.message) }
+  items = sheet.read(text, desk.open_quote.currency) catch e { return :problem(e.message) }
   :items(items)
 }
 

@@ -2,6 +2,7 @@ import widgets/dialog
 import widgets/shortcuts
 import widgets/toasts
 import widgets/tooltips
+import ./copier { BrowserCopier, Copier }
 import ./desk
 import ./views/approval_card { ApprovalCard }
 import ./views/lines { Lines }
@@ -9,6 +10,8 @@ import ./views/masthead { Masthead }
 import ./views/number { NumberPanel }
 import ./views/outbox { Outbox }
 import ./views/unsaved { AskBeforeLeaving }
+
+with Copier = BrowserCopier {}
 
 type Shortcut = undo | redo
 

@@ -2,6 +2,7 @@
 import icons { Icon }
 import widgets/tabs
 import widgets/toasts
+import ../copier { Copier }
 import ../desk
 import ../rules/letters
 import ../rules/quote { Quote }
@@ -27,7 +28,7 @@ pub view Outbox() {
   action copy_text() {
     skip if running
 
-    if await Clipboard.write(@reader.text(desk.open_quote)) {
+    if (await Copier.write(@reader.text(desk.open_quote))) is :copied {
       toasts.show("Copied.", kind: :success)
     } else {
       toasts.show(

@@ -1,4 +1,5 @@
-import test_tabs
+import test_tabs { css }
+import ../copier { Copier }
 import ../rules/approval { Policy }
 import ./helpers { open_small_quote, text_of }
 
@@ -80,4 +81,19 @@ test "the manager's note says when it's the margin that needs approval" {
   tab.click("Manager")
   expect text_of(tab, ".letter").contains("Discount: 8.3%, within my limit of 10.0%")
   expect text_of(tab, ".letter").contains("Margin: 45.5%, under my minimum of 48.0%")
+}
+
+type RefusingCopier {}
+
+RefusingCopier is Copier {
+  fn write(self, _text: Str) -> Copier.write { :refused }
+}
+
+test "if the browser won't copy, she's taken to the text" with Copier = RefusingCopier {} {
+  tab = open_small_quote([:set_target(950_00)])
+  for reader in Reader.all {
+    tab.click(reader.label)
+    tab.press_in(reader.button, "enter")
+    expect tab.is_focused(css(".letter")) and tab.screen().contains("The text is selected")
+  }
 }

@@ -91,6 +91,8 @@ These are only tested.
   use your room first when Stop short misses the number.
 - Saving, Undo, two tabs at once, that New quote asks first, and that a reload asks before it loses
   what you're typing.
+- That the text gets the focus if the browser refuses to copy it. A page test can't read a
+  selection, so that all of it is then selected was checked by hand, in Chromium.
 
 ## Choices that the brief left open
 

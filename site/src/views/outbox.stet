@@ -1,4 +1,5 @@
 // What she copies out, shown just as it will be pasted.
+import browser
 import icons { Icon }
 import widgets/tabs
 import widgets/toasts
@@ -24,6 +25,7 @@ fn Reader.text(self, quote: Quote) -> Text {
 
 pub view Outbox() {
   var reader = Reader.customer
+  var preview: HTMLElement? = none
 
   action copy_text() {
     skip if running
@@ -31,8 +33,9 @@ pub view Outbox() {
     if (await Copier.write(@reader.text(desk.open_quote))) is :copied {
       toasts.show("Copied.", kind: :success)
     } else {
+      if @preview is some(preview) { select_text(preview) }
       toasts.show(
-        "This browser wouldn’t copy it. Select the text and copy it by hand.",
+        "This browser wouldn’t copy it. The text is selected, so press Ctrl+C or ⌘C.",
         kind: :error,
       )
     }
@@ -52,10 +55,20 @@ pub view Outbox() {
       <Icon name={icons.clipboard_copy}/>{@reader.button}
     </button>
     <Caution reader={@reader}/>
-    <tabs.Panel id="outbox" class="letter" class.cells={@reader == :spreadsheet}>
+    <tabs.Panel
+      id="outbox"
+      class="letter"
+      class.cells={@reader == :spreadsheet}
+      on.mount={@preview = element}
+    >
       {@reader.text(desk.open_quote)}
     </tabs.Panel>
   </section>
+}
+
+fn select_text(element: HTMLElement) {
+  element.focus()
+  if document.get_selection() is some(selection) { selection.select_all_children(element) }
 }
 
 view Caution(reader: Reader) {

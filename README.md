@@ -103,6 +103,8 @@ These are only tested.
 - **Stop short of approval** ends at your limit or over it. If a large line's next step would pass
   the limit, smaller lines of any priority take the room that's left, the earlier ones first. It
   works without a number, and then gives your whole allowance away.
+- **What a later line's step leaves over** goes back to the earlier lines, if it can't go back to
+  that priority. So a small First line may sit over its floor while a Last line gives.
 - **Meeting their number counts as closer than missing it,** by any amount. So Stop short will ask a
   later priority to end $90 under the number, where it would have ended $10 over.
 - **A dragged total** outlasts a change of lines, so a large new line can send every price to its

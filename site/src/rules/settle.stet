@@ -16,6 +16,7 @@ const last_turn = Priority.last.turn
 
 pub fn settle(lines: [Line], steps: Steps, target: Int) -> List<Line> {
   claim is_fair_revision(lines, result, steps) and is_settled_for(result, steps, target)
+  claim improves_on(revise.revise(lines, steps, target), result, steps, target)
 
   plain = revise.revise(lines, steps, target)
   if total(plain) > target { plain } else { close_in(plain, steps, target) }
@@ -24,6 +25,7 @@ pub fn settle(lines: [Line], steps: Steps, target: Int) -> List<Line> {
 // Comes as near to the target as it can without going under `minimum`.
 pub fn settle_within(lines: [Line], steps: Steps, target: Int, minimum: Int) -> List<Line> {
   claim is_fair_revision(lines, result, steps) and is_settled_within(result, steps, target, minimum)
+  claim improves_on(revise_within(lines, steps, target, minimum), result, steps, target)
 
   plain = revise_within(lines, steps, target, minimum)
   if total(plain) < minimum { return plain }
@@ -35,11 +37,13 @@ pub fn settle_within(lines: [Line], steps: Steps, target: Int, minimum: Int) -> 
     taken = close_in(give_back(taken, steps, target), steps, target)
   }
 
+  prove is_settled_within(taken, steps, target, minimum)
   if target < minimum { return taken }
 
   // Trading steps can meet a number that taking one step after another would miss.
   traded = settle(lines, steps, target)
   if not (minimum <= total(traded) <= target) { return taken }
+  prove improves_on(plain, traded, steps, target)
   if total(taken) <= target and merit(taken) > merit(traded) { taken } else { traded }
 }
 

@@ -20,6 +20,25 @@ It's written in Stet, whose pages are experimental. It has only been tried in Ch
    what's your call, what needs a manager and what's out of reach.
 4. **Lock** any price that you've promised, or type one in. The other lines make up for it.
 5. **Copy** the revised quote with its concessions, a note for your manager, or spreadsheet rows.
+6. Press **Mark as sent** once it has gone out. The next round goes on from those prices.
+
+## Offers
+
+- **Mark as sent** records the quote as the next offer, and moves no price. Copying records nothing.
+  If the quote needs approval, it first asks whether your manager has agreed. It's unavailable with
+  no lines, after 20 offers, or while the lines, quantities and prices are the last offer's.
+- **The offers** are saved with the quote, each with its date, their number then, its total and its
+  customer's text. An offer never changes while it's on the list. You can take back the last one.
+  The one before then rules again, and prices are revised. Undo and Redo cover both.
+- **A line's ceiling** is its price in the last offer, or its list price if that's lower. It keeps
+  its sent price through any edit, but while its quantity is lower than was sent, its ceiling is
+  list. So is that of a line that was never sent.
+- **Revising starts at the ceilings,** which count as tidy, and **Back to last offer** returns to
+  them. A typed price over the sent price is refused, and so is any change that would leave a floor
+  or a locked price over it. Discount, margin, approval and concessions still go by list and cost.
+- **The customer's copy and the manager's note say what's new** since the last offer: each line whose
+  quantity or price differs, or that was added or removed. Those add up exactly to the change in the
+  total. While nothing differs from the last offer, they compare with the one before it.
 
 ## The rules
 

@@ -1,6 +1,6 @@
 import random
 import ./approval { Policy }
-import ./line { Item, Line, Priority, Quantity }
+import ./line { Item, Line, Priority, Quantity, Terms }
 import ./money { Currency, Price }
 import ./quote { Change, Quote }
 import ./steps { Steps }
@@ -11,6 +11,11 @@ pub fn item_of(quantity: Quantity, list: Price, floor: Price, priority: Priority
 
 pub fn line_of(quantity: Quantity, list: Price, floor: Price, priority: Priority = :next) -> Line {
   Line { id: 0, item: item_of(quantity, list, floor, priority: priority), price: list }
+}
+
+// The line as it is just after it has been sent at this price.
+pub fn sent_at(line: Line, price: Price) -> Line {
+  Line { ..line, price, sent: Terms { quantity: line.item.quantity, price } }
 }
 
 // A generated line. Its numbers are small, so that steps, floors and targets often tie.

@@ -27,12 +27,37 @@ pub data Item {
   priority: Priority,
 } where floor <= list
 
-// Since the floor is part of the type, a line that's priced under it can't be built or loaded.
-pub data Line { key id: Int, item: Item, price: Price, is_locked: Bool = false }
-  where item.floor <= price <= item.list
+// How many units an offer had, and at what price for one.
+pub data Terms { quantity: Quantity, price: Price }
+
+// Since the floor and the ceiling are part of the type, a line that's priced outside them can't be
+// built or loaded.
+pub data Line {
+  key id: Int,
+  item: Item,
+  price: Price,
+  is_locked: Bool = false,
+  // Its terms in the last offer, if it was in that.
+  sent: Terms? = none,
+} where item.floor <= price <= item.ceiling(sent)
 
 pub Line is Json
 pub Line is fields.Fields
+
+// The highest price that it may have. A sent price was for that quantity, and doesn't hold for fewer.
+pub fn Item.ceiling(self, sent: Terms?) -> Price {
+  claim result <= @list
+  claim if sent is some(terms) and @quantity >= terms.quantity {
+    result <= terms.price and (result == terms.price or result == @list)
+  } else {
+    result == @list
+  }
+
+  terms = sent else return @list
+  if @quantity < terms.quantity { @list } else { min(terms.price, @list) }
+}
+
+pub fn Line.ceiling(self) -> Price { @item.ceiling(@sent) }
 
 pub fn Line.amount(self) -> Int { @item.quantity * @price }
 pub fn Line.list_amount(self) -> Int { @item.quantity * @item.list }
@@ -46,7 +71,7 @@ pub fn Line.lowest(self) -> Price {
 }
 
 pub fn Line.highest(self) -> Price {
-  if @is_locked { @price } else { @item.list }
+  if @is_locked { @price } else { @ceiling() }
 }
 
 pub fn total(lines: [Line]) -> Int {
@@ -87,10 +112,10 @@ pub spec fn highest_total_of(lines: [Line]) -> Int {
 
   proof sum_bounds(
     lines,
-    line => line.item.quantity * if line.is_locked { line.price } else { line.item.list },
+    line => line.item.quantity * if line.is_locked { line.price } else { line.ceiling() },
     0,
     max_quantity * max_price,
   )
 
-  lines.sum(line => line.item.quantity * if line.is_locked { line.price } else { line.item.list })
+  lines.sum(line => line.item.quantity * if line.is_locked { line.price } else { line.ceiling() })
 }

@@ -14,14 +14,14 @@ pub spec fn is_fair_revision(before: [Line], after: [Line], steps: Steps) -> Boo
 // The total if the lines up to this turn gave all that they can, and the rest gave nothing.
 pub spec fn total_through(lines: [Line], turn: Int) -> Int {
   lines.sum(line => {
-    bound = if line.item.priority.turn <= turn { line.item.floor } else { line.item.list }
+    bound = if line.item.priority.turn <= turn { line.item.floor } else { line.ceiling() }
     line.item.quantity * if line.is_locked { line.price } else { bound }
   })
 }
 
 pub spec fn spares_lines_after(lines: [Line], turn: Int) -> Bool {
   every line in lines {
-    line.item.priority.turn <= turn or line.is_locked or line.price == line.item.list
+    line.item.priority.turn <= turn or line.is_locked or line.price == line.ceiling()
   }
 }
 
@@ -29,7 +29,7 @@ pub spec fn spares_lines_after(lines: [Line], turn: Int) -> Bool {
 pub spec fn has_no_step_within(lines: [Line], steps: Steps, spare: Int) -> Bool {
   every line in lines {
     line.is_locked
-      or line.price == line.item.list
+      or line.price == line.ceiling()
       or line.item.quantity * steps.size_for(line.item.list) > spare
   }
 }
@@ -46,8 +46,8 @@ pub spec fn meets(lines: [Line], target: Int) -> Bool {
   total_of(lines) <= target or total_of(lines) == lowest_total_of(lines)
 }
 
-pub spec fn is_at_list(lines: [Line]) -> Bool {
-  every line in lines { line.is_locked or line.price == line.item.list }
+pub spec fn is_at_ceiling(lines: [Line]) -> Bool {
+  every line in lines { line.is_locked or line.price == line.ceiling() }
 }
 
 pub spec fn has_tidy_prices(lines: [Line], steps: Steps) -> Bool {
@@ -57,7 +57,7 @@ pub spec fn has_tidy_prices(lines: [Line], steps: Steps) -> Bool {
 pub spec fn gives_no_more_than_needed(lines: [Line], steps: Steps, target: Int) -> Bool {
   has_no_step_within(lines, steps, target - total_of(lines))
     and keeps_priorities(lines, target)
-    and if highest_total_of(lines) <= target { is_at_list(lines) }
+    and if highest_total_of(lines) <= target { is_at_ceiling(lines) }
 }
 
 pub spec fn last_turn_needed(lines: [Line], target: Int) -> Int {
@@ -109,7 +109,7 @@ pub spec fn is_down_to(lines: [Line], steps: Steps, minimum: Int) -> Bool {
 
 // All that it promises if it mustn't go under `minimum`.
 pub spec fn is_priced_within(lines: [Line], steps: Steps, target: Int, minimum: Int) -> Bool {
-  (total_of(lines) >= minimum or is_at_list(lines))
+  (total_of(lines) >= minimum or is_at_ceiling(lines))
     and (total_of(lines) <= target or is_down_to(lines, steps, minimum))
     and has_tidy_prices(lines, steps)
     and gives_no_more_than_needed(lines, steps, max(target, minimum))
@@ -138,8 +138,8 @@ pub spec fn could_give_instead(early: Line, late: Line, steps: Steps, spare: Int
     and not (early.is_locked or late.is_locked)
     and early.price % step == 0
     and early.price - step >= early.item.floor
-    and any price in late.price..=late.item.list {
-      (price == late.item.list or price % steps.size_for(late.item.list) == 0)
+    and any price in late.price..=late.ceiling() {
+      (price == late.ceiling() or price % steps.size_for(late.item.list) == 0)
         and worth <= late.item.quantity * (price - late.price) <= worth + spare
     }
 }
@@ -171,7 +171,7 @@ pub spec fn is_settled_for(lines: [Line], steps: Steps, target: Int) -> Bool {
     and has_tidy_prices(lines, steps)
     and has_no_step_to_cover(lines, steps, target)
     and has_no_step_to_hand_over(lines, steps, needed, target - total_of(lines))
-    and (if highest_total_of(lines) <= target { is_at_list(lines) })
+    and (if highest_total_of(lines) <= target { is_at_ceiling(lines) })
     and any plain: List<Line> {
       is_priced_for(plain, steps, target) and improves_on(plain, lines, steps, target)
     }
@@ -181,7 +181,7 @@ pub spec fn is_settled_for(lines: [Line], steps: Steps, target: Int) -> Bool {
 pub spec fn is_settled_within(lines: [Line], steps: Steps, target: Int, minimum: Int) -> Bool {
   needed = last_turn_needed(lines, max(target, minimum))
   room = total_of(lines) - minimum
-  (room >= 0 or is_at_list(lines))
+  (room >= 0 or is_at_ceiling(lines))
     and (total_of(lines) <= target or has_no_step_down(lines, steps, Priority.last.turn, room))
     and has_tidy_prices(lines, steps)
     and has_no_step_to_cover(lines, steps, target)
@@ -196,13 +196,13 @@ pub spec fn ids_out_of_turn(lines: [Line], target: Int) -> [Int] {
   lines
     .filter(line => {
       not line.is_locked
-        and line.price < line.item.list
+        and line.price < line.ceiling()
         and line.item.priority.turn > last_turn_needed(lines, target)
     })
     .map(line => line.id)
 }
 
-// A revision moves no floor, list price or lock, so the totals that can be reached stay the same.
+// A revision moves no floor, ceiling or lock, so the totals that can be reached stay the same.
 pub proof fn keeps_reach(before: [Line], after: [Line], steps: Steps, turn: Int) {
   about is_fair_revision(before, after, steps), total_through(after, turn)
   claim if is_fair_revision(before, after, steps) {

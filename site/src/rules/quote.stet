@@ -7,7 +7,7 @@ import ./line {
 }
 import ./money { Currency, Price, Total }
 import ./pricing {
-  ids_out_of_turn, is_at_list, is_fair_revision, is_settled_for, is_settled_within, meets,
+  ids_out_of_turn, is_at_ceiling, is_fair_revision, is_settled_for, is_settled_within, meets,
 }
 import ./settle { find_out_of_turn, settle_within }
 import ./steps { Steps }
@@ -156,7 +156,7 @@ pub fn Quote.apply(edit self, change: Change) {
 spec fn Quote.suits_aim(self, lines: [Line]) -> Bool {
   match (@aim, @target) {
     (:total(wanted), _) | (:their_number, some(wanted)) => is_settled_for(lines, @steps, wanted)
-    (:list, _) | (:their_number, none) => is_at_list(lines)
+    (:list, _) | (:their_number, none) => is_at_ceiling(lines)
     (:own_limit, _) =>
       is_settled_within(lines, @steps, @target else 0, @policy.lowest_allowed(lines))
   }

@@ -2,9 +2,9 @@
 import ./landing
 import ./line { Line, Priority, highest_total, highest_total_of, lowest_total_of, total, total_of }
 import ./pricing {
-  has_no_step_down, has_no_step_within, has_tidy_prices, is_at_list, is_down_to, is_fair_revision,
-  is_priced_for, is_priced_within, keeps_priorities, small_room_of, spares_lines_after,
-  total_through, total_without_small,
+  has_no_step_down, has_no_step_within, has_tidy_prices, is_at_ceiling, is_down_to,
+  is_fair_revision, is_priced_for, is_priced_within, keeps_priorities, small_room_of,
+  spares_lines_after, total_through, total_without_small,
 }
 import ./steps { Steps }
 
@@ -65,7 +65,7 @@ fn revise_not_under(lines: [Line], steps: Steps, minimum: Int) -> List<Line> {
   claim total_of(result) >= minimum or every line in result { line.price == line.highest() }
   claim is_down_to(result, steps, minimum)
   claim keeps_priorities(result, minimum)
-  claim if highest_total_of(lines) <= minimum { is_at_list(result) }
+  claim if highest_total_of(lines) <= minimum { is_at_ceiling(result) }
 
   revised = step_up_to(revise(lines, steps, minimum), steps, minimum)
   if total(revised) <= minimum { return revised }
@@ -205,7 +205,7 @@ pub fn take_in_turn(lines: [Line], steps: Steps, last_turn: Int, minimum: Int) -
 fn step_up_to(lines: [Line], steps: Steps, minimum: Int) -> List<Line> {
   proved require has_tidy_prices(lines, steps)
   claim is_fair_revision(lines, result, steps)
-  claim total_of(result) >= minimum or is_at_list(result)
+  claim total_of(result) >= minimum or is_at_ceiling(result)
   claim every i in 0..lines.size { result[i].price >= lines[i].price }
 
   var raised: List<Line> = lines
@@ -261,7 +261,7 @@ fn lower_toward(lines: [Line], steps: Steps, turn: Int, percent: Int, minimum: I
   lowered
 }
 
-fn price_at(line: Line, percent_off: Int) -> Int { line.item.list * (100 - percent_off) / 100 }
+fn price_at(line: Line, percent_off: Int) -> Int { line.ceiling() * (100 - percent_off) / 100 }
 
 // Returns the position of the line whose next step up adds the least to the total. A tie goes to
 // the lower price, which keeps lines that are alike together.
@@ -298,7 +298,7 @@ fn next_rise(line: Line, steps: Steps) -> Int {
 }
 
 // Takes `share` off the lines that have this priority. Those that come before them go to their
-// floors, and those that come after stay at their list prices.
+// floors, and those that come after stay at their ceilings.
 fn discounted(lines: [Line], steps: Steps, priority: Priority, share: Int) -> List<Line> {
   claim is_fair_revision(lines, result, steps) and spares_lines_after(result, priority.turn)
   claim if share == whole_price { total_of(result) == total_through(lines, priority.turn) }
@@ -310,8 +310,8 @@ fn discounted(lines: [Line], steps: Steps, priority: Priority, share: Int) -> Li
 
 fn wanted_price(line: Line, priority: Priority, share: Int) -> Int {
   if line.item.priority.turn < priority.turn { return line.item.floor }
-  if line.item.priority.turn > priority.turn { return line.item.list }
-  line.item.list - line.item.list * share / whole_price
+  if line.item.priority.turn > priority.turn { return line.ceiling() }
+  line.ceiling() - line.ceiling() * share / whole_price
 }
 
 pub fn last_priority_needed(lines: [Line], steps: Steps, target: Int) -> Priority {
@@ -348,7 +348,7 @@ fn land(lines: [Line], steps: Steps, priority: Priority, target: Int) -> List<Li
   prices = landing.closest_prices(lines, steps, priority, target)
   var landed = List<Line>()
   for i, line in lines {
-    wanted = if line.item.priority.turn > priority.turn { line.item.list } else { prices[i] }
+    wanted = if line.item.priority.turn > priority.turn { line.ceiling() } else { prices[i] }
     landed.push(steps.move(line, wanted))
   }
 

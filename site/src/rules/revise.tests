@@ -1,4 +1,4 @@
-import ./fixtures { Sketch, line_of, lines_of, mixed_lines }
+import ./fixtures { Sketch, line_of, lines_of, mixed_lines, sent_at }
 import ./line { lowest_total }
 import ./settle { settle_within }
 
@@ -138,4 +138,15 @@ test "lines that are alike get nearly the same price, wherever they stand" (
       }
     }
   }
+}
+
+test "lines of one priority give up the same percentage of their sent prices" {
+  lines = [sent_at(line_of(1, 100_00, 0), 50_00), line_of(1, 100_00, 0)]
+  expect prices(lines, 180_00) == [50_00, 100_00]
+  expect prices(lines, 135_00) == [45_00, 90_00]
+}
+
+test "a priority that isn't asked stays at its sent price" {
+  lines = [line_of(1, 100_00, 0), sent_at(line_of(1, 100_00, 0, priority: :last), 93_37)]
+  expect prices(lines, 183_37) == [90_00, 93_37]
 }

@@ -173,9 +173,9 @@ fn exchange(early: Line, late: Line, steps: Steps, spare: Int) -> (Line, Line)? 
 
   given = early.amount() - lower.amount()
   higher = steps.move_within(late, late.price + (given + spare) / late.item.quantity)
-  prove every price in late.price..=late.item.list {
+  prove every price in late.price..=late.ceiling() {
     if not late.is_locked
-        and (price == late.item.list or price % steps.size_for(late.item.list) == 0)
+        and (price == late.ceiling() or price % steps.size_for(late.item.list) == 0)
         and late.item.quantity * (price - late.price) <= given + spare {
       price <= higher.price
     }

@@ -1,4 +1,4 @@
-import ./fixtures { line_of, mixed_lines }
+import ./fixtures { line_of, mixed_lines, sent_at }
 
 fn prices(lines: [Line], target: Int) -> List<Int> {
   settle(lines, :tidy, target).map(line => line.price)
@@ -33,6 +33,11 @@ test "stopping short trades steps to meet a number that's right at her limit" {
   late = [line_of(1, 30_00, 22_50, priority: :last), line_of(1, 5_00, 4_80, priority: :last)]
   lines = [line_of(1, 1_000_00, 960_00, priority: :first), late[0], late[1]]
   expect total(settle_within(lines, :tidy, 1_000_00, 1_000_00)) == 1_000_00
+}
+
+test "a small line covers a step from its sent price" {
+  lines = [sent_at(bulk, 90_00), sent_at(line_of(1, 100_00, 0, priority: :last), 80_50)]
+  expect prices(lines, 9_060_00) == [90_00, 60_00]
 }
 
 // Drawn lines, with a number and a minimum that's far under it, near it or far over it.

@@ -1,4 +1,4 @@
-// Prices move in tidy steps. A line's tidy prices are its list price, its floor, and the multiples
+// Prices move in tidy steps. A line's tidy prices are its ceiling, its floor, and the multiples
 // of its step that lie between them.
 import json { Json }
 import ./line { Line }
@@ -35,7 +35,7 @@ pub fn Steps.size_for(self, list: Price) -> Step {
 }
 
 pub spec fn is_tidy(line: Line, steps: Steps) -> Bool {
-  line.price == line.item.list
+  line.price == line.ceiling()
     or line.price == line.item.floor
     or line.price % steps.size_for(line.item.list) == 0
 }
@@ -44,16 +44,17 @@ pub spec fn is_tidy(line: Line, steps: Steps) -> Bool {
 pub spec fn is_fair_move(before: Line, after: Line, steps: Steps) -> Bool {
   after.id == before.id
     and after.item == before.item
+    and after.sent == before.sent
     and after.is_locked == before.is_locked
     and if before.is_locked { after.price == before.price } else { is_tidy(after, steps) }
 }
 
-// Returns the line at the first tidy price from `wanted` up, or at its list price if there's none.
+// Returns the line at the first tidy price from `wanted` up, or at its ceiling if there's none.
 // The search changes prices only through this, which leaves a locked line as it is.
 pub fn Steps.move(self, line: Line, wanted: Int) -> Line {
   claim is_fair_move(line, result, self)
   claim if wanted <= line.item.floor { result.price == line.lowest() }
-  claim if wanted >= line.item.list { result.price == line.highest() }
+  claim if wanted >= line.ceiling() { result.price == line.highest() }
   claim result.price >= min(wanted, line.highest())
   claim result.price == line.lowest() or result.price - @size_for(line.item.list) < wanted
   claim if wanted <= line.price and is_tidy(line, self) { result.price <= line.price }
@@ -61,7 +62,7 @@ pub fn Steps.move(self, line: Line, wanted: Int) -> Line {
   if line.is_locked { return line }
   if wanted <= line.item.floor { return Line { ..line, price: line.item.floor } }
   step = @size_for(line.item.list)
-  Line { ..line, price: min(wanted.ceil_div(step) * step, line.item.list) }
+  Line { ..line, price: min(wanted.ceil_div(step) * step, line.ceiling()) }
 }
 
 // Returns the line at the first tidy price from `limit` down, or at its floor if there's none.
@@ -71,9 +72,9 @@ pub fn Steps.move_within(self, line: Line, limit: Int) -> Line {
   claim if limit >= line.price and is_tidy(line, self) { result.price >= line.price }
   claim result.price == line.highest() or result.price + @size_for(line.item.list) > limit
   claim every price in 0..=min(limit, line.highest()) {
-    if price == line.item.list or price % @size_for(line.item.list) == 0 { price <= result.price }
+    if price == line.ceiling() or price % @size_for(line.item.list) == 0 { price <= result.price }
   }
 
   step = @size_for(line.item.list)
-  @move(line, if limit >= line.item.list { limit } else { limit.floor_div(step) * step })
+  @move(line, if limit >= line.ceiling() { limit } else { limit.floor_div(step) * step })
 }

@@ -1,4 +1,4 @@
-import ./fixtures { line_of }
+import ./fixtures { line_of, sent_at }
 
 test "a step suits the size of its price" {
   expect Steps.all.map(steps => steps.size_for(649_00)) == [50, 5_00, 25_00]
@@ -24,4 +24,11 @@ test "a locked line doesn't move" (wanted: Price) {
   line = Line { ..line_of(1, 649_00, 500_00), price: 599_99, is_locked: true }
   expect Steps.tidy.move(line, wanted) == line
   expect Steps.tidy.move_within(line, wanted) == line
+}
+
+test "a sent price is tidy and is the highest, and the step still goes by the list price" {
+  line = sent_at(line_of(1, 1_000_00, 800_00), 937_00)
+  expect Steps.tidy.move(line, each(930_01, 937_00, 1_000_00)).price == 937_00
+  expect Steps.tidy.move_within(line, each(937_00, 1_000_00)).price == 937_00
+  expect Steps.tidy.move_within(line, 936_99).price == 930_00
 }

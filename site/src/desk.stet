@@ -4,6 +4,7 @@ import extra/undo { History }
 import widgets/toasts
 import ./rules/quote { Aim, Change, Quote, Refusal, max_lines }
 import ./rules/sample { sample_quote }
+import ./rules/sent { max_offers }
 
 var history = History<Quote>.new(max_steps: 200)
 
@@ -101,5 +102,16 @@ pub fn explain(refusal: Refusal) -> Text {
       "That would move a price that’s locked at {show(price)}. Unlock the line first."
     :under_floor(floor) => "That’s under this line’s floor of {show(floor)}."
     :over_list(list) => "That’s over this line’s list price of {show(list)}."
+    :over_sent(price, list) if list < price =>
+      "That’s over this line’s sent price of {show(price)}, and its list price of {show(list)}."
+    :over_sent(price, _) => "That’s over this line’s sent price of {show(price)}."
+    :floor_over_sent(name, price) =>
+      "That would leave the floor of {name} over its sent price of {show(price)}."
+    :locked_over_sent(name, price) =>
+      "That would leave {name} locked over its sent price of {show(price)}. Unlock the line first."
+    :no_lines => "There are no lines to send."
+    :too_many_offers => "A quote can have up to {max_offers} offers."
+    :already_sent => "These lines, quantities and prices are your last offer."
+    :no_offer => "There’s no offer to take back."
   }
 }

@@ -2,20 +2,50 @@
 // what `Quote.apply` is proved against, so it shares no code with that.
 import ./line { Item, Line }
 import ./quote { Aim, Change, Quote, max_lines }
+import ./sent { SentOffer, max_offers }
 
-pub spec fn is_refused(lines: [Line], change: Change) -> Bool {
+pub spec fn is_refused(lines: [Line], offers: [SentOffer], change: Change) -> Bool {
   match change {
     :add(items) => lines.size + items.size > max_lines
     :replace(id, item) => not any line in lines {
-      line.id == id and (not line.is_locked or item.floor <= line.price <= item.list)
+      line.id == id
+        and (not line.is_locked or item.floor <= line.price <= item.list)
+        and can_honor(offers, line, item)
     }
     :lock_at(id, price) => not any line in lines {
       line.id == id and not line.is_locked and line.item.floor <= price <= line.item.list
+        and honors(offers, id, line.item.quantity, price)
     }
     :remove(id) | :set_priority(id, _) | :lock(id) | :unlock(id) => not any line in lines {
       line.id == id
     }
+    :mark_sent(_) => lines.is_empty()
+      or offers.size == max_offers
+      or (offers.last() is some(last) and has_same_terms(last, lines))
+    :take_back => offers.is_empty() or any line in lines {
+      not can_honor(offers[..offers.size - 1], line, line.item)
+    }
     else => false
+  }
+}
+
+// The price isn't over this line's in the last offer, unless the quantity is lower than was sent.
+pub spec fn honors(offers: [SentOffer], id: Int, quantity: Int, price: Int) -> Bool {
+  offers.is_empty() or every offered in offers[offers.size - 1].lines {
+    offered.id != id or price <= offered.terms.price or quantity < offered.terms.quantity
+  }
+}
+
+spec fn can_honor(offers: [SentOffer], line: Line, item: Item) -> Bool {
+  honors(offers, line.id, item.quantity, if line.is_locked { line.price } else { item.floor })
+}
+
+// The lines, quantities and prices are the offer's.
+pub spec fn has_same_terms(offer: SentOffer, lines: [Line]) -> Bool {
+  offer.lines.size == lines.size and every i, line in lines {
+    offer.lines[i].id == line.id
+      and offer.lines[i].terms.quantity == line.item.quantity
+      and offer.lines[i].terms.price == line.price
   }
 }
 
@@ -23,13 +53,14 @@ pub spec fn is_refused(lines: [Line], change: Change) -> Bool {
 pub spec fn moves_prices(before: Quote, change: Change) -> Bool {
   match change {
     :set_target(_) | :set_aim(_) | :add(_) | :remove(_) | :set_priority(_, _) | :unlock(_) => true
+    :take_back => true
     :set_steps(steps) => steps != before.steps
     :set_policy(_) => before.aim == :own_limit
     :replace(id, item) => any line in before.lines {
       line.id == id and not are_priced_alike(line.item, item, before.aim)
     }
     :lock_at(id, price) => any line in before.lines { line.id == id and line.price != price }
-    :set_customer(_) | :set_currency(_) | :lock(_) => false
+    :set_customer(_) | :set_currency(_) | :lock(_) | :mark_sent(_) => false
   }
 }
 

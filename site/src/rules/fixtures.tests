@@ -1,4 +1,5 @@
 import random
+import time { Date }
 import ./approval { Policy }
 import ./line { Item, Line, Priority, Quantity, Terms }
 import ./money { Currency, Price }
@@ -121,4 +122,30 @@ pub fn chairs_quote(changes: [Change]) -> Quote {
   quote.apply(:set_steps(:round))
   for change in changes { quote.apply(change) }
   quote
+}
+
+pub const mark = Change.mark_sent(Date { year: 2027, month: 1, day: 8 })
+
+pub const desks = Item { ..item_of(10, 1_000_00, 800_00, priority: :first), name: "Desk" }
+pub const lamps = Item { ..item_of(5, 100_00, 80_00, priority: :last), name: "Lamp", cost: 40_00 }
+
+// Ten desks at $1,000, twenty chairs at $500 and a $2,000 installation, which are asked in that
+// order. The list total is $22,000, and approval is needed under $19,800.
+pub fn office_quote(changes: [Change]) -> Quote {
+  chairs = Item { ..item_of(20, 500_00, 400_00), name: "Chair" }
+  fitting = Item { ..item_of(1, 2_000_00, 1_500_00, priority: :last), name: "Installation" }
+  var quote = Quote()
+  quote.apply(:add([desks, chairs, fitting]))
+  for change in changes { quote.apply(change) }
+  quote
+}
+
+// The first offer is $21,000, with the desks at $900.
+pub fn after_first_offer(changes: List<Change>) -> Quote {
+  office_quote([Change.set_target(21_000_00), mark] + changes)
+}
+
+// The second is $19,900, with the desks at $800 and the chairs at $495.
+pub fn after_second_offer(changes: List<Change>) -> Quote {
+  after_first_offer([Change.set_target(19_900_00), mark] + changes)
 }

@@ -30,6 +30,11 @@ pub data Item {
 // How many units an offer had, and at what price for one.
 pub data Terms { quantity: Quantity, price: Price }
 
+pub fn Terms.amount(self) -> Int { @quantity * @price }
+
+// A price was offered for that quantity, so it doesn't hold for fewer.
+pub fn Terms.holds_for(self, item: Item) -> Bool { item.quantity >= @quantity }
+
 // Since the floor and the ceiling are part of the type, a line that's priced outside them can't be
 // built or loaded.
 pub data Line {
@@ -44,7 +49,7 @@ pub data Line {
 pub Line is Json
 pub Line is fields.Fields
 
-// The highest price that it may have. A sent price was for that quantity, and doesn't hold for fewer.
+// The highest price that it may have.
 pub fn Item.ceiling(self, sent: Terms?) -> Price {
   claim result <= @list
   claim if sent is some(terms) and @quantity >= terms.quantity {
@@ -53,11 +58,11 @@ pub fn Item.ceiling(self, sent: Terms?) -> Price {
     result == @list
   }
 
-  terms = sent else return @list
-  if @quantity < terms.quantity { @list } else { min(terms.price, @list) }
+  if sent is some(terms) and terms.holds_for(self) { min(terms.price, @list) } else { @list }
 }
 
 pub fn Line.ceiling(self) -> Price { @item.ceiling(@sent) }
+pub fn Line.terms(self) -> Terms { Terms { quantity: @item.quantity, price: @price } }
 
 pub fn Line.amount(self) -> Int { @item.quantity * @price }
 pub fn Line.list_amount(self) -> Int { @item.quantity * @item.list }

@@ -1,20 +1,25 @@
 // A quote, and every change that the page can make to one.
 import json { Json }
+import time { Date }
 import ./approval { Deal, Policy }
 import ./effects { has_lines_after, has_settings_after, is_refused, moves_prices }
+import ./letters
 import ./line {
-  Item, Line, Priority, cost_total_of, highest_total_of, list_total_of, lowest_total_of, total_of,
+  Item, Line, Priority, Terms, cost_total_of, highest_total_of, list_total_of, lowest_total_of,
+  total_of,
 }
 import ./money { Currency, Price, Total }
 import ./pricing {
   ids_out_of_turn, is_at_ceiling, is_fair_revision, is_settled_for, is_settled_within, meets,
 }
+import ./sent { SentOffer, as_sent, find_terms, max_offers }
 import ./settle { find_out_of_turn, settle_within }
 import ./steps { Steps }
 
 pub const max_lines = 200
 
-// Where she wants the total. `own_limit` is as near their number as she can go without approval.
+// Where she wants the total. `own_limit` is as near their number as she can go without approval,
+// and `list` puts every unlocked line at its ceiling.
 pub type Aim = their_number | own_limit | list | total(Total)
 
 pub type Quote {
@@ -29,6 +34,8 @@ pub type Quote {
   // The ids of the lines that the last revision lowered although their priority wasn't needed. The
   // prices can't tell, since a lock changes which priorities are needed and revises nothing.
   pub readonly out_of_turn: List<Int> = [],
+  // Oldest first.
+  pub readonly offers: List<SentOffer> = [],
   next_id: Int = 0,
 }
   claim @lines.size <= max_lines
@@ -55,6 +62,8 @@ pub type Change =
   | lock(id: Int)
   | lock_at(id: Int, price: Total)
   | unlock(id: Int)
+  | mark_sent(Date)
+  | take_back
 
 pub type Refusal =
   | no_such_line
@@ -62,13 +71,20 @@ pub type Refusal =
   | locked(at: Price)
   | under_floor(Price)
   | over_list(Price)
+  | over_sent(sent: Price, list: Price)
+  | floor_over_sent(name: Text, sent: Price)
+  | locked_over_sent(name: Text, sent: Price)
+  | no_lines
+  | too_many_offers
+  | already_sent
+  | no_offer
 
 pub fn Quote.new(currency: Currency = :dollar, policy: Policy = Policy {}) -> Quote {
   Quote { currency, policy }
 }
 
 pub fn Quote.apply(edit self, change: Change) {
-  claim fails == is_refused(old @lines, change)
+  claim fails == is_refused(old @lines, old @offers, change)
   claim if fails { identical(self, old self) }
 
   // A change does what it says, and alters nothing else but unlocked prices.
@@ -145,6 +161,8 @@ pub fn Quote.apply(edit self, change: Change) {
     :lock(id) => @lines[@position_of(id)].is_locked = true
     :lock_at(id, price) => @lock_at(@position_of(id), price)
     :unlock(id) => @lines[@position_of(id)].is_locked = false
+    :mark_sent(date) => @mark_sent(date)
+    :take_back => @take_back()
   }
 
   if is_repriced {
@@ -173,7 +191,7 @@ spec fn Quote.ids_asked_early(self) -> [Int] {
 // Many sets of prices reach the same total, so a needless search could shuffle them for no gain.
 fn Quote.is_repriced_by(self, change: Change) -> Bool {
   match change {
-    :set_customer(_) | :set_currency(_) | :lock(_) => false
+    :set_customer(_) | :set_currency(_) | :lock(_) | :mark_sent(_) => false
     :set_steps(steps) => steps != @steps
     :set_policy(_) => @aim == :own_limit
     :lock_at(id, price) => price != @lines[@position_of(id)].price
@@ -221,18 +239,61 @@ fn Quote.add(edit self, items: [Item]) {
 }
 
 fn Quote.replace(edit self, at: Size, item: Item) {
-  before = @lines[at]
-  price = if before.is_locked { before.price } else { before.price.clamp(item.floor, item.list) }
+  @lines[at] = refitted(@lines[at], item, @lines[at].sent)
+}
+
+// Returns the line within new bounds, or fails if they leave its floor or its locked price outside.
+fn refitted(before: Line, item: Item, terms: Terms?) -> Line {
+  ceiling = item.ceiling(terms)
+  if item.floor > ceiling { fail Refusal.floor_over_sent(item.name, ceiling) }
+  price = if before.is_locked { before.price } else { before.price.clamp(item.floor, ceiling) }
   if not (item.floor <= price <= item.list) { fail Refusal.locked(price) }
-  @lines[at] = Line { ..before, item, price }
+  if price > ceiling { fail Refusal.locked_over_sent(item.name, ceiling) }
+  Line { ..before, item, price, sent: terms }
 }
 
 fn Quote.lock_at(edit self, at: Size, price: Total) {
   before = @lines[at]
   if before.is_locked { fail Refusal.locked(before.price) }
   if price < before.item.floor { fail Refusal.under_floor(before.item.floor) }
+  if before.sent is some(terms) and terms.holds_for(before.item) and price > terms.price {
+    fail Refusal.over_sent(terms.price, before.item.list)
+  }
+
   if price > before.item.list { fail Refusal.over_list(before.item.list) }
   @lines[at] = Line { ..before, price, is_locked: true }
+}
+
+// Returns none if the quote can be marked as sent.
+pub fn Quote.why_not_send(self) -> Refusal? {
+  if @lines.is_empty() { return :no_lines }
+  if @offers.size >= max_offers { return :too_many_offers }
+  if @offers.last() is some(last) and last.matches(@lines) { :already_sent } else { none }
+}
+
+fn Quote.mark_sent(edit self, date: Date) {
+  if @why_not_send() is some(refusal) { fail refusal }
+  text = letters.for_customer(self)
+  @offers.push(SentOffer {
+    date,
+    currency: @currency,
+    target: @target,
+    lines: @lines.map(as_sent),
+    text,
+  })
+
+  @lines = @lines.map(line => Line { ..line, sent: line.terms() })
+}
+
+fn Quote.take_back(edit self) {
+  if @offers.is_empty() { fail Refusal.no_offer }
+  kept = @offers.size - 1
+  @lines = @lines.map(line => {
+    terms = if kept == 0 { none } else { find_terms(@offers[kept - 1].lines, line.id) }
+    refitted(line, line.item, terms)
+  })
+
+  @offers.truncate(kept)
 }
 
 pub fn Quote.deal(self) -> Deal {

@@ -84,6 +84,57 @@ pub fn Draft.quote(self) -> Quote {
   quote
 }
 
+// Something that she does between offers. `at` picks a line.
+pub type Move =
+  | send
+  | take_back
+  | ask(share: u8)
+  | stop_short
+  | go_back
+  | choose(Steps)
+  | add(Sketch)
+  | remove(at: u8)
+  | rename(at: u8)
+  | resize(at: u8, by: i8)
+  | set_floor(at: u8, share: u8)
+  | set_room(at: u8, room: u16)
+  | type_price(at: u8, share: u8)
+  | unlock(at: u8)
+
+// The quote may refuse it.
+pub fn Move.change(self, quote: Quote) -> Change {
+  (id, item) = match self {
+    :remove(at)
+          | :rename(at)
+          | :resize(at, _)
+          | :set_floor(at, _)
+          | :set_room(at, _)
+          | :type_price(at, _)
+          | :unlock(at) if not quote.lines.is_empty() => {
+      picked = quote.lines[Int(at) % quote.lines.size]
+      (picked.id, picked.item)
+    }
+    else => (-1, lamps)
+  }
+
+  match self {
+    :send => mark
+    :take_back => :take_back
+    :ask(share) => :set_target(quote.deal().total * (800 + Int(share)) / 1000)
+    :stop_short => :set_aim(:own_limit)
+    :go_back => :set_aim(:list)
+    :choose(steps) => :set_steps(steps)
+    :add(sketch) => :add([sketch.line(0).item])
+    :remove(_) => :remove(id)
+    :rename(_) => :replace(id, Item { ..item, name: "Renamed" })
+    :resize(_, by) => :replace(id, Item { ..item, quantity: max(1, item.quantity + by) })
+    :set_floor(_, share) => :replace(id, Item { ..item, floor: item.list * share / 255 })
+    :set_room(_, room) => :replace(id, Item { ..item, list: item.floor + room })
+    :type_price(_, share) => :lock_at(id, item.floor + (item.list - item.floor) * share / 255)
+    :unlock(_) => :unlock(id)
+  }
+}
+
 const punctuation = ascii_set(".,)")
 
 // Reads a figure such as "1,250.00" without the page's own parser. Punctuation may follow it.

@@ -1,5 +1,6 @@
 // The revised quote as plain text. Nothing is lined up with spaces, so it reads well in any font.
-import ./line { Line }
+import ./comparison { Comparison, Difference }
+import ./line { Line, Terms }
 import ./money { Currency, percent }
 import ./offer { Offer, Row, Standing, look_alike, offer_of, row_of }
 import ./quote { Quote }
@@ -23,6 +24,7 @@ fn revised_quote(offer: Offer) -> Text {
     [title("Revised quote", offer)],
     offer.rows.map(row => priced(row, offer.currency)),
     totals(offer) + standing(offer, "your"),
+    changes(offer),
     section("Concessions", offer.concessions.map(row => concession(row, offer.currency))),
   ])
 }
@@ -34,6 +36,7 @@ pub fn for_manager(quote: Quote) -> Text {
     [title(if quote.needs_approval() { "Approval needed" } else { "No approval needed" }, offer)],
     totals(offer) + standing(offer, "their"),
     limits(quote),
+    changes(offer),
     section("Concessions", conceded.map(line => backed_concession(line, offer.currency))),
   ])
 }
@@ -71,6 +74,28 @@ fn standing(offer: Offer, whose: Str) -> List<Text> {
 
   if gap < 0 { return ["It’s {offer.currency.show(-gap)} under {figure}."] }
   ["It meets {figure}."]
+}
+
+fn changes(offer: Offer) -> List<Text> {
+  Comparison { since, differences, rise } = offer.changes else return []
+  if differences.is_empty() { return [] }
+  ["Changes since our offer of {offer.currency.show(since)}"]
+    + differences.map(difference => change(difference, offer.currency))
+    + ["In all: {offer.currency.show_rise(rise)}"]
+}
+
+fn change(difference: Difference, currency: Currency) -> Text {
+  figures = match difference.kind {
+    :added(terms) => "added, {units_at(terms, currency)}"
+    :changed(from, to) => "{units_at(from, currency)} → {units_at(to, currency)}"
+    :removed(terms) => "removed, was {units_at(terms, currency)}"
+  }
+
+  "• {difference.name}: {figures}, {currency.show_rise(difference.rise())}"
+}
+
+fn units_at(terms: Terms, currency: Currency) -> Text {
+  "{terms.quantity.with_commas()} at {currency.show(terms.price)}"
 }
 
 fn concession(row: Row, currency: Currency) -> Text {

@@ -23,6 +23,12 @@ pub fn Currency.show(self, cents: Int) -> Text {
   "{sign}{@symbol}{grouped(cents.abs())}"
 }
 
+// Writes how far an amount has moved, as in "down $1,250.00".
+pub fn Currency.show_rise(self, cents: Int) -> Text {
+  if cents == 0 { return "same amount" }
+  "{if cents > 0 { "up" } else { "down" }} {@show(cents.abs())}"
+}
+
 // Writes an amount as in "1,250.00".
 pub fn grouped(cents: Total) -> Text { "{(cents / 100).with_commas()}.{(cents % 100).zero_pad(2)}" }
 

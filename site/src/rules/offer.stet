@@ -1,4 +1,5 @@
 // The figures that go into the copied texts. An Offer has only what the customer may know.
+import ./comparison { Comparison, compare }
 import ./line { Line, list_total_of, total_of }
 import ./money { Currency }
 import ./quote { Quote }
@@ -17,6 +18,7 @@ pub data Offer {
   total: Int,
   saving: Int,
   standing: Standing?,
+  changes: Comparison?,
 }
 
 spec fn Row.shows(self, line: Line) -> Bool {
@@ -72,6 +74,7 @@ pub fn offer_of(quote: Quote) -> Offer {
     total: deal.total,
     saving: deal.concession(),
     standing: quote.target.map(target => Standing { target, gap: deal.total - target }),
+    changes: compare(quote.offers, quote.lines),
   }
 }
 
@@ -81,6 +84,7 @@ pub spec fn look_alike(a: Quote, b: Quote) -> Bool {
   a.customer == b.customer
     and a.currency == b.currency
     and a.target == b.target
+    and a.offers == b.offers
     and a.lines.size == b.lines.size
     and every i in 0..a.lines.size { are_offered_alike(a.lines[i], b.lines[i]) }
 }

@@ -33,6 +33,16 @@ pub fn apply(change: Change) {
   try_apply(change) catch refusal { toasts.show(explain(refusal), kind: :warning) }
 }
 
+// Makes a change that she chose for this very quote, unless another tab has since altered it.
+pub fn apply_as_seen(seen: Quote, change: Change) {
+  @saved.read_again()
+  if @open_quote == seen {
+    apply(change)
+  } else {
+    toasts.show("The quote has just changed, so nothing was done. Look at it again.", kind: :warning)
+  }
+}
+
 // Each move is saved, so an interrupted drag loses nothing, but the whole drag is one step to undo.
 pub fn drag_to(aim: Aim) {
   before = save(:set_aim(aim)) else return
@@ -55,7 +65,8 @@ fn save(change: Change) -> Quote? {
 
 // An untouched sample is no loss, since it can be opened again.
 pub fn has_work_to_lose() -> Bool {
-  not @open_quote.lines.is_empty() and @open_quote != her_sample()
+  is_empty = @open_quote.lines.is_empty() and @open_quote.offers.is_empty()
+  not is_empty and @open_quote != her_sample()
 }
 
 // Her currency and her approval limits carry over to the next quote.

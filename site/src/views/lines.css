@@ -16,6 +16,7 @@ footer p { margin-left: auto }
 .no-lines { display: grid; justify-items: center; gap: .9rem; max-width: 30rem; margin: 3.5rem auto; text-align: center }
 .no-lines > :global(svg) { width: 2.5rem; height: 2.5rem; color: var(--primary-text) }
 .no-lines h2 { font: 600 1.6rem var(--font-figure) }
+.nothing-to-send { justify-content: end }
 
 @media (width > 48rem) {
   .lines :global(:is(td, th):not(:first-child, :last-child)) { padding-inline: .4rem }

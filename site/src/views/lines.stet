@@ -6,6 +6,7 @@ import ../rules/line { Line }
 import ../rules/quote { Quote }
 import ./line_controls { PriorityChoice, StepsChoice, UnitPrice }
 import ./line_form { LineForm }
+import ./mark_sent { MarkSent }
 import ./paste_form { PasteForm }
 import ./price_room { PriceRoom }
 
@@ -19,6 +20,7 @@ pub view Lines() {
   <section class="card lines" aria-label="Lines" tabindex="-1">
     if desk.open_quote.lines.is_empty() {
       <NoLines><AddButtons form={edit @form}/></NoLines>
+      <footer class="nothing-to-send"><MarkSent/></footer>
     } else {
       <header>
         <hgroup>
@@ -71,7 +73,9 @@ view NoLines(children: view()) {
       "Then type the customer’s number, and drag your total toward it."
     </p>
     <div class="row">children()</div>
-    <button class="link" on.click={desk.open_sample()}>"Or open the sample"</button>
+    if not desk.has_work_to_lose() {
+      <button class="link" on.click={desk.open_sample()}>"Or open the sample"</button>
+    }
   </div>
 }
 

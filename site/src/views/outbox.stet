@@ -8,6 +8,7 @@ import ../desk
 import ../rules/letters
 import ../rules/quote { Quote }
 import ../rules/sheet
+import ./mark_sent { MarkSent }
 
 table Reader  | label: Str    | button: Str {
   customer    | "Customer"    | "Copy the revised quote"
@@ -55,6 +56,7 @@ pub view Outbox() {
       <Icon name={icons.clipboard_copy}/>{@reader.button}
     </button>
     <Caution reader={@reader}/>
+    if @reader == :customer { <MarkSent/> }
     <tabs.Panel
       id="outbox"
       class="letter"

@@ -1,0 +1,1 @@
+.mark-sent { display: grid; gap: .3rem; text-align: center }

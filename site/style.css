@@ -13,5 +13,6 @@ h2 { font-size: 1rem }
 .workspace, .workspace > aside { display: grid; grid-template-columns: minmax(0, 1fr); align-items: start; gap: 1rem }
 
 @media (min-width: 76rem) {
-  .workspace:has(aside) { grid-template-columns: minmax(0, 1fr) clamp(22rem, 28vw, 26rem) }
+  .workspace:has(aside) { grid-template-columns: minmax(0, 1fr) clamp(22rem, 28vw, 26rem); grid-template-rows: auto 1fr }
+  .workspace > aside { grid-area: 1 / 2 / 3 }
 }

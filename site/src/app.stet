@@ -8,6 +8,7 @@ import ./views/approval_card { ApprovalCard }
 import ./views/lines { Lines }
 import ./views/masthead { Masthead }
 import ./views/number { NumberPanel }
+import ./views/offers { Offers }
 import ./views/outbox { Outbox }
 import ./views/unsaved { AskBeforeLeaving }
 
@@ -54,6 +55,7 @@ view Page() {
     <div class="workspace">
       <Lines/>
       if @has_lines { <aside><ApprovalCard/><Outbox/></aside> }
+      if not desk.open_quote.offers.is_empty() { <Offers/> }
     </div>
     <dialog.ConfirmDialog/>
     <toasts.ToastList/>

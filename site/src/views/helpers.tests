@@ -1,5 +1,6 @@
 import json
 import test_tabs { BrowserTab, css, open_blank_tab }
+import ../copier { Copier }
 import ../rules/fixtures { small_quote }
 import ../rules/quote { Change, Quote }
 
@@ -21,3 +22,9 @@ pub fn enter(tab: BrowserTab, field: Str, text: Str) {
 pub fn text_of(tab: BrowserTab, selector: Str) -> Text { tab.texts(css(selector)).join(" | ") }
 
 pub fn saved_quote(tab: BrowserTab) -> Quote { json.decode<Quote>(tab.stored(:local, "quote") else "") }
+
+pub data RefusingCopier {}
+
+pub RefusingCopier is Copier {
+  fn write(self, _text: Str) -> Copier.write { :refused }
+}

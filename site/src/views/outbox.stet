@@ -28,20 +28,6 @@ pub view Outbox() {
   var reader = Reader.customer
   var preview: HTMLElement? = none
 
-  action copy_text() {
-    skip if running
-
-    if (await Copier.write(@reader.text(desk.open_quote))) is :copied {
-      toasts.show("Copied.", kind: :success)
-    } else {
-      if @preview is some(preview) { select_text(preview) }
-      toasts.show(
-        "This browser wouldn’t copy it. The text is selected, so press Ctrl+C or ⌘C.",
-        kind: :error,
-      )
-    }
-  }
-
   <section class="card outbox" aria-label="Copy out">
     <tabs.Tabs
       id="outbox"
@@ -52,7 +38,10 @@ pub view Outbox() {
     >
       view label(choice) { {choice.label} }
     </tabs.Tabs>
-    <button class="primary" on.click={copy_text()}>
+    <button
+      class="primary"
+      on.click={await copy_or_select(@reader.text(desk.open_quote), @preview)}
+    >
       <Icon name={icons.clipboard_copy}/>{@reader.button}
     </button>
     <Caution reader={@reader}/>
@@ -66,6 +55,19 @@ pub view Outbox() {
       {@reader.text(desk.open_quote)}
     </tabs.Panel>
   </section>
+}
+
+// `preview` shows the text, and is selected if the browser won't copy it.
+pub fn copy_or_select(text: Text, preview: HTMLElement?) {
+  if (await Copier.write(text)) is :copied {
+    toasts.show("Copied.", kind: :success)
+  } else {
+    if preview is some(element) { select_text(element) }
+    toasts.show(
+      "This browser wouldn’t copy it. The text is selected, so press Ctrl+C or ⌘C.",
+      kind: :error,
+    )
+  }
 }
 
 fn select_text(element: HTMLElement) {

@@ -1,7 +1,7 @@
 import test_tabs { css }
 import ../copier { Copier }
 import ../rules/approval { Policy }
-import ./helpers { open_small_quote, text_of }
+import ./helpers { RefusingCopier, open_small_quote, text_of }
 
 with test_tabs
 
@@ -81,12 +81,6 @@ test "the manager's note says when it's the margin that needs approval" {
   tab.click("Manager")
   expect text_of(tab, ".letter").contains("Discount: 8.3%, within my limit of 10.0%")
   expect text_of(tab, ".letter").contains("Margin: 45.5%, under my minimum of 48.0%")
-}
-
-type RefusingCopier {}
-
-RefusingCopier is Copier {
-  fn write(self, _text: Str) -> Copier.write { :refused }
 }
 
 test "if the browser won't copy, she's taken to the text" with Copier = RefusingCopier {} {

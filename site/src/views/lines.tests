@@ -1,5 +1,5 @@
-import test_tabs { css }
-import ../rules/fixtures { chairs_quote, installation }
+import test_tabs { BrowserTab, css }
+import ../rules/fixtures { after_first_offer, chairs_quote, installation, lamps }
 import ./helpers { enter, open_on, text_of }
 
 with test_tabs
@@ -56,4 +56,46 @@ test "the table holds still as the reason appears" {
   room = tab.bounding_box(css(".lines > header")).height
   enter(tab, "Their number", "65,000")
   expect tab.bounding_box(css(".lines > header")).height == room
+}
+
+fn edit_desk(tab: BrowserTab, field: Str, text: Str) {
+  tab.click("Edit Desk")
+  enter(tab, css("#entry-{field}"), text)
+}
+
+test "each line shows its sent price, unless it was added since" {
+  tab = open_on(after_first_offer([:set_target(19_900_00), :add([lamps])]))
+  expect text_of(tab, ".sent") == "Sent at $900.00 | Sent at $500.00 | Sent at $2,000.00"
+  tab.click("Back to last offer")
+  expect text_of(tab, ".concession") == "−$1,000.00 | at list | at list | at list"
+}
+
+test "a typed price or a floor over the sent price is refused, naming it" {
+  tab = open_on(after_first_offer([:set_target(21_500_00)]))
+  enter(tab, "Unit price of Desk", "950")
+  expect tab.screen().contains("That’s over this line’s sent price of $900.00.")
+  expect tab.value("Unit price of Desk") == "900.00"
+  edit_desk(tab, "floor", "950")
+  expect text_of(tab, ".problem")
+    == "That would leave the floor of Desk over its sent price of $900.00."
+  tab.click("Cancel")
+
+  edit_desk(tab, "list", "850")
+  expect tab.value("Unit price of Desk") == "850.00" and text_of(tab, ".total") == "$20,500.00"
+  enter(tab, "Unit price of Desk", "950")
+  expect tab.screen().contains("sent price of $900.00, and its list price of $850.00.")
+}
+
+test "a line says when its quantity is too low for its sent price to hold" {
+  tab = open_on(after_first_offer([:set_aim(:list)]))
+  edit_desk(tab, "quantity", "8")
+  expect text_of(tab, ".lifted") == "Sent at $900.00 for 10. With fewer, it can go up to list."
+  tab.click("Lock Desk")
+  edit_desk(tab, "quantity", "10")
+  expect text_of(tab, ".problem").contains("Desk locked over its sent price of $900.00")
+  tab.click("Cancel")
+
+  tab.click("Lock Desk")
+  edit_desk(tab, "quantity", "10")
+  expect tab.value("Unit price of Desk") == "900.00" and tab.count(css(".lifted")) == 0
 }

@@ -6,6 +6,9 @@
 small { color: var(--muted-foreground); font-variant-numeric: tabular-nums }
 .floor { text-align: left }
 .list-price { text-align: right }
+/* A long note wraps, and doesn't widen the column. */
+.sent { grid-column: 1 / -1; contain: inline-size; margin-top: -.3rem; color: var(--primary-text); text-align: right; white-space: normal }
+.sent.lifted { color: var(--warning) }
 .at-floor .floor { color: var(--foreground); font-weight: 700 }
 
 @media (prefers-reduced-motion: no-preference) {

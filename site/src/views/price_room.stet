@@ -1,6 +1,7 @@
-// A bar that shows where a line's price stands between its floor and its list price.
+// A bar that shows where a line's price stands between its floor and its list price, over the
+// price that was last sent.
 import ../desk { show }
-import ../rules/line { Line }
+import ../rules/line { Item, Line, Terms }
 
 pub view PriceRoom(line: Line) {
   room = line.item.list - line.item.floor
@@ -10,5 +11,14 @@ pub view PriceRoom(line: Line) {
     <div class="bar"><div class="given" style.width="{given}%"></div></div>
     <small class="floor">{show(line.item.floor)}</small>
     <small class="list-price">{show(line.item.list)}</small>
+    if line.sent is some(terms) {
+      <small class="sent" class.lifted={not terms.holds_for(line.item)}>{describe(terms, line.item)}</small>
+    }
   </div>
+}
+
+fn describe(terms: Terms, item: Item) -> Text {
+  sent = "Sent at {show(terms.price)}"
+  if terms.holds_for(item) { return sent }
+  "{sent} for {terms.quantity.with_commas()}. With fewer, it can go up to list."
 }

@@ -41,7 +41,12 @@ pub view TotalSlider() {
         disabled={desk.open_quote.target is none}
       />
       <AimButton aim={:own_limit} label="Stop short of approval"/>
-      <AimButton aim={:list} label="Back to list"/>
+      <AimButton
+        aim={:list}
+        label={
+          if desk.open_quote.offers.is_empty() { "Back to list" } else { "Back to last offer" }
+        }
+      />
     </div>
   </div>
 }

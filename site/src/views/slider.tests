@@ -1,6 +1,6 @@
 import test_tabs { BrowserTab, css }
-import ../rules/fixtures { cents_in }
-import ./helpers { open_small_quote, text_of }
+import ../rules/fixtures { after_first_offer, cents_in, mark }
+import ./helpers { enter, open_on, open_small_quote, text_of }
 
 with test_tabs
 
@@ -89,4 +89,25 @@ test "the track's open part is just where the handle can go" {
     tab.press_in(handle, key)
     expect dollars_at(tab, x) * 100.0 == F64(cents_in(text_of(tab, ".total")[1..]))
   }
+}
+
+test "after an offer, a higher number, the top of the track and going back all end at that offer" {
+  tab = open_on(after_first_offer([:set_target(19_900_00)]))
+  match each("number", "drag", "button") {
+    "number" => {
+      enter(tab, "Their number", "21,500")
+      expect text_of(tab, ".verdict h2") == "Already $500.00 under"
+    }
+    "drag" => tab.type(handle, tab.attribute(handle, "max") else "")
+    else => tab.click("Back to last offer")
+  }
+
+  expect text_of(tab, ".total, .amount") == "$21,000.00 | $9,000.00 | $10,000.00 | $2,000.00"
+  expect not text_of(tab, ".panel").contains("list")
+}
+
+test "the track shows the totals over the last offer as out of reach" {
+  tab = open_small_quote([:set_target(1_100_00), mark])
+  expect span_of(tab, ".zone.above") == (1100.0, 1200.0)
+  expect tab.texts(css(".legend li"))[2..] == ["Your call up to $1,100.00"]
 }

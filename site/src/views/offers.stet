@@ -29,7 +29,7 @@ fn summaries(offers: [SentOffer]) -> List<Summary> {
 pub view Offers() {
   var opened: (Int, Text)? = none
   live columns = [
-    column("number", "Offer", sortable: false),
+    column("offer", "Offer", has_data: false),
     column("date", "Date", sortable: false),
     column("target", "Their number then", sortable: false, numeric: true),
     column("total", "Total", sortable: false, numeric: true),
@@ -43,8 +43,12 @@ pub view Offers() {
     <header><h2>"Offers sent"</h2><TakeBack/></header>
     <data_table.Table table={@table} label="Offers">
       view cell(row, field) {
-        if field == "number" {
-          <button class="link" aria-label="Read offer {row.number}" on.click={open(row.number)}>
+        if field == "offer" {
+          <button
+            class="link read"
+            aria-label="Read offer {row.number}"
+            on.click={open(row.number)}
+          >
             <Icon name={icons.file_text}/>"Offer {row.number}"
           </button>
         } else {

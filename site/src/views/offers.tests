@@ -104,3 +104,20 @@ test "if a lock is in the way of taking back, she's told which" {
   tab.click("Take it back")
   expect tab.screen().contains("Desk locked over its sent price of $900.00") and rows(tab).size == 2
 }
+
+test "the offers, the sent prices and an offer's text fit a phone, a tablet and a laptop" {
+  tab = open_on(after_second_offer([:replace(0, Item { ..desks, quantity: 8 })]))
+  for width in [340, 780, 1220] {
+    tab.resize(width, 700)
+    for part in ["html", ".offers", ".offers tbody tr:last-child", ".lifted"] {
+      expect not tab.overflows_horizontally(css(part))
+    }
+
+    expect tab.bounding_box(css(".offers table")).width <= tab.bounding_box(css(".offers")).width
+    tab.click("Read offer 2")
+    box = tab.bounding_box(css("dialog"))
+    expect box.x >= 0.0 and box.x + box.width <= F64(width) and box.y + box.height <= 700.0
+    expect not tab.overflows_horizontally(css(".sent-text"))
+    tab.press("escape")
+  }
+}

@@ -39,7 +39,10 @@ pub fn apply_as_seen(seen: Quote, change: Change) {
   if @open_quote == seen {
     apply(change)
   } else {
-    toasts.show("The quote has just changed, so nothing was done. Look at it again.", kind: :warning)
+    toasts.show(
+      "The quote has just changed, so nothing was done. Look at it again.",
+      kind: :warning,
+    )
   }
 }
 

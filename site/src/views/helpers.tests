@@ -21,7 +21,9 @@ pub fn enter(tab: BrowserTab, field: Str, text: Str) {
 
 pub fn text_of(tab: BrowserTab, selector: Str) -> Text { tab.texts(css(selector)).join(" | ") }
 
-pub fn saved_quote(tab: BrowserTab) -> Quote { json.decode<Quote>(tab.stored(:local, "quote") else "") }
+pub fn saved_quote(tab: BrowserTab) -> Quote {
+  json.decode<Quote>(tab.stored(:local, "quote") else "")
+}
 
 pub data RefusingCopier {}
 

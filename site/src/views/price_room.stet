@@ -12,7 +12,9 @@ pub view PriceRoom(line: Line) {
     <small class="floor">{show(line.item.floor)}</small>
     <small class="list-price">{show(line.item.list)}</small>
     if line.sent is some(terms) {
-      <small class="sent" class.lifted={not terms.holds_for(line.item)}>{describe(terms, line.item)}</small>
+      <small class="sent" class.lifted={not terms.holds_for(line.item)}>
+        {describe(terms, line.item)}
+      </small>
     }
   </div>
 }

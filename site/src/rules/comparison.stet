@@ -1,6 +1,6 @@
 // What's new in a quote, since an offer that she sent.
-import ./line { Line, Terms }
-import ./sent { SentLine, SentOffer, as_sent, find_terms }
+import ./line { Terms }
+import ./sent { SentLine, SentOffer, find_terms }
 
 pub type Kind = added(Terms) | changed(from: Terms, to: Terms) | removed(Terms)
 
@@ -19,11 +19,11 @@ pub fn Difference.rise(self) -> Int {
 pub data Comparison { since: Int, differences: List<Difference>, rise: Int }
 
 // Returns none if there's no offer to compare with.
-pub fn compare(offers: [SentOffer], lines: [Line]) -> Comparison? {
+pub fn compare(offers: [SentOffer], lines: [SentLine]) -> Comparison? {
   // The last offer is passed over while the quote is that offer, so marking doesn't alter the copy.
   is_sent = (try offers.last()).matches(lines)
   earlier = try offers.get(offers.size - if is_sent { 2 } else { 1 })
-  differences = differences_between(earlier.lines, lines.map(as_sent))
+  differences = differences_between(earlier.lines, lines)
   Comparison { since: earlier.total(), rise: differences.sum(it => it.rise()), differences }
 }
 

@@ -2,7 +2,7 @@ import ./fixtures {
   Draft, Move, after_first_offer, after_second_offer, cents_in, desks, lamps, mark, office_quote,
 }
 import ./letters { for_customer, for_manager }
-import ./line { Item }
+import ./line { Item, Line }
 import ./quote { Quote }
 
 const desk = 0

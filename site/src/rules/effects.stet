@@ -1,5 +1,7 @@
 // What each change has to do to a quote, and what it has to leave alone. None of this runs. It's
 // what `Quote.apply` is proved against, so it shares no code with that.
+import time { Date }
+import ./letters
 import ./line { Item, Line }
 import ./quote { Aim, Change, Quote, max_lines }
 import ./sent { SentOffer, max_offers }
@@ -13,7 +15,9 @@ pub spec fn is_refused(lines: [Line], offers: [SentOffer], change: Change) -> Bo
         and can_honor(offers, line, item)
     }
     :lock_at(id, price) => not any line in lines {
-      line.id == id and not line.is_locked and line.item.floor <= price <= line.item.list
+      line.id == id
+        and not line.is_locked
+        and line.item.floor <= price <= line.item.list
         and honors(offers, id, line.item.quantity, price)
     }
     :remove(id) | :set_priority(id, _) | :lock(id) | :unlock(id) => not any line in lines {
@@ -22,9 +26,8 @@ pub spec fn is_refused(lines: [Line], offers: [SentOffer], change: Change) -> Bo
     :mark_sent(_) => lines.is_empty()
       or offers.size == max_offers
       or (offers.last() is some(last) and has_same_terms(last, lines))
-    :take_back => offers.is_empty() or any line in lines {
-      not can_honor(offers[..offers.size - 1], line, line.item)
-    }
+    :take_back => offers.is_empty()
+      or any line in lines { not can_honor(offers[..offers.size - 1], line, line.item) }
     else => false
   }
 }
@@ -91,6 +94,31 @@ pub spec fn has_settings_after(before: Quote, change: Change, after: Quote) -> B
     and after.steps == steps
     and after.policy == policy
     and after.aim == aim
+}
+
+// The line carries its own terms from the last offer, and has none if it wasn't in that.
+pub spec fn has_sent_terms(offers: [SentOffer], line: Line) -> Bool {
+  last = offers.last() else return line.sent is none
+  (every offered in last.lines { offered.id != line.id or line.sent == offered.terms })
+    and (line.sent is none or any offered in last.lines { offered.id == line.id })
+}
+
+pub spec fn has_offers_after(before: Quote, change: Change, after: [SentOffer]) -> Bool {
+  count = before.offers.size
+  match change {
+    :mark_sent(date) => after.size == count + 1 and records(after[count], before, date)
+    :take_back => after.size == count - 1
+    else => after.size == count
+  }
+}
+
+spec fn records(offer: SentOffer, quote: Quote, date: Date) -> Bool {
+  has_same_terms(offer, quote.lines)
+    and (every i, line in quote.lines { offer.lines[i].name == line.item.name })
+    and offer.date == date
+    and offer.currency == quote.currency
+    and offer.target == quote.target
+    and offer.text == letters.for_customer(quote)
 }
 
 // Each line of `after` is accounted for, in order.

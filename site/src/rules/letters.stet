@@ -4,6 +4,7 @@ import ./line { Line, Terms }
 import ./money { Currency, percent }
 import ./offer { Offer, Row, Standing, look_alike, offer_of, row_of }
 import ./quote { Quote }
+import ./sent { as_sent }
 
 pub fn for_customer(quote: Quote) -> Text { revised_quote(offer_of(quote)) }
 
@@ -16,6 +17,9 @@ pub fn keeps_the_rest_private(a: Quote, b: Quote) -> Bool {
   // The two quotes make the same offer, which is all that the copy is written from.
   (first, second) = (offer_of(a), offer_of(b))
   prove identical(first.rows, second.rows)
+  prove identical(a.lines.map(as_sent), b.lines.map(as_sent))
+  prove identical(a.offers, b.offers)
+  prove identical(first.changes, second.changes)
   for_customer(a) == for_customer(b)
 }
 

@@ -3,6 +3,7 @@ import ./comparison { Comparison, compare }
 import ./line { Line, list_total_of, total_of }
 import ./money { Currency }
 import ./quote { Quote }
+import ./sent { as_sent }
 
 pub data Row { name: Text, quantity: Int, list: Int, price: Int, amount: Int, saving: Int }
 
@@ -74,7 +75,7 @@ pub fn offer_of(quote: Quote) -> Offer {
     total: deal.total,
     saving: deal.concession(),
     standing: quote.target.map(target => Standing { target, gap: deal.total - target }),
-    changes: compare(quote.offers, quote.lines),
+    changes: compare(quote.offers, quote.lines.map(as_sent)),
   }
 }
 
@@ -84,13 +85,14 @@ pub spec fn look_alike(a: Quote, b: Quote) -> Bool {
   a.customer == b.customer
     and a.currency == b.currency
     and a.target == b.target
-    and a.offers == b.offers
+    and identical(a.offers, b.offers)
     and a.lines.size == b.lines.size
     and every i in 0..a.lines.size { are_offered_alike(a.lines[i], b.lines[i]) }
 }
 
 spec fn are_offered_alike(a: Line, b: Line) -> Bool {
-  a.item.name == b.item.name
+  a.id == b.id
+    and a.item.name == b.item.name
     and a.item.quantity == b.item.quantity
     and a.item.list == b.item.list
     and a.price == b.price

@@ -2,8 +2,10 @@
 import json { Json }
 import time { Date }
 import ./approval { Deal, Policy }
-import ./effects { has_lines_after, has_settings_after, is_refused, moves_prices }
-import ./letters
+import ./effects {
+  has_lines_after, has_offers_after, has_sent_terms, has_settings_after, honors, is_refused,
+  moves_prices,
+}
 import ./line {
   Item, Line, Priority, Terms, cost_total_of, highest_total_of, list_total_of, lowest_total_of,
   total_of,
@@ -45,6 +47,12 @@ pub type Quote {
     @lines[later].id < @next_id
       and every earlier in 0..later { @lines[earlier].id < @lines[later].id }
   }
+  claim @offers.size <= max_offers
+  // A new line can't be taken for one that was sent.
+  claim every offer in @offers {
+    every offered in offer.lines { offered.id < @next_id }
+  }
+  claim every line in @lines { has_sent_terms(@offers, line) }
 
 pub Quote is Json
 
@@ -79,6 +87,13 @@ pub type Refusal =
   | already_sent
   | no_offer
 
+// No unit price is over its price in the last offer, unless its quantity is lower than was sent.
+pub proof fn never_raises_a_sent_price(quote: Quote) {
+  claim every line in quote.lines {
+    honors(quote.offers, line.id, line.item.quantity, line.price)
+  }
+}
+
 pub fn Quote.new(currency: Currency = :dollar, policy: Policy = Policy {}) -> Quote {
   Quote { currency, policy }
 }
@@ -90,6 +105,10 @@ pub fn Quote.apply(edit self, change: Change) {
   // A change does what it says, and alters nothing else but unlocked prices.
   claim if succeeds { has_settings_after(old self, change, self) }
   claim if succeeds { has_lines_after(old @lines, change, @lines) }
+  claim if succeeds { has_offers_after(old self, change, @offers) }
+
+  // An offer never changes while it's on the list.
+  claim every i in 0..min(@offers.size, (old @offers).size) { @offers[i] == (old @offers)[i] }
 
   // A locked line stays in the quote, under its own id, until it's unlocked or removed.
   claim every before in old @lines {
@@ -268,20 +287,16 @@ fn Quote.lock_at(edit self, at: Size, price: Total) {
 pub fn Quote.why_not_send(self) -> Refusal? {
   if @lines.is_empty() { return :no_lines }
   if @offers.size >= max_offers { return :too_many_offers }
-  if @offers.last() is some(last) and last.matches(@lines) { :already_sent } else { none }
+  if @offers.last() is some(last) and last.matches(@lines.map(as_sent)) {
+    :already_sent
+  } else {
+    none
+  }
 }
 
 fn Quote.mark_sent(edit self, date: Date) {
   if @why_not_send() is some(refusal) { fail refusal }
-  text = letters.for_customer(self)
-  @offers.push(SentOffer {
-    date,
-    currency: @currency,
-    target: @target,
-    lines: @lines.map(as_sent),
-    text,
-  })
-
+  @offers.push(SentOffer(self, date))
   @lines = @lines.map(line => Line { ..line, sent: line.terms() })
 }
 

@@ -1,23 +1,41 @@
 // The offers that she has sent. Each has only what the customer was told.
+import json { Json }
 import time { Date }
+import ./letters
 import ./line { Line, Terms }
 import ./money { Currency, Total }
-import ./quote { max_lines }
+import ./quote { Quote, max_lines }
 
 pub const max_offers = 20
 
 // `id` is that of the quote's line, which keeps it through any edit.
 pub data SentLine { id: Int, name: Text, terms: Terms }
 
-pub type SentLines = List<SentLine> where it.size <= max_lines
-
-pub data SentOffer {
-  date: Date,
-  currency: Currency,
-  target: Total?,
-  lines: SentLines,
+pub type SentOffer {
+  pub readonly date: Date,
+  pub readonly currency: Currency,
+  pub readonly target: Total?,
+  pub readonly lines: List<SentLine>,
   // The customer's copy is kept whole, so that no later version of the page can reword it.
-  text: Text,
+  pub readonly text: Text,
+}
+  claim @lines.size <= max_lines
+  // Ids rise, as they did in the quote.
+  // allow(slow-guard): An offer has at most 200 lines.
+  claim every later in 0..@lines.size {
+    every earlier in 0..later { @lines[earlier].id < @lines[later].id }
+  }
+
+pub SentOffer is Json
+
+pub fn SentOffer.new(quote: Quote, date: Date) -> SentOffer {
+  SentOffer {
+    date,
+    currency: quote.currency,
+    target: quote.target,
+    lines: quote.lines.map(as_sent),
+    text: letters.for_customer(quote),
+  }
 }
 
 pub fn SentOffer.total(self) -> Total { @lines.sum(line => line.terms.amount()) }
@@ -27,8 +45,8 @@ pub fn as_sent(line: Line) -> SentLine {
 }
 
 // Whether these are its lines, quantities and prices. A new name doesn't count.
-pub fn SentOffer.matches(self, lines: [Line]) -> Bool {
-  @lines.map(line => (line.id, line.terms)) == lines.map(line => (line.id, line.terms()))
+pub fn SentOffer.matches(self, lines: [SentLine]) -> Bool {
+  @lines.map(line => (line.id, line.terms)) == lines.map(line => (line.id, line.terms))
 }
 
 pub fn find_terms(lines: [SentLine], id: Int) -> Terms? {

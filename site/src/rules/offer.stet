@@ -57,6 +57,12 @@ pub fn offer_of(quote: Quote) -> Offer {
   claim result.rows.sum(row => row.amount) == result.total
   claim result.concessions.sum(row => row.saving) == result.saving == result.list - result.total
 
+  // The listed changes add up to the total, minus the total of the offer that they name.
+  claim result.changes == compare(quote.offers, quote.lines.map(as_sent))
+  claim if result.changes is some(changes) {
+    changes.differences.sum(it => it.rise()) == changes.rise == result.total - changes.since
+  }
+
   claim match result.standing {
     none => quote.target is none
     some(standing) => quote.target is some(number)

@@ -40,6 +40,10 @@ pub fn SentOffer.new(quote: Quote, date: Date) -> SentOffer {
 
 pub fn SentOffer.total(self) -> Total { @lines.sum(line => line.terms.amount()) }
 
+pub spec fn sent_total_of(lines: [SentLine]) -> Int {
+  lines.sum(line => line.terms.quantity * line.terms.price)
+}
+
 pub fn as_sent(line: Line) -> SentLine {
   SentLine { id: line.id, name: line.item.name, terms: line.terms() }
 }

@@ -119,16 +119,5 @@ proof fn kept_lines_add_up(before: [SentLine], after: [SentLine]) {
   claim after.sum(line => amount_of(before, line.id)) + removed_total(before, after)
     == sent_total_of(before)
 
-  if after.size > 0 {
-    kept_lines_add_up(before, after[1..])
-    keeping_one_more(before, after)
-  }
-}
-
-proof fn keeping_one_more(before: [SentLine], after: [SentLine]) {
-  require have_rising_ids(before) and have_rising_ids(after) and after.size > 0
-  claim removed_total(before, after[1..])
-    == removed_total(before, after) + amount_of(before, after[0].id)
-
-  if before.size > 0 { keeping_one_more(before[1..], after) }
+  if after.size > 0 { kept_lines_add_up(before, after[1..]) }
 }

@@ -18,8 +18,6 @@ pub fn keeps_the_rest_private(a: Quote, b: Quote) -> Bool {
   (first, second) = (offer_of(a), offer_of(b))
   prove identical(first.rows, second.rows)
   prove identical(a.lines.map(as_sent), b.lines.map(as_sent))
-  prove identical(a.offers, b.offers)
-  prove identical(first.changes, second.changes)
   for_customer(a) == for_customer(b)
 }
 

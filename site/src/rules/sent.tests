@@ -129,3 +129,22 @@ test "a quote that was saved before there were offers has none" {
   quote.apply(:set_aim(:list))
   expect prices(quote) == [1_000_00]
 }
+
+test "a saved quote isn't read if a line has lost its sent price" {
+  saved = json.encode(after_first_offer([]))
+  expect json.try_decode<Quote>(saved.replace(`"sent":`, `"lost":`)) is none
+}
+
+test "the largest quote takes twenty offers, and reads back" {
+  set_time_limit(120s)
+  var quote = Quote()
+  quote.apply(:add(List.filled(max_lines, fixtures.item_of(line.max_quantity, money.max_price, 0))))
+  for round in 0..max_offers {
+    quote.apply(:set_target(money.max_total / 20 * (20 - round)))
+    quote.apply(mark)
+  }
+
+  expect quote.offers[0].total() == money.max_total
+  expect quote.offers[19].text.contains("In all: down $100,000,000,000,000.00")
+  expect json.try_decode<Quote>(json.encode(quote)) == quote
+}

@@ -46,26 +46,34 @@ These are proved for every quote, of any call that returns.
 
 - **No price is under its floor,** or over its list price. That's part of a line's type, so wherever
   the compiler can't prove it, as for a saved quote, it's checked as the page runs.
+- **No price is over its price in the last offer,** unless its quantity is lower than was sent.
+- **An offer never changes while it's on the list.** Marking adds one, with the quote's lines, their
+  number and the customer's copy as they stood. Taking back removes the last, and no other change
+  adds or removes any.
+- **The listed changes add up exactly** to the total minus the total of the offer that they name.
+  That's the last offer, or the one before while nothing differs from the last. Each has its line's
+  true old and new figures, and no line that differs is left out.
 - **A locked line never moves.** Locking a line, or typing its price, leaves it locked at that
   price. It then keeps that price and its id until it's unlocked or removed.
 - **A change does what it says,** and alters nothing else but unlocked prices. It's refused exactly
   when its line is gone, it would make over 200 lines, it types over a locked price, or it would
-  leave a typed or locked price outside the floor and the list price. Then it alters nothing.
+  leave a typed or locked price outside the floor and the ceiling, or a floor over the ceiling. So is
+  marking when it's unavailable, and taking back when there's no offer. Then it alters nothing.
 - **The total is exactly the quantities times the unit prices,** in whole cents.
 - **The gap is exactly the total minus their number,** and is reported whenever there is one.
 - **The number that you aim at is met or undercut,** if the floors and locks allow. Otherwise the
   total is the lowest that they allow. That holds after a typed number, a drag, an unlock, a typed
-  price, a new priority or step size, and a line that's added, edited or removed, but for the
-  changes in the next rule. After each of those:
-  - Every unlocked price is its list price, its floor or a multiple of its step, a round amount.
+  price, a new priority or step size, an offer that's taken back, and a line that's added, edited or
+  removed, but for the changes in the next rule. After each of those:
+  - Every unlocked price is its ceiling, its floor or a multiple of its step, a round amount.
   - No line gives a whole step more than it has to.
   - If the total is under the number, no line gives a whole step that the small lines could cover.
     Those are the unlocked lines, of any priority, whose own step fits in that difference.
-  - Unlocked prices are at list if that meets the number, if you aim at theirs and there's none, or
-    if you chose Back to list.
+  - Unlocked prices are at their ceilings if that meets the number, if you aim at theirs and there's
+    none, or if you chose Back to list or Back to last offer.
 - **A lock, a name or a currency moves no price,** so a number that was met stays met. Nor does
-  typing the price that's shown, or choosing the same steps again. Nor do a cost or your approval
-  limits, unless you're stopping short of approval.
+  Mark as sent, typing the price that's shown, or choosing the same steps again. Nor do a cost or
+  your approval limits, unless you're stopping short of approval.
 - **A quote needs approval exactly when its discount or margin is past your limit,** going by its own
   lines' list prices and costs. That's just when its total is under the approval threshold, and a
   total that's under the quote's cost always is. The rounded discount and margin are past your limits
@@ -83,13 +91,14 @@ These are proved for every quote, of any call that returns.
 - **The figures for the customer's copy multiply and add up.** Each line that's under its list price
   is among the concessions, and those add up to all that's taken off.
 - **The customer's copy has no costs or floors.** Its text depends only on the names, quantities,
-  list and revised prices, currency and their number. A revised price may itself be at its floor.
+  list and revised prices, currency, their number, the offers that were sent, and which lines were in
+  those. A revised price may itself be at its floor.
 
 The proofs stop here.
 
 - They're about one change at a time. Undo, Redo, New quote, the sample and another tab replace the
-  whole quote, locks and all. A saved quote's prices are checked against their floors and list
-  prices as it loads, but not against its number.
+  whole quote, locks, offers and all. A saved quote's prices are checked against their floors and
+  ceilings as it loads, but not against its number.
 - A lock doesn't revise the quote, so it keeps the spread that was worked out before it.
 - The total isn't proved to be the closest possible. Trading steps among several large lines might
   come closer, and Stop short's "no whole step" is about one line at a time.
@@ -103,6 +112,8 @@ These are only tested.
   effect, and locks a price that's being typed on its own line.
 - Writing the figures into the three copied texts, the percentages, and which concessions the
   manager's note lists. Tests read each text back on generated quotes.
+- That marking leaves the copy word for word, and the names in the list of changes.
+- The table of offers and its dates, and that marking and taking back ask first when they should.
 - Reading and writing amounts and spreadsheet rows, and turning the handle's place into an amount.
 - That earlier priorities give before later ones that are also needed, that the spread is even, and
   that it lands exactly on a number.
@@ -130,10 +141,10 @@ These are only tested.
   floor.
 - **A step** is a round amount of at most 0.1% (Fine), 1% (Tidy) or 4% (Round) of the list price,
   and at least a cent.
-- **Lines of one priority** give up the same percentage. A short search then trades steps between
-  lines, by about 3% each, to land exactly on the number. If it finds no way, the total ends
-  under, and the page says by how much. So a First line may sit just over its floor, and an unlocked
-  price may rise as the total falls.
+- **Lines of one priority** give up the same percentage of their ceilings. A short search then trades
+  steps between lines, by about 3% of list each, to land exactly on the number. If it finds no way,
+  the total ends under, and the page says by how much. So a First line may sit just over its floor,
+  and an unlocked price may rise as the total falls, though never past its ceiling.
 - **A line of many units** has a large step, and the small lines make up the difference, evenly and
   by priority. So they may give much more or much less than it does. If that takes a
   priority which isn't needed, a sentence over the table says why, until the prices are next revised.
@@ -141,10 +152,20 @@ These are only tested.
   no tax. Amounts have a decimal point in every currency, and `12,50` is refused. So is an amount
   with another currency's symbol, such as `€70,000` in a dollar quote.
 - **One quote is kept at a time.** The spreadsheet rows can be pasted back another day, which brings
-  back the lines but not their locks or revised prices. A browser that crashes may lose its last
-  minute of saves.
-- **New quote** asks first, unless the quote has no lines or is the untouched sample. Your currency
-  and approval limits don't count as changes to the sample, since they carry over to the new quote.
+  back the lines but not their locks, revised prices or offers. A browser that crashes may lose its
+  last minute of saves.
+- **New quote** asks first, unless the quote has no lines and no offers, or is the untouched sample.
+  Your currency and approval limits don't count as changes to the sample, since they carry over to
+  the new quote. The sample isn't offered in place of a quote that has offers.
+- **Taking back is refused** if it would leave a floor or a locked price over the earlier offer's
+  price. The message names the line.
+- **A line is the same line through any edit,** so a new name alone isn't a change to send or to
+  list. One that's removed and typed in again is a new line, with no sent price.
+- **A change of currency** leaves each listed offer in the symbol that it was sent in. Its prices are
+  still ceilings, and the new copy writes every figure with the new symbol.
+- **Mark as sent** takes in an unfinished entry first, as copying does. If another tab changes the
+  quote while you're being asked about marking or taking back, nothing is done, and the page says so.
+  An offer's date is your device's.
 - **A saved quote** keeps its prices as it loads, since you may have sent them, even if an older
   version worked them out. Any gap is still stated.
 - **In a pasted row with no spaces,** every comma separates cells, so `Cable,1,200,5,2,3` is read as
@@ -154,7 +175,8 @@ These are only tested.
 
 site/src/rules has the rules, with no state or views. Start at quote.stet, revise.stet and
 settle.stet, which are proved against effects.stet and pricing.stet. offer.stet has what the customer
-may know. site/src/desk.stet holds the open quote and its history, and site/src/views draws it.
+may know, sent.stet the offers that were sent, and comparison.stet what's new since one of them.
+site/src/desk.stet holds the open quote and its history, and site/src/views draws it.
 
 The page uses Stet's look, data table, dialogs, tabs, toasts, tooltips, shortcuts, icons and undo. It
 leaves out two parts that might have fitted. The range slider has two thumbs, so the one handle here

@@ -15,12 +15,23 @@ It's written in Stet, whose pages are experimental. It has only been tried in Ch
 
 1. Try the sample, or press **New quote** and add lines, by hand or from a spreadsheet. Each has a
    quantity, a list price, a cost, a floor, and a priority: First, Next or Last.
-2. Type **their number**, as in `73,000` or `73k`. The prices come down to meet it.
+2. Type **their number**, as in `73,000` or `73k`. The prices come down to meet it. If the steps
+   end under it, press **Land exactly** to keep the difference.
 3. To make a counteroffer, **drag your total**, or press **Stop short of approval**. The track shows
    what's your call, what needs a manager and what's out of reach.
 4. **Lock** any price that you've promised, or type one in. The other lines make up for it.
 5. **Copy** the revised quote with its concessions, a note for your manager, or spreadsheet rows.
 6. Press **Mark as sent** once it has gone out. The next round goes on from those prices.
+
+## Land exactly
+
+- **The button is in the verdict** just when that says that the steps didn't land exactly on their
+  number. It names a line, with its old and new price, or says why no line will do.
+- **One line takes back the whole difference,** and is locked there, like any other locked price. No
+  other price moves, and one Undo takes the press back.
+- **A line will do** if it's unlocked, the difference divides by its quantity into whole cents, and
+  the new price isn't over its ceiling. So a concession that's locked, or was sent, isn't taken back.
+- **Of those, it takes** the latest priority, then the smallest quantity, then the first in the quote.
 
 ## Offers
 

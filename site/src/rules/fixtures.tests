@@ -191,6 +191,11 @@ pub fn office_quote(changes: [Change]) -> Quote {
   quote
 }
 
+// The same without the installation. The list total is $20,000.
+pub fn desks_and_chairs(changes: List<Change>) -> Quote {
+  office_quote([Change.remove(2)] + changes)
+}
+
 // The first offer is $21,000, with the desks at $900.
 pub fn after_first_offer(changes: List<Change>) -> Quote {
   office_quote([Change.set_target(21_000_00), mark] + changes)

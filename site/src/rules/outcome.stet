@@ -7,7 +7,9 @@ pub type Obstacle = floors | approval | choice
 pub type Outcome =
   | no_number
   | exact
+  // The steps didn't land exactly on their number.
   | under(by: Int)
+  | dragged_under(by: Int)
   | already_under(by: Int)
   | short(gap: Int, obstacle: Obstacle)
 
@@ -16,7 +18,8 @@ pub fn outcome_of(quote: Quote) -> Outcome {
   claim match result {
     :no_number => quote.target is none
     :exact => quote.target is some(number) and sum == number
-    :under(by) | :already_under(by) => quote.target is some(number) and 0 < by == number - sum
+    :under(by) | :dragged_under(by) | :already_under(by) =>
+      quote.target is some(number) and 0 < by == number - sum
     :short(gap, _) => quote.target is some(number) and 0 < gap == sum - number
   }
 
@@ -26,8 +29,13 @@ pub fn outcome_of(quote: Quote) -> Outcome {
       and (reason == :floors or (reason == :approval) == (quote.aim == :own_limit))
   }
 
-  claim if result is :under(_) | :already_under(_) {
+  claim if result is :under(_) | :dragged_under(_) | :already_under(_) {
     (result is :already_under(_)) == (sum == highest_total_of(quote.lines))
+  }
+
+  // The steps are blamed only for a total that she didn't drag to.
+  claim if result is :under(_) | :dragged_under(_) {
+    (result is :dragged_under(_)) == (quote.aim is :total(_))
   }
 
   target = quote.target else return :no_number
@@ -37,6 +45,8 @@ pub fn outcome_of(quote: Quote) -> Outcome {
 
   if total == highest_total(quote.lines) {
     :already_under(target - total)
+  } else if quote.aim is :total(_) {
+    :dragged_under(target - total)
   } else {
     :under(target - total)
   }

@@ -53,7 +53,7 @@ fn headline(outcome: Outcome) -> Text {
   match outcome {
     :no_number => "What’s their number?"
     :exact => "Met exactly"
-    :under(by) => "Met, and {show(by)} under"
+    :under(by) | :dragged_under(by) => "Met, and {show(by)} under"
     :already_under(by) => "Already {show(by)} under"
     :short(gap, _) => "Still {show(gap)} over their number"
   }
@@ -67,7 +67,7 @@ fn reason(outcome: Outcome) -> Text {
     :no_number => "Type it in, and the prices will come down to meet it."
     :exact if lowered == 0 => "No price has to come down."
     :exact => "That takes {show(desk.deal.concession())} off {lowered.with_noun("line", "lines")}."
-    :under(_) if desk.open_quote.aim is :total(_) => "That’s more off than they asked for."
+    :dragged_under(_) => "That’s more off than they asked for."
     :under(_) => "Prices move in steps, which didn’t land exactly on it."
     :already_under(_) => "No unlocked price has to come down."
     :short(_, :approval) if desk.open_quote.needs_approval() => "Even this total needs approval."

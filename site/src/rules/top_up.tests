@@ -1,0 +1,70 @@
+import json
+import ./fixtures { desks, desks_and_chairs, mark }
+import ./line { Item }
+import ./quote { Change }
+
+const desk = 0
+const chair = 1
+
+// The line's id, with its old and new price.
+fn named(quote: Quote) -> (Int, Int, Int)? {
+  find_top_up(quote).map(found => (found.line.id, Int(found.line.price), Int(found.price)))
+}
+
+test "a line with no concession is passed over, and otherwise the latest priority is taken" {
+  expect named(desks_and_chairs([:set_target(19_060_00)])) == (desk, 900_00, 906_00)
+  expect named(desks_and_chairs([:set_target(17_560_00)])) == (chair, 475_00, 478_00)
+}
+
+test "a tie goes to the smallest quantity, and then to the first in the quote" {
+  var quote = desks_and_chairs([:set_priority(desk, :next), :set_target(19_060_00)])
+  expect named(quote) == (desk, 950_00, 956_00)
+
+  later_desks = Item { ..desks, priority: :next }
+  for change in [Change.remove(desk), :add([later_desks, later_desks]), :set_target(28_560_00)] {
+    quote.apply(change)
+  }
+
+  expect quote.lines.map(line => line.price) == [475_00, 950_00, 950_00]
+  expect named(quote) == (quote.lines[1].id, 950_00, 956_00)
+}
+
+test "a locked line is passed over" {
+  expect named(desks_and_chairs([:set_target(17_560_00), :lock(chair)])) == (desk, 800_00, 806_00)
+}
+
+test "a concession that was sent isn't taken back, unless the quantity is lower now" {
+  var quote = desks_and_chairs([:set_priority(desk, :last), :lock_at(desk, 900_00), mark])
+  for change in [Change.unlock(desk), :set_target(18_560_00)] { quote.apply(change) }
+  expect quote.lines[desk].price == 900_00 and named(quote) == (chair, 475_00, 478_00)
+
+  quote.apply(:replace(desk, Item { ..desks, quantity: 8 }))
+  quote.apply(:set_target(17_240_00))
+  expect named(quote) == (desk, 900_00, 905_00)
+}
+
+test "a line is passed over if its price would have a fraction of a cent" {
+  expect named(desks_and_chairs([:set_target(17_560_10)])) == (desk, 800_00, 806_01)
+  expect named(desks_and_chairs([:set_target(17_560_01)])) is none
+}
+
+// A revision would have given these back, but a saved quote keeps its prices.
+test "a line may rise just as far as its ceiling" {
+  saved = json.encode(desks_and_chairs([:set_target(19_900_00)]))
+  var quote = json.decode<Quote>(saved.replace("1990000", "2000000"))
+  expect named(quote) == (desk, 990_00, 1_000_00)
+  quote = json.decode<Quote>(saved.replace("1990000", "2000010"))
+  expect named(quote) is none
+}
+
+test "there's none unless it was the steps that ended under their number" {
+  last = each(
+    Change.set_target(none),
+    :set_target(19_000_00),
+    :set_target(20_500_00),
+    :set_target(15_000_00),
+    :set_aim(:total(16_000_00)),
+    mark,
+  )
+  expect named(desks_and_chairs([:set_target(19_060_00), last])) is none
+}

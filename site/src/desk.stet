@@ -39,10 +39,7 @@ pub fn apply_as_seen(seen: Quote, change: Change) {
   if @open_quote == seen {
     apply(change)
   } else {
-    toasts.show(
-      "The quote has just changed, so nothing was done. Look at it again.",
-      kind: :warning,
-    )
+    toasts.show(explain(:out_of_date), kind: :warning)
   }
 }
 
@@ -127,5 +124,6 @@ pub fn explain(refusal: Refusal) -> Text {
     :too_many_offers => "A quote can have up to {max_offers} offers."
     :already_sent => "These lines, quantities and prices are your last offer."
     :no_offer => "There’s no offer to take back."
+    :out_of_date => "The quote has just changed, so nothing was done. Look at it again."
   }
 }

@@ -63,7 +63,7 @@ pub spec fn moves_prices(before: Quote, change: Change) -> Bool {
       line.id == id and not are_priced_alike(line.item, item, before.aim)
     }
     :lock_at(id, price) => any line in before.lines { line.id == id and line.price != price }
-    :set_customer(_) | :set_currency(_) | :lock(_) | :mark_sent(_) => false
+    :set_customer(_) | :set_currency(_) | :lock(_) | :land_exactly(_) | :mark_sent(_) => false
   }
 }
 

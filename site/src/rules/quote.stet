@@ -17,6 +17,7 @@ import ./pricing {
 import ./sent { SentOffer, as_sent, find_terms, max_offers }
 import ./settle { find_out_of_turn, settle_within }
 import ./steps { Steps }
+import ./top_up { TopUp, find_top_up }
 
 pub const max_lines = 200
 
@@ -70,6 +71,7 @@ pub type Change =
   | lock(id: Int)
   | lock_at(id: Int, price: Total)
   | unlock(id: Int)
+  | land_exactly(TopUp)
   | mark_sent(Date)
   | take_back
 
@@ -86,6 +88,7 @@ pub type Refusal =
   | too_many_offers
   | already_sent
   | no_offer
+  | out_of_date
 
 // No unit price is over its price in the last offer, unless its quantity is lower than was sent.
 pub proof fn never_raises_a_sent_price(quote: Quote) {
@@ -180,6 +183,7 @@ pub fn Quote.apply(edit self, change: Change) {
     :lock(id) => @lines[@position_of(id)].is_locked = true
     :lock_at(id, price) => @lock_at(@position_of(id), price)
     :unlock(id) => @lines[@position_of(id)].is_locked = false
+    :land_exactly(named) => @land_exactly(named)
     :mark_sent(date) => @mark_sent(date)
     :take_back => @take_back()
   }
@@ -210,7 +214,7 @@ spec fn Quote.ids_asked_early(self) -> [Int] {
 // Many sets of prices reach the same total, so a needless search could shuffle them for no gain.
 fn Quote.is_repriced_by(self, change: Change) -> Bool {
   match change {
-    :set_customer(_) | :set_currency(_) | :lock(_) | :mark_sent(_) => false
+    :set_customer(_) | :set_currency(_) | :lock(_) | :land_exactly(_) | :mark_sent(_) => false
     :set_steps(steps) => steps != @steps
     :set_policy(_) => @aim == :own_limit
     :lock_at(id, price) => price != @lines[@position_of(id)].price
@@ -281,6 +285,12 @@ fn Quote.lock_at(edit self, at: Size, price: Total) {
 
   if price > before.item.list { fail Refusal.over_list(before.item.list) }
   @lines[at] = Line { ..before, price, is_locked: true }
+}
+
+// The quote may have changed since she was shown `named`, and she has agreed to no other.
+fn Quote.land_exactly(edit self, named: TopUp) {
+  if find_top_up(self) != named { fail Refusal.out_of_date }
+  @lines[@position_of(named.line.id)] = Line { ..named.line, price: named.price, is_locked: true }
 }
 
 // Returns none if the quote can be marked as sent.

@@ -1,7 +1,7 @@
 import json
-import ./fixtures { desks, desks_and_chairs, mark }
+import ./fixtures { Draft, Move, desks, desks_and_chairs, item_of, mark }
 import ./line { Item }
-import ./quote { Change }
+import ./quote { Change, Refusal, max_lines }
 
 const desk = 0
 const chair = 1
@@ -67,4 +67,79 @@ test "there's none unless it was the steps that ended under their number" {
     mark,
   )
   expect named(desks_and_chairs([:set_target(19_060_00), last])) is none
+}
+
+fn landing_of(quote: Quote) -> Change {
+  :land_exactly(find_top_up(quote) else panic("some line will do"))
+}
+
+fn prices(quote: Quote) -> List<(Int, Bool)> {
+  quote.lines.map(line => (Int(line.price), line.is_locked))
+}
+
+test "landing locks the named line, and unlocking it revises the quote" {
+  before = desks_and_chairs([:set_target(17_560_00)])
+  var quote = copy before
+  quote.apply(landing_of(quote))
+  expect prices(quote) == [(800_00, false), (478_00, true)]
+  quote.apply(:unlock(chair))
+  expect quote == before
+}
+
+test "it's refused once the quote would name another line or price, or none" {
+  var quote = desks_and_chairs([:set_target(17_560_00)])
+  shown = landing_of(quote)
+  quote.apply(each(Change.set_target(17_580_00), :lock(chair), :remove(chair), mark, shown))
+  before = copy quote
+  expect quote.apply(shown) fails Refusal.out_of_date
+  expect quote == before
+}
+
+test "the largest quote lands to the cent" {
+  var quote = Quote()
+  quote.apply(:add(List.filled(max_lines, item_of(line.max_quantity, money.max_price, 0))))
+  quote.apply(:set_target(money.max_total / 2 + line.max_quantity))
+  quote.apply(landing_of(quote))
+  expect quote.deal().total == quote.target and quote.lines.count(line => line.is_locked) == 1
+}
+
+// Tries typing a price into each line in turn, in the order that the lines should be taken.
+fn slow_landing(quote: Quote, difference: Int) -> (Int, Int)? {
+  for turn in [3, 2, 1] {
+    for line in quote.lines.sorted_by(line => line.item.quantity) {
+      price = line.price + difference / line.item.quantity
+      if line.item.priority.turn != turn or line.concession() < difference { continue }
+      if line.item.quantity * price != line.amount() + difference { continue }
+      var tried = quote
+      tried.apply(:lock_at(line.id, price)) catch _ { continue }
+      return (line.id, price)
+    }
+  }
+
+  none
+}
+
+test "after any moves, it takes the line that a slow search does, and moves no other" (
+  draft: Draft,
+  moves: List<Move>,
+  cents_off: u16,
+) {
+  var quote = draft.quote()
+  for move in moves {
+    quote.apply(move.change(quote)) catch _ { continue }
+  }
+
+  target = max(0, quote.deal().total - cents_off)
+  quote.apply(:set_target(target))
+  difference = target - quote.deal().total
+  expected = if difference > 0 { slow_landing(quote, difference) } else { none }
+  expect find_top_up(quote).map(found => (found.line.id, Int(found.price))) == expected
+
+  (id, price) = expected else return
+  lines = quote.lines.map(line => {
+    if line.id == id { Line { ..line, price, is_locked: true } } else { line }
+  })
+
+  quote.apply(landing_of(quote))
+  expect quote.lines == lines and quote.deal().total == target
 }

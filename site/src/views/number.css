@@ -27,15 +27,19 @@
   .target { width: auto; min-width: 4.8em; field-sizing: content }
 }
 
-.verdict { flex: 1 1 34rem; display: grid; grid-template-columns: auto 1fr auto; align-content: center; align-items: center; gap: .1rem .6rem; min-height: 4.5rem; padding: .6rem 1rem; border-radius: 10px; background: #ffffff12; color: var(--good); font-size: 1.2rem }
+/* There's always room for Land exactly, so that the slider stays under the finger as that comes and goes. */
+.verdict { flex: 1 1 34rem; display: grid; grid-template-columns: auto 1fr auto; align-content: center; align-items: center; gap: .1rem .6rem; min-height: 7.5rem; padding: .6rem 1rem; border-radius: 10px; background: #ffffff12; color: var(--good); font-size: 1.2rem }
 .verdict.short { color: var(--short) }
 .verdict h2 { font-size: inherit; font-variant-numeric: tabular-nums }
-.verdict p { grid-column: 2; color: #e3eeea; font-size: .9rem }
-.sign-off { grid-area: 1 / 3 / 3; padding: .1rem .7rem; border: 1px solid var(--good); border-radius: 1rem; color: var(--good); font-size: .82rem; font-weight: 600 }
+.verdict p { grid-column: 2 / -1; color: #e3eeea; font-size: .9rem }
+.sign-off { grid-area: 1 / 3; padding: .1rem .7rem; border: 1px solid var(--good); border-radius: 1rem; color: var(--good); font-size: .82rem; font-weight: 600 }
 .sign-off.needed { border-color: var(--caution); background: var(--caution); color: var(--ground) }
+.landing { grid-column: 2 / -1; display: flex; align-items: center; gap: .75rem; min-width: 0; margin-top: .3rem }
 
 @media (max-width: 40rem) {
-  /* There's room for a long verdict, so that the slider stays under the finger. */
-  .verdict { min-height: 7.5rem; grid-template-columns: auto 1fr; padding-inline: .75rem; font-size: 1rem }
+  /* There's room for a long verdict too. */
+  .verdict { min-height: 11rem; padding-inline: .75rem; font-size: 1rem }
+  .verdict h2 { grid-column: 2 / -1 }
   .sign-off { grid-area: 3 / 2; justify-self: start; margin-top: .2rem }
+  .landing { display: contents }
 }

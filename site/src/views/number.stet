@@ -4,6 +4,7 @@ import ../desk { show }
 import ../rules/line { lowest_total }
 import ../rules/outcome { Outcome, outcome_of }
 import ./amount_field { AmountField }
+import ./land_exactly { LandExactly }
 import ./slider { TotalSlider }
 
 pub view NumberPanel() {
@@ -33,7 +34,8 @@ pub view NumberPanel() {
 }
 
 view Verdict(outcome: Outcome) {
-  <div class="verdict" class.short={outcome is :short(_, _)} role="status">
+  // With a tabindex, it takes the focus when its button goes.
+  <div class="verdict" class.short={outcome is :short(_, _)} role="status" tabindex="-1">
     match outcome {
       :no_number => <Icon name={icons.target}/>
       :short(_, _) => <Icon name={icons.triangle_alert}/>
@@ -46,6 +48,7 @@ view Verdict(outcome: Outcome) {
     } else {
       <span class="sign-off">"Your call"</span>
     }
+    if outcome is :under(_) { <div class="landing"><LandExactly/></div> }
   </div>
 }
 

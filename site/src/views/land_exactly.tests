@@ -1,0 +1,164 @@
+import json
+import test_tabs { BrowserTab, css }
+import ../rules/fixtures { desks, desks_and_chairs }
+import ../rules/line { Item }
+import ./helpers { enter, open_on, saved_quote, text_of }
+
+with test_tabs
+
+const land = "Land exactly"
+const handle = "Drag your total"
+
+fn open_at(number: Str) -> BrowserTab {
+  tab = open_on(desks_and_chairs([]))
+  enter(tab, "Their number", number)
+  tab
+}
+
+fn prices(tab: BrowserTab) -> Text {
+  ["Desk", "Chair"]
+    .map(name => {
+      lock = if tab.attribute("Lock {name}", "aria-pressed") == "true" { " locked" } else { "" }
+      "{tab.value("Unit price of {name}")}{lock}"
+    })
+    .join(" | ")
+}
+
+fn hint(tab: BrowserTab) -> Text { text_of(tab, "#land-hint") }
+
+test "it names a line and its prices, and lands there for good" {
+  tab = open_at("19,060")
+  expect prices(tab) == "900.00 | 500.00" and text_of(tab, ".verdict h2") == "Met, and $60.00 under"
+  expect hint(tab) == "Desk from $900.00 to $906.00"
+  tab.click(land)
+  if each(false, true) { tab.reload() }
+  expect prices(tab) == "906.00 locked | 500.00" and not tab.is_visible(land)
+  expect text_of(tab, ".total, .verdict h2") == "$19,060.00 | Met exactly"
+  expect text_of(tab, ".letter").contains("Desk: 10 × $906.00 = $9,060.00")
+  expect text_of(tab, ".letter").contains("• Desk: $1,000.00 → $906.00 each, saving $940.00")
+}
+
+test "one Undo takes the press back, and Redo lands it again" {
+  tab = open_at("17,560")
+  expect prices(tab) == "800.00 | 475.00"
+  tab.click(land)
+  expect prices(tab) == "800.00 | 478.00 locked"
+  tab.click("Undo")
+  expect prices(tab) == "800.00 | 475.00"
+  tab.click("Redo")
+  expect prices(tab) == "800.00 | 478.00 locked"
+}
+
+test "of one priority, it takes the smaller quantity" {
+  tab = open_on(desks_and_chairs([]))
+  tab.type("When to discount Desk", "Next")
+  enter(tab, "Their number", "19,060")
+  expect prices(tab) == "950.00 | 475.00"
+  tab.click(land)
+  expect prices(tab) == "956.00 locked | 475.00"
+}
+
+test "a tie goes to the first in the quote, however the table is sorted" {
+  bench = Item { ..desks, name: "Bench" }
+  tab = open_on(desks_and_chairs([:add([bench]), :set_target(29_005_00)]))
+  tab.click("Item")
+  expect tab.texts(css(".name")) == ["Bench", "Chair", "Desk"]
+  expect hint(tab) == "Desk from $950.00 to $950.50"
+}
+
+test "unlocking the line revises the quote, and brings the button back" {
+  tab = open_on(desks_and_chairs([]))
+  tab.click("Round")
+  enter(tab, "Their number", "19,123.50")
+  expect prices(tab) == "900.00 | 500.00"
+  tab.click(land)
+  expect prices(tab) == "912.35 locked | 500.00"
+  tab.click("Lock Desk")
+  expect prices(tab) == "900.00 | 500.00" and tab.is_enabled(land)
+}
+
+test "approval follows from the new price" {
+  tab = open_on(desks_and_chairs([]))
+  enter(tab, "Largest discount without approval", "4.8")
+  enter(tab, "Their number", "19,060")
+  expect text_of(tab, ".sign-off, .discount strong") == "Needs approval | 5.0% discount"
+  tab.click(land)
+  expect text_of(tab, ".sign-off, .discount strong") == "Your call | 4.7% discount"
+}
+
+test "the changes since the last offer follow from it too" {
+  tab = open_at("19,000")
+  tab.click("Mark as sent")
+  enter(tab, "Their number", "18,530")
+  expect prices(tab) == "850.00 | 500.00"
+  tab.click(land)
+  expect prices(tab) == "853.00 locked | 500.00"
+  change = "• Desk: 10 at $900.00 → 10 at $853.00, down $470.00"
+  expect text_of(tab, ".letter")
+    .contains("Changes since our offer of $19,000.00 {change} In all: down $470.00")
+}
+
+test "it lands after Stop short of approval, and the line then stays" {
+  tab = open_at("19,060")
+  tab.click("Stop short of approval")
+  expect text_of(tab, ".total") == "$19,000.00"
+  tab.click(land)
+  expect prices(tab) == "906.00 locked | 500.00"
+  enter(tab, "Their number", "18,860")
+  expect prices(tab) == "906.00 locked | 490.00"
+}
+
+test "there's no button unless the steps ended under their number" {
+  tab = open_at("19,060")
+  expect tab.is_visible(land)
+  match each("", "19,000", "20,500", "15,000", "drag") {
+    "drag" => tab.type(handle, "0")
+    number => enter(tab, "Their number", number)
+  }
+
+  expect not tab.is_visible(land) and tab.count(css("#land-hint")) == 0
+}
+
+test "it says why if no line will do" {
+  tab = open_at("19,060.01")
+  expect tab.is_disabled(land)
+  expect hint(tab) == "It doesn’t divide into whole cents on any unlocked line with room to rise."
+}
+
+test "it works from the keyboard, which keeps its place" {
+  tab = open_at("19,060")
+  tab.press("tab")
+  expect tab.is_focused(land)
+  tab.press(each("enter", "space"))
+  expect prices(tab) == "906.00 locked | 500.00" and tab.is_focused(css(".verdict"))
+  tab.press("tab")
+  expect tab.is_focused(handle)
+  tab.press("ctrl+z")
+  expect prices(tab) == "900.00 | 500.00"
+}
+
+test "a press lands nothing if an unfinished entry changes the line or the price that was named" {
+  set_time_limit(120s)
+  (number, unlanded) = each(("17,560", "800.00 | 475.00"), ("19,070", "900.00 | 500.00"))
+  tab = open_at("19,060")
+  tab.type("Their number", number)
+  if each(true, false) { tab.click(land) } else { tab.tap(land) }
+  expect prices(tab) == unlanded and tab.is_enabled(land)
+}
+
+test "an unfinished entry that changes neither doesn't stop the press" {
+  tab = open_at("19,060")
+  (field, text) = each(("Quote for", "Acme"), ("Their number", "19,060.00"))
+  tab.type(field, text)
+  tab.click(land)
+  expect prices(tab) == "906.00 locked | 500.00"
+}
+
+test "it lands nothing if this tab has missed another's change" {
+  tab = open_at("19,060")
+  other = desks_and_chairs([:set_target(17_560_00)])
+  tab.store(:local, "quote", json.encode(other), is_heard: false)
+  tab.click(land)
+  expect saved_quote(tab) == other and tab.screen().contains("has just changed")
+  expect hint(tab) == "Chair from $475.00 to $478.00"
+}

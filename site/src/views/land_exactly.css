@@ -8,5 +8,5 @@
 
 @media (max-width: 40rem) {
   .land { grid-area: 3 / 3; margin-top: .2rem }
-  .land-hint { grid-area: 4 / 2 / auto / -1; margin-top: .2rem }
+  .land-hint { grid-area: 4 / 1 / auto / -1; margin-top: .2rem }
 }

@@ -1,5 +1,5 @@
 import json
-import test_tabs { BrowserTab, css }
+import test_tabs { BrowserTab, css, open_blank_tab }
 import ../rules/fixtures { desks, desks_and_chairs }
 import ../rules/line { Item }
 import ./helpers { enter, open_on, saved_quote, text_of }
@@ -161,4 +161,35 @@ test "it lands nothing if this tab has missed another's change" {
   tab.click(land)
   expect saved_quote(tab) == other and tab.screen().contains("has just changed")
   expect hint(tab) == "Chair from $475.00 to $478.00"
+}
+
+test "Tab from an unfinished entry goes to the button if that entry leaves one, or else the handle" {
+  tab = open_at(each("19,060", "18,000"))
+  (number, next) = each(("17,560", land), ("19,000", handle), ("19,060.01", handle))
+  tab.type("Their number", number)
+  tab.press("tab")
+  expect tab.is_focused(next)
+}
+
+test "it fits a phone, and the handle holds still as it comes and goes" {
+  set_time_limit(120s)
+  name = "Height-adjustable desk in oiled oak, with a cable tray and a ten-year warranty, fitted"
+  dear = Item { ..desks, name, list: 10_000_000_00, floor: 8_000_000_00 }
+  (item, number) = each((desks, "19,060"), (desks, "17,560.01"), (dear, "85,010,060"))
+  tab = open_blank_tab()
+  if each(true, false) { tab.add_touch_screen() }
+  tab.store(:local, "quote", json.encode(desks_and_chairs([:replace(0, item)])))
+  tab.visit("/")
+  enter(tab, "Their number", number)
+  for width in [320, 390, 641, 768, 1160, 1440] {
+    tab.resize(width, 800)
+    tab.click("Go to their number")
+    top = tab.bounding_box(handle).y
+    expect tab.is_visible(land) and not tab.overflows_horizontally(css(".verdict"))
+    expect not tab.overflows_horizontally(css("html"))
+    for key in ["right", "home"] {
+      tab.press_in(handle, key)
+      expect not tab.is_visible(land) and tab.bounding_box(handle).y == top
+    }
+  }
 }

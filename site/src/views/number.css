@@ -42,4 +42,5 @@
   .verdict h2 { grid-column: 2 / -1 }
   .sign-off { grid-area: 3 / 2; justify-self: start; margin-top: .2rem }
   .landing { display: contents }
+  .sign-off:has(+ .landing) { grid-column: 1 / 3 }
 }

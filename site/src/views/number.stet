@@ -14,12 +14,14 @@ pub view NumberPanel() {
         <label for="target">"Their number"</label>
         <div class="entry">
           {desk.open_quote.currency.symbol}
+          // Leaving this field can bring or remove Land exactly, so Tab goes by way of the verdict.
           <AmountField
             id="target"
             class="target"
             placeholder="Type it"
             amount={desk.open_quote.target}
             on.enter={desk.apply(:set_target(value))}
+            on.keydown.tab={Window.focus("verdict")}
           />
         </div>
       </div>
@@ -35,7 +37,13 @@ pub view NumberPanel() {
 
 view Verdict(outcome: Outcome) {
   // With a tabindex, it takes the focus when its button goes.
-  <div class="verdict" class.short={outcome is :short(_, _)} role="status" tabindex="-1">
+  <div
+    id="verdict"
+    class="verdict"
+    class.short={outcome is :short(_, _)}
+    role="status"
+    tabindex="-1"
+  >
     match outcome {
       :no_number => <Icon name={icons.target}/>
       :short(_, _) => <Icon name={icons.triangle_alert}/>

@@ -2,11 +2,13 @@
 // what `Quote.apply` is proved against, so it shares no code with that.
 import time { Date }
 import ./letters
-import ./line { Item, Line }
+import ./line { Item, Line, highest_total_of, total_of }
 import ./quote { Aim, Change, Quote, max_lines }
 import ./sent { SentOffer, max_offers }
+import ./top_up { TopUp }
 
-pub spec fn is_refused(lines: [Line], offers: [SentOffer], change: Change) -> Bool {
+pub spec fn is_refused(quote: Quote, change: Change) -> Bool {
+  (lines, offers) = (quote.lines, quote.offers)
   match change {
     :add(items) => lines.size + items.size > max_lines
     :replace(id, item) => not any line in lines {
@@ -23,6 +25,7 @@ pub spec fn is_refused(lines: [Line], offers: [SentOffer], change: Change) -> Bo
     :remove(id) | :set_priority(id, _) | :lock(id) | :unlock(id) => not any line in lines {
       line.id == id
     }
+    :land_exactly(named) => not is_top_up(quote, named)
     :mark_sent(_) => lines.is_empty()
       or offers.size == max_offers
       or (offers.last() is some(last) and has_same_terms(last, lines))
@@ -30,6 +33,44 @@ pub spec fn is_refused(lines: [Line], offers: [SentOffer], change: Change) -> Bo
       or any line in lines { not can_honor(offers[..offers.size - 1], line, line.item) }
     else => false
   }
+}
+
+// The line is the one to take, of those that will do, and the price takes back the difference.
+pub spec fn is_top_up(quote: Quote, named: TopUp) -> Bool {
+  has_missed_by_steps(quote)
+    and quote.lines.has(named.line)
+    and will_do(quote, named.line)
+    and named.line.item.quantity * (named.price - named.line.price) == difference_of(quote)
+    and every other in quote.lines {
+      not (will_do(quote, other) and goes_before(other, named.line))
+    }
+}
+
+pub proof fn has_one_top_up(quote: Quote, a: TopUp, b: TopUp) {
+  claim if is_top_up(quote, a) and is_top_up(quote, b) { a == b }
+}
+
+// The total is under their number, though she didn't drag it there and some price could be higher.
+pub spec fn has_missed_by_steps(quote: Quote) -> Bool {
+  difference_of(quote) > 0
+    and quote.aim is not :total(_)
+    and total_of(quote.lines) != highest_total_of(quote.lines)
+}
+
+spec fn difference_of(quote: Quote) -> Int { (quote.target else 0) - total_of(quote.lines) }
+
+pub spec fn will_do(quote: Quote, line: Line) -> Bool {
+  (quantity, difference) = (line.item.quantity, difference_of(quote))
+  quantity * (line.item.list - line.price) >= difference
+    and not line.is_locked
+    and difference % quantity == 0
+    and honors(quote.offers, line.id, quantity, line.price + difference / quantity)
+}
+
+// Ids rise, so the first in the quote has the lowest.
+spec fn goes_before(a: Line, b: Line) -> Bool {
+  if a.item.priority != b.item.priority { return a.item.priority.turn > b.item.priority.turn }
+  if a.item.quantity != b.item.quantity { a.item.quantity < b.item.quantity } else { a.id < b.id }
 }
 
 // The price isn't over this line's in the last offer, unless the quantity is lower than was sent.
@@ -52,8 +93,8 @@ pub spec fn has_same_terms(offer: SentOffer, lines: [Line]) -> Bool {
   }
 }
 
-// Prices move when she names an aim, or alters something that they're worked out from.
-pub spec fn moves_prices(before: Quote, change: Change) -> Bool {
+// Prices are revised when she names an aim, or alters something that they're worked out from.
+pub spec fn revises_prices(before: Quote, change: Change) -> Bool {
   match change {
     :set_target(_) | :set_aim(_) | :add(_) | :remove(_) | :set_priority(_, _) | :unlock(_) => true
     :take_back => true
@@ -148,6 +189,7 @@ spec fn is_line_after(before: Line, change: Change, after: Line) -> Bool {
   has_lock = match change {
     :lock(id) if id == before.id => locked_price(after) == before.price
     :lock_at(id, price) if id == before.id => locked_price(after) == price
+    :land_exactly(named) if named.line.id == before.id => locked_price(after) == named.price
     :unlock(id) if id == before.id => not after.is_locked
     else => locked_price(after) == locked_price(before)
   }

@@ -4,7 +4,7 @@ import time { Date }
 import ./approval { Deal, Policy }
 import ./effects {
   has_lines_after, has_offers_after, has_sent_terms, has_settings_after, honors, is_refused,
-  moves_prices,
+  revises_prices,
 }
 import ./line {
   Item, Line, Priority, Terms, cost_total_of, highest_total_of, list_total_of, lowest_total_of,
@@ -102,7 +102,7 @@ pub fn Quote.new(currency: Currency = :dollar, policy: Policy = Policy {}) -> Qu
 }
 
 pub fn Quote.apply(edit self, change: Change) {
-  claim fails == is_refused(old @lines, old @offers, change)
+  claim fails == is_refused(old self, change)
   claim if fails { identical(self, old self) }
 
   // A change does what it says, and alters nothing else but unlocked prices.
@@ -143,26 +143,47 @@ pub fn Quote.apply(edit self, change: Change) {
     total_of(@lines) <= wanted or total_of(@lines) == lowest_total_of(old @lines)
   }
 
-  // After any change that bears on the prices, they're right for her aim. No other moves a price.
-  claim if succeeds and moves_prices(old self, change) { @suits_aim(@lines) }
-  claim if not moves_prices(old self, change) {
+  // After any change that bears on the prices, they're right for her aim. No other moves a price,
+  // apart from landing exactly.
+  claim if succeeds and revises_prices(old self, change) { @suits_aim(@lines) }
+  claim if not revises_prices(old self, change) and change is not :land_exactly(_) {
     every i, before in old @lines { @lines[i].price == before.price }
   }
 
   // So those others, such as a lock, leave a number met if it was.
-  claim if not moves_prices(old self, change) {
+  claim if not revises_prices(old self, change) and change is not :land_exactly(_) {
     every number: Total {
       if meets(old @lines, number) { meets(@lines, number) }
     }
   }
 
+  // Landing exactly makes the total their number, and moves the price of the named line alone.
+  claim if succeeds and change is :land_exactly(_) {
+    @target is some(number) and total_of(@lines) == number
+  }
+
+  claim if succeeds and change is :land_exactly(named) {
+    (old @lines).has(named.line) and every i, before in old @lines {
+      if before == named.line {
+        before.price < @lines[i].price == named.price
+      } else {
+        @lines[i] == before
+      }
+    }
+  }
+
+  // It never sends her to her manager.
+  claim if change is :land_exactly(_) and @policy.allows(old @lines, total_of(old @lines)) {
+    @policy.allows(@lines, total_of(@lines))
+  }
+
   // Stopping short needs no approval, unless the highest prices would too.
-  claim if succeeds and moves_prices(old self, change) and @aim == :own_limit {
+  claim if succeeds and revises_prices(old self, change) and @aim == :own_limit {
     @policy.allows(@lines, total_of(@lines)) or not @policy.allows(@lines, highest_total_of(@lines))
   }
 
   // The lines that are said to give out of turn are just those that did at the last revision.
-  claim if succeeds and moves_prices(old self, change) {
+  claim if succeeds and revises_prices(old self, change) {
     @out_of_turn == @ids_asked_early()
   } else {
     @out_of_turn == old @out_of_turn

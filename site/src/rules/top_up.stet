@@ -1,5 +1,6 @@
 // The steps often end a little under the customer's number. One line can take that back, at a price
 // that needn't be tidy.
+import ./effects { has_missed_by_steps, is_top_up, will_do }
 import ./line { Line }
 import ./money { Price }
 import ./outcome { outcome_of }
@@ -10,10 +11,21 @@ pub data TopUp { line: Line, price: Price }
 
 // Returns none unless the steps ended under their number, and some line will do.
 pub fn find_top_up(quote: Quote) -> TopUp? {
+  claim every named: TopUp { (result == named) == is_top_up(quote, named) }
+  claim (result is not none)
+    == (has_missed_by_steps(quote) and any line in quote.lines { will_do(quote, line) })
+
   :under(difference) = outcome_of(quote) else return none
+  prove every line in quote.lines { can_take_back(line, difference) == will_do(quote, line) }
   able = quote.lines.filter(line => can_take_back(line, difference))
   chosen = try able.min_by(line => (-line.item.priority.turn, line.item.quantity, line.id))
-  TopUp { line: chosen, price: chosen.price + difference / chosen.item.quantity }
+  found = TopUp { line: chosen, price: chosen.price + difference / chosen.item.quantity }
+  prove is_top_up(quote, found)
+  prove every named: TopUp { not is_top_up(quote, named) or named == found } by {
+    effects.has_one_top_up(quote, named, found)
+  }
+
+  found
 }
 
 // A large enough concession won't do if it's locked or was sent, or if the new price would have a

@@ -1,5 +1,5 @@
 import json
-import ./fixtures { Draft, Move, desks, desks_and_chairs, item_of, mark }
+import ./fixtures { Draft, Move, desks, desks_and_chairs, item_of, mark, mixed_lines }
 import ./line { Item }
 import ./quote { Change, Refusal, max_lines }
 
@@ -119,17 +119,8 @@ fn slow_landing(quote: Quote, difference: Int) -> (Int, Int)? {
   none
 }
 
-test "after any moves, it takes the line that a slow search does, and moves no other" (
-  draft: Draft,
-  moves: List<Move>,
-  cents_off: u16,
-) {
-  var quote = draft.quote()
-  for move in moves {
-    quote.apply(move.change(quote)) catch _ { continue }
-  }
-
-  target = max(0, quote.deal().total - cents_off)
+// It has to take the line that the slow search does, and move no other.
+fn expect_landing(take quote: Quote, target: Int) {
   quote.apply(:set_target(target))
   difference = target - quote.deal().total
   expected = if difference > 0 { slow_landing(quote, difference) } else { none }
@@ -142,4 +133,24 @@ test "after any moves, it takes the line that a slow search does, and moves no o
 
   quote.apply(landing_of(quote))
   expect quote.lines == lines and quote.deal().total == target
+}
+
+test "it agrees with a slow search after any moves" (
+  draft: Draft,
+  moves: List<Move>,
+  cents_off: u16,
+) {
+  var quote = draft.quote()
+  for move in moves {
+    quote.apply(move.change(quote)) catch _ { continue }
+  }
+
+  expect_landing(quote, max(0, quote.deal().total - cents_off))
+}
+
+test "it agrees on everyday quotes, where several lines will often do" (seed: u64) {
+  (lines, target) = mixed_lines(seed)
+  var quote = Quote()
+  quote.apply(:add(lines.map(line => line.item)))
+  expect_landing(quote, target)
 }

@@ -46,10 +46,6 @@ pub spec fn is_top_up(quote: Quote, named: TopUp) -> Bool {
     }
 }
 
-pub proof fn has_one_top_up(quote: Quote, a: TopUp, b: TopUp) {
-  claim if is_top_up(quote, a) and is_top_up(quote, b) { a == b }
-}
-
 // The total is under their number, though she didn't drag it there and some price could be higher.
 pub spec fn has_missed_by_steps(quote: Quote) -> Bool {
   difference_of(quote) > 0

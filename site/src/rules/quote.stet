@@ -250,6 +250,9 @@ fn Quote.is_repriced_by(self, change: Change) -> Bool {
 
 fn Quote.repriced(self) -> List<Line> {
   claim is_fair_revision(@lines, result, @steps) and @suits_aim(result)
+  claim if @aim == :own_limit {
+    @policy.allows(result, total_of(result)) or not @policy.allows(result, highest_total_of(result))
+  }
 
   if @aim == :own_limit {
     settle_within(@lines, @steps, @target else 0, @approval_threshold())

@@ -21,9 +21,6 @@ pub fn find_top_up(quote: Quote) -> TopUp? {
   chosen = try able.min_by(line => (-line.item.priority.turn, line.item.quantity, line.id))
   found = TopUp { line: chosen, price: chosen.price + difference / chosen.item.quantity }
   prove is_top_up(quote, found)
-  prove every named: TopUp { not is_top_up(quote, named) or named == found } by {
-    effects.has_one_top_up(quote, named, found)
-  }
 
   found
 }

@@ -1,7 +1,8 @@
 import json
 import test_tabs { BrowserTab, css, open_blank_tab }
-import ../rules/fixtures { desks, desks_and_chairs }
+import ../rules/fixtures { desks, desks_and_chairs, item_of }
 import ../rules/line { Item }
+import ../rules/quote { Quote, max_lines }
 import ./helpers { enter, open_on, saved_quote, text_of }
 
 with test_tabs
@@ -192,4 +193,19 @@ test "it fits a phone, and the handle holds still as it comes and goes" {
       expect not tab.is_visible(land) and tab.bounding_box(handle).y == top
     }
   }
+}
+
+// A JavaScript number would lose cents here.
+test "the longest and dearest quote lands to the cent, on a line of any page" {
+  set_time_limit(120s)
+  ships = Item { ..item_of(999_999, 9_999_999_99, 0, priority: :first), name: "Ship" }
+  var quote = Quote()
+  quote.apply(
+    :add(List.filled(max_lines - 1, ships) + [Item { ..ships, name: "Tug", quantity: 1 }])
+  )
+  tab = open_on(quote)
+  enter(tab, "Their number", "1,000,000,000,000,000.01")
+  expect hint(tab).starts_with("Tug from ")
+  tab.click(land)
+  expect text_of(tab, ".total, .verdict h2") == "$1,000,000,000,000,000.01 | Met exactly"
 }

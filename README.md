@@ -69,7 +69,13 @@ These are proved for every quote, of any call that returns.
 - **A change does what it says,** and alters nothing else but unlocked prices. It's refused exactly
   when its line is gone, it would make over 200 lines, it types over a locked price, or it would
   leave a typed or locked price outside the floor and the ceiling, or a floor over the ceiling. So is
-  marking when it's unavailable, and taking back when there's no offer. Then it alters nothing.
+  marking when it's unavailable, taking back when there's no offer, and landing on a line or a price
+  that isn't the one to take now. Then it alters nothing.
+- **After Land exactly, the total is their number,** to the cent. It raises the price of the line
+  that it named and locks it there, and leaves every other line as it was. It never makes a quote
+  need approval.
+- **Land exactly names the line that's described above,** and names one exactly when the steps ended
+  under their number and some line will do.
 - **The total is exactly the quantities times the unit prices,** in whole cents.
 - **The gap is exactly the total minus their number,** and is reported whenever there is one.
 - **The number that you aim at is met or undercut,** if the floors and locks allow. Otherwise the
@@ -110,7 +116,8 @@ The proofs stop here.
 - They're about one change at a time. Undo, Redo, New quote, the sample and another tab replace the
   whole quote, locks, offers and all. A saved quote's prices are checked against their floors and
   ceilings as it loads, but not against its number.
-- A lock doesn't revise the quote, so it keeps the spread that was worked out before it.
+- A lock doesn't revise the quote, so it keeps the spread that was worked out before it. So does
+  Land exactly.
 - The total isn't proved to be the closest possible. Trading steps among several large lines might
   come closer, and Stop short's "no whole step" is about one line at a time.
 - They say when a priority that isn't needed may give, and not how the needed ones share the rest.
@@ -121,6 +128,8 @@ These are only tested.
   that was chosen. Page tests read them back, and measure the track and the bars.
 - That a padlock locks the price that's showing, before an unfinished entry in another field takes
   effect, and locks a price that's being typed on its own line.
+- That the button for Land exactly shows when it should, sends the line and the price that it shows,
+  and works from the keyboard, and that the handle holds still, at widths from 320 to 1,440 pixels.
 - Writing the figures into the three copied texts, the percentages, and which concessions the
   manager's note lists. Tests read each text back on generated quotes.
 - That marking leaves the copy word for word, and the names in the list of changes.
@@ -156,6 +165,10 @@ These are only tested.
   steps between lines, by about 3% of list each, to land exactly on the number. If it finds no way,
   the total ends under, and the page says by how much. So a First line may sit just over its floor,
   and an unlocked price may rise as the total falls, though never past its ceiling.
+- **Land exactly passes over** a line that's locked, would go over its sent price or would need a
+  fraction of a cent, and takes the next that will do. If an unfinished entry or another tab changes
+  the line or the price as you press, nothing is landed, and the verdict shows what it would do now.
+  A long name is cut to one line there, and its tooltip has all of it.
 - **A line of many units** has a large step, and the small lines make up the difference, evenly and
   by priority. So they may give much more or much less than it does. If that takes a
   priority which isn't needed, a sentence over the table says why, until the prices are next revised.
@@ -187,6 +200,7 @@ These are only tested.
 site/src/rules has the rules, with no state or views. Start at quote.stet, revise.stet and
 settle.stet, which are proved against effects.stet and pricing.stet. offer.stet has what the customer
 may know, sent.stet the offers that were sent, and comparison.stet what's new since one of them.
+top_up.stet picks the line for Land exactly.
 site/src/desk.stet holds the open quote and its history, and site/src/views draws it.
 
 The page uses Stet's look, data table, dialogs, tabs, toasts, tooltips, shortcuts, icons and undo. It

@@ -3,6 +3,7 @@
 import icons { Icon }
 import ../desk { show }
 import ../rules/line { Line, Priority }
+import ../rules/money
 import ../rules/steps { Steps }
 import ./amount_field { AmountField }
 
@@ -20,10 +21,14 @@ pub view UnitPrice(line: Line) {
   var is_in_field = false
   step = show(desk.open_quote.steps.size_for(line.item.list))
 
+  // If the field grew with what's typed, leaving it could move a column from under her press.
+  longest = money.grouped(line.item.list).size
+
   <div class="unit-price" class.locked={line.is_locked}>
     <LockButton line={line} is_in_field={@is_in_field}/>
     <AmountField
       class="price"
+      style.width="calc({longest}ch + 1.25rem)"
       aria-label="Unit price of {line.item.name}"
       data-tip={
         if line.is_locked {

@@ -1,6 +1,6 @@
 import json
 import test_tabs { BrowserTab, css, open_tab }
-import ../rules/fixtures { small_quote }
+import ../rules/fixtures { item_of, small_quote }
 import ./helpers { enter, open_small_quote, text_of }
 
 with test_tabs
@@ -128,4 +128,19 @@ test "it locks the price that's showing, even if this tab has missed another's c
   tab.store(:local, "quote", json.encode(small_quote([:set_target(1_100_00)])), is_heard: false)
   tab.click("Lock Delivery")
   expect prices(tab) == ["95.00", "150.00"]
+}
+
+test "a long entry in a price doesn't move the columns" {
+  tab = open_tab("/")
+  heading = tab.bounding_box("Qty").x
+  tab.type("Unit price of Standing desk", "ann@example.com")
+  expect tab.bounding_box("Qty").x == heading
+  tab.click("Qty")
+  expect tab.texts(css(".quantity"))[..3] == ["1", "1", "2"]
+}
+
+test "a price's field is wide enough for its list price" {
+  list = each(999_99, 8_888_88, 88_888_88, 10_000_000_00)
+  tab = open_small_quote([:add([item_of(1, list, 0)])])
+  expect not tab.overflows_horizontally("Unit price of Widget")
 }

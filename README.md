@@ -53,11 +53,12 @@ It's written in Stet, whose pages are experimental. It has only been tried in Ch
 
 ## The rules
 
-These are proved for every quote, of any call that returns.
+These are proved for every quote. The proofs are about the figures, and not how the page shows them.
+Where they stop is listed after the rules.
 
-- **No price is under its floor,** or over its list price. That's part of a line's type, so wherever
-  the compiler can't prove it, as for a saved quote, it's checked as the page runs.
-- **No price is over its price in the last offer,** unless its quantity is lower than was sent.
+- **No price is under its floor,** or over its list price. Wherever that can't be proved, as for a
+  saved quote, it's checked as the page runs.
+- **No price is over that line's price in the last offer,** unless its quantity is lower than was sent.
 - **An offer never changes while it's on the list.** Marking adds one, with the quote's lines, their
   number and the customer's copy as they stood. Taking back removes the last, and no other change
   adds or removes any.
@@ -65,46 +66,49 @@ These are proved for every quote, of any call that returns.
   That's the last offer, or the one before while nothing differs from the last. Each has its line's
   true old and new figures, and no line that differs is left out.
 - **A locked line never moves.** Locking a line, or typing its price, leaves it locked at that
-  price. It then keeps that price and its id until it's unlocked or removed.
-- **A change does what it says,** and alters nothing else but unlocked prices. It's refused exactly
-  when its line is gone, it would make over 200 lines, it types over a locked price, or it would
-  leave a typed or locked price outside the floor and the ceiling, or a floor over the ceiling. So is
-  marking when it's unavailable, taking back when there's no offer, and landing on a line or a price
-  that isn't the one to take now. Then it alters nothing.
+  price until it's unlocked or removed.
+- **A change does what it says,** and alters nothing else but unlocked prices. One that's refused
+  alters nothing. A change is refused just when:
+  - its line is gone, or it would make over 200 lines;
+  - it types over a locked price;
+  - it would leave a typed or locked price under the floor or over the ceiling, or a floor over the
+    ceiling;
+  - it's Mark as sent while that's unavailable, or taking back with no offer;
+  - it's Land exactly, and the line or the price that was named is out of date.
 - **After Land exactly, the total is their number,** to the cent. It raises the price of the line
   that it named and locks it there, and leaves every other line as it was. It never makes a quote
   need approval.
-- **Land exactly names the line that's described above,** and names one exactly when the steps ended
+- **Land exactly names the line that's described above,** and names one just when the steps ended
   under their number and some line will do.
 - **The total is exactly the quantities times the unit prices,** in whole cents.
 - **The gap is exactly the total minus their number,** and is reported whenever there is one.
-- **The number that you aim at is met or undercut,** if the floors and locks allow. Otherwise the
-  total is the lowest that they allow. That holds after a typed number, a drag, an unlock, a typed
-  price, a new priority or step size, an offer that's taken back, and a line that's added, edited or
-  removed, but for the changes in the next rule. After each of those:
-  - Every unlocked price is its ceiling, its floor or a multiple of its step, a round amount.
-  - No line gives a whole step more than it has to.
-  - If the total is under the number, no line gives a whole step that the small lines could cover.
-    Those are the unlocked lines, of any priority, whose own step fits in that difference.
-  - Unlocked prices are at their ceilings if that meets the number, if you aim at theirs and there's
-    none, or if you chose Back to list or Back to last offer.
 - **A lock, a name or a currency moves no price,** so a number that was met stays met. Nor does
   Mark as sent, typing the price that's shown, or choosing the same steps again. Nor do a cost or
-  your approval limits, unless you're stopping short of approval.
-- **A quote needs approval exactly when its discount or margin is past your limit,** going by its own
-  lines' list prices and costs. That's just when its total is under the approval threshold, and a
-  total that's under the quote's cost always is. The rounded discount and margin are past your limits
-  exactly when the true ones are.
-- **Stop short of approval needs none,** unless the highest prices would too. It meets their number,
-  or else no unlocked line of any priority could give another whole step without approval. It keeps
-  to tidy prices, and gives no whole step that their number doesn't need or that the small lines
-  could cover. That holds after each of the changes above, and after a change of limits.
+  your approval limits, unless you're stopping short of approval. Land exactly moves its one price.
+  Every other change *revises* the quote, which works out the unlocked prices afresh.
+- **A revision meets or undercuts the number that you aim at,** which is theirs or the total that you
+  dragged to. If the floors and locks don't allow that, the total is the lowest that they do. With
+  nothing to aim at, or after Back to list or Back to last offer, unlocked prices are at their
+  ceilings. Stop short has its own rule, below.
+- **A revision keeps to tidy prices, and wastes no whole step,** even when you're stopping short.
+  - Every unlocked price is its ceiling, its floor or a multiple of its step, a round amount.
+  - If the ceilings meet the number, the unlocked prices are at them.
+  - No unlocked line could go back up a whole step and still meet the number, even if the *small
+    lines* made up for it. Those are the unlocked lines, of any priority, whose own step fits in the
+    amount by which the total is under.
+- **A quote needs approval just when its discount or margin is past your limit,** going by its own
+  lines' list prices and costs. A quote that loses money always needs it. The lowest total that needs
+  none is exact to the cent, and a percentage is never rounded to the wrong side of your limit.
+- **Stop short of approval needs none,** unless the highest prices would too. If it misses their
+  number, no unlocked line could give another whole step without approval.
 - **A priority that isn't needed is asked only to come closer.** It isn't needed if the earlier ones
-  could reach the number, or your limit, by themselves. The prices are first worked out without it.
-  They stay that way unless they give a step that the small lines could cover, or stop short of the
-  number, and then they change only if the total ends closer. When the number is met, none of its
-  lines gives what an earlier line could give by one more whole step, with the total as close. The
-  quote records exactly which lines were asked in this way.
+  could reach the number, or your limit, by themselves.
+  - The prices are first worked out without it. They change only if they miss the number or waste a
+    step, and then only to end closer. Meeting the number counts as closer than missing it.
+  - Once the number is met, none of its lines gives what an earlier line could give by one more whole
+    step, with the total as close. That isn't proved where the earlier line's price isn't a multiple
+    of its step, as with $649 in steps of $5.
+  - The quote records just which lines were asked in this way, for the sentence over the table.
 - **The figures for the customer's copy multiply and add up.** Each line that's under its list price
   is among the concessions, and those add up to all that's taken off.
 - **The customer's copy has no costs or floors.** Its text depends only on the names, quantities,
@@ -113,13 +117,16 @@ These are proved for every quote, of any call that returns.
 
 The proofs stop here.
 
-- They're about one change at a time. Undo, Redo, New quote, the sample and another tab replace the
-  whole quote, locks, offers and all. A saved quote's prices are checked against their floors and
-  ceilings as it loads, but not against its number.
-- A lock doesn't revise the quote, so it keeps the spread that was worked out before it. So does
-  Land exactly.
-- The total isn't proved to be the closest possible. Trading steps among several large lines might
-  come closer, and Stop short's "no whole step" is about one line at a time.
+- They're about one change at a time, and assume that it finishes. That it does is only tested.
+- Undo, Redo, New quote, the sample and another tab replace the whole quote, locks, offers and all. A
+  saved quote's prices are checked against their floors and ceilings as it loads, but not against its
+  number.
+- A line that's removed and added again is a new line, with no lock and no sent price.
+- The total isn't always the closest possible, since the rules about whole steps look at one line at
+  a time. Other tidy prices may come closer, and Stop short may miss a number that you could meet
+  without approval.
+- A lock or Land exactly keeps the other prices as they were. The next revision may move them, even
+  for the same number, and may end under a number that had been met exactly.
 - They say when a priority that isn't needed may give, and not how the needed ones share the rest.
 
 These are only tested.
@@ -136,7 +143,7 @@ These are only tested.
 - The table of offers and its dates, and that marking and taking back ask first when they should.
 - Reading and writing amounts and spreadsheet rows, and turning the handle's place into an amount.
 - That earlier priorities give before later ones that are also needed, that the spread is even, and
-  that it lands exactly on a number.
+  the search for tidy prices that add up exactly to the number.
 - That Last is asked only if it comes closer than Next alone does, and that the earlier priorities
   use your room first when Stop short misses the number.
 - Saving, Undo, two tabs at once, that New quote asks first, and that a reload asks before it loses

@@ -63,3 +63,82 @@ These may be deliberate, but each could cost her something. "The desks and chair
   pasting the page's own rows back. Mistyped prices and limits.
 - Double presses, Ctrl+Z inside a form, 21 offers, and removing the only line on the table's last page.
 - Two tabs, going Back to a tab that had missed a change, full storage and a saved quote cut short.
+
+## 2027-01-08, second review, of 41f447d
+
+I tried the released page in Chromium, where the review above hadn't looked, and found three bugs.
+Touch was Chromium's emulation, and not a real phone. The bug above hasn't been mended yet.
+
+### Bug 1: by touch, a dragged counteroffer is thrown away as it's copied or marked as sent
+
+**Input.** Open the sample on a touch screen that's 390 by 844 pixels. Tap their number and type
+72000, without Enter. Drag the handle 40 pixels to the right with a finger. The total and the preview
+of the copy both say $75,050.00. Scroll down, and tap **Copy the revised quote**.
+
+**The right answer** is a copy of the counteroffer that she dragged to, against their number of
+$72,000.00, since the drag came after the typing. With a mouse, or after Enter, her drag stands.
+
+**What it did.** It said "Copied.", and the clipboard had "Total: $72,000.00" and "It meets your
+figure". That gives away $3,050.00 more than the page showed as she pressed. **Mark as sent** in its
+place records offer 1 at $72,000.00, without a question. Copying did the same at 360 and 820 pixels.
+
+Until that tap, the verdict also gives the wrong gap. It says "Still $2,050.00 over their number"
+beside 72000 and $75,050.00.
+
+A price goes the same way. Type 600 for the Task chair without Enter, and make the same drag. The
+prices that are shown then come to $73,450.00, under a total of $75,050.00. The tap on Copy revises
+the quote again, and the desks go from $1,090.00 to $1,149.00.
+
+### Bug 2: by touch, scrolling the page can revise the quote
+
+**Input.** Open the sample on the same screen, where the track is just below the middle. Put a finger
+on the middle of the track, away from the handle, and swipe straight up by 300 pixels to see the lines.
+
+**The right answer** is that the page scrolls, and the total is still $73,000.00. She moved nothing
+along the track, and meant only to scroll.
+
+**What it did.** The page scrolled, and the quote was revised to $71,400.00 and saved. That's
+$1,600.00 under their number, and the total had scrolled out of sight. The total changed in the same
+way at 360 and 820 pixels. A swipe from near the track's left end put every unlocked line at its
+floor, for $66,616.00. One Undo takes it back, if she notices before a reload.
+
+### Bug 3: taking back typing with Ctrl+Z locks a price, or throws away a dragged total
+
+**Input.** In the sample, select the Task chair's price, type 600, press Ctrl+Z, and press Tab.
+
+**The right answer** is that nothing changes, since she took back all that she typed.
+
+**What it did.** The chair was locked at $590.00. A number of 67,000, which the sample meets exactly,
+then ends "Still $1,616.00 over". Typing 600, Enter and Ctrl+Z twice also locks it once the field is
+left, and Redo is then unavailable.
+
+In their number it costs money. Drag the sample to $74,800.00, type 7 over their number, and press
+Ctrl+Z. The page is as it was, at $74,800.00. Click Copy the revised quote, and the copy's total is
+$73,000.00.
+
+### For the owner to decide
+
+These follow on from the seven above.
+
+8. **A pasted Total row becomes a line.** Under the desks and chairs, a row of column sums, `Total, 30,
+   1500, 750, 1200` with tabs between, is added as 30 units. The only signs are "3 lines, coming to
+   $65,000.00 at list" before she adds them, and the line itself.
+9. **Pasted priorities are dropped unless their heading is Priority.** The page's own table heads that
+   column "Discount". Paste the desks as Last and the chairs as First under that heading, and both are
+   Next, without a word. A number of 19,000 then takes the desks down to $950.
+10. **Changing the customer's name keeps the offers.** Mark the sample as sent, enter 72,000, and type
+    another customer's name. Their copy lists the changes since the first customer's offer.
+
+### What I tried, and found sound
+
+- The handle's place at every notch of four quotes, of $20,000 to $1,050,000, at 19 widths from 320 to
+  1,280 pixels. It never shifted.
+- 200 lines with long names and 20 offers, which is 1.75 million characters when saved. It reloaded
+  with the same total, and a move of the handle took about a tenth of a second.
+- A number of 1,234,567,890,123,456.77 through a reload, a quote whose only line is free, and a saved
+  quote without the fields that later versions added.
+- Names with markup, emoji, half an emoji, a NUL or a leading `+`, `@` or `'`, through a reload and
+  the spreadsheet rows.
+- German, Arabic and Thai browsers, with the limits typed both ways, and an offer's date at UTC+14
+  and UTC−11.
+- Sorting by priority, and a reload or Back with a slow script, which changed nothing that was saved.

@@ -14,6 +14,15 @@ pub fn open_on(quote: Quote) -> BrowserTab {
   tab
 }
 
+// Opens the sample on a touch screen.
+pub fn open_phone(width: Int = 390) -> BrowserTab {
+  tab = open_blank_tab()
+  tab.add_touch_screen()
+  tab.resize(width, 844)
+  tab.visit("/")
+  tab
+}
+
 pub fn enter(tab: BrowserTab, field: Str, text: Str) {
   tab.type(field, text)
   tab.press_in(field, "enter")

@@ -1,6 +1,6 @@
 import test_tabs { BrowserTab, css }
 import ../rules/fixtures { after_first_offer, cents_in, mark }
-import ./helpers { enter, open_on, open_small_quote, text_of }
+import ./helpers { enter, open_on, open_phone, open_small_quote, text_of }
 
 with test_tabs
 
@@ -110,4 +110,43 @@ test "the track shows the totals over the last offer as out of reach" {
   tab = open_small_quote([:set_target(1_100_00), mark])
   expect span_of(tab, ".zone.above") == (1100.0, 1200.0)
   expect tab.texts(css(".legend li"))[2..] == ["Your call up to $1,100.00"]
+}
+
+// Where the sample's handle is, as a share of the track.
+const on_handle = 194.0 / 323.0
+
+// Puts a finger down at this share of the track, moves it by each of `moves`, and lifts it.
+fn swipe(tab: BrowserTab, share: F64, moves: [(F64, F64)]) {
+  var x = 13.0 + (tab.bounding_box(handle).width - 26.0) * share, y = 22.0
+  tab.finger_down(handle, x, y)
+  for (right, down) in moves {
+    x += right
+    y += down
+    tab.finger_move(handle, x, y)
+  }
+
+  tab.finger_up()
+}
+
+test "a swipe up from the track only scrolls" {
+  tab = open_phone()
+  top = tab.bounding_box(handle).y
+  swipe(tab, each(0.5, 0.03, on_handle), [(0.0, -200.0)])
+  expect tab.bounding_box(handle).y < top - 150.0
+  expect text_of(tab, ".total") == "$73,000.00" and tab.is_disabled("Undo")
+  expect tab.attribute("Go to their number", "aria-pressed") == "true"
+  tab.reload()
+  expect text_of(tab, ".total") == "$73,000.00"
+}
+
+test "a tap on the track moves the total, and one Undo takes back a tap or a whole drag" {
+  tab = open_phone()
+  tab.tap(handle)
+  expect text_of(tab, ".total") == "$71,400.00"
+  swipe(tab, 0.5, [(40.0, 0.0), (40.0, 0.0)])
+  expect cents_in(text_of(tab, ".total")[1..]) > 75_000_00
+  tab.tap("Undo")
+  expect text_of(tab, ".total") == "$71,400.00"
+  tab.tap("Undo")
+  expect text_of(tab, ".total") == "$73,000.00" and tab.is_disabled("Undo")
 }

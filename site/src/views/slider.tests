@@ -150,3 +150,28 @@ test "a tap on the track moves the total, and one Undo takes back a tap or a who
   tab.tap("Undo")
   expect text_of(tab, ".total") == "$73,000.00" and tab.is_disabled("Undo")
 }
+
+test "a swipe from the track either drags or scrolls, by the way that it sets off" {
+  set_time_limit(120s)
+  (right, down) = each((0.0, 90.0), (30.0, 90.0), (85.0, 90.0), (90.0, 90.0), (90.0, 80.0))
+  sign = each(1.0, -1.0)
+  tab = open_phone()
+  (top, notch) = (tab.bounding_box(handle).y, tab.value(handle))
+
+  // Turning afterward makes no difference.
+  turn = if right > down { (0.0, -90.0) } else { (sign * 60.0, 0.0) }
+  swipe(tab, 0.5, [(sign * right, -down), turn])
+  is_drag = right > down
+  expect (tab.bounding_box(handle).y == top) == is_drag
+  expect (text_of(tab, ".total") != "$73,000.00") == is_drag and tab.is_enabled("Undo") == is_drag
+  expect (tab.value(handle) != notch) == is_drag
+}
+
+test "a touch that's interrupted moves nothing, and the keys still work after it" {
+  tab = open_phone()
+  tab.finger_down(handle, 30.0, 22.0)
+  tab.cancel_touch()
+  expect tab.is_disabled("Undo")
+  tab.press_in(handle, "right")
+  expect text_of(tab, ".total") == "$73,050.00"
+}

@@ -33,6 +33,12 @@ It's written in Stet, whose pages are experimental. It has only been tried in Ch
   the new price isn't over its ceiling. So a concession that's locked, or was sent, isn't taken back.
 - **Of those, it takes** the latest priority, then the smallest quantity, then the first in the quote.
 
+## Typing, dragging and pressing
+
+- **A swipe from the track goes by the way that it sets off.** If that's more sideways than up or
+  down, it's a drag until the finger lifts. Any other swipe only scrolls, and changes nothing. A tap
+  moves the total as the finger lifts, unless it's the touch that stops the page coasting.
+
 ## Offers
 
 - **Mark as sent** records the quote as the next offer, and moves no price. Copying records nothing.

@@ -158,13 +158,15 @@ test "no scroll changes the quote, its history or an unfinished entry, wherever 
     "Drag your total", "Back to list", "Quote for", "Currency", "Redo", "Lock Task chair",
     "Unit price of Task chair", "When to discount Task chair", "Manager", "Mark as sent",
   ] {
+    // The wheel brings it into sight, and then to the middle, where there's room for a swipe.
+    tab.scroll_by(control, 0.0, 10.0)
     box = tab.bounding_box(control)
+    tab.scroll_by(control, 0.0, box.y - 400.0)
     (x, y) = (box.width / 2.0, box.height / 2.0)
-    for down in [-60.0, 60.0] {
+    for down in [30.0, -30.0] {
       tab.finger_down(control, x, y)
       tab.finger_move(control, x, y + down)
       tab.finger_up()
-      tab.scroll_by(control, 0.0, down)
       expect saved_quote(tab) == before
     }
   }

@@ -3,6 +3,7 @@ import ../desk { show }
 import ../rules/line { highest_total, lowest_total }
 import ../rules/quote { Aim }
 import ../rules/scale { Scale, scale_for }
+import ./finger { finger_on_track }
 
 pub view TotalSlider() {
   live ruler = scale_for(desk.open_quote)
@@ -20,17 +21,7 @@ pub view TotalSlider() {
       }
       if desk.open_quote.target is some(target) { <Flag ruler={@ruler} target={target}/> }
     </div>
-    <input
-      type="range"
-      aria-label="Drag your total"
-      aria-valuetext={show(desk.deal.total)}
-      min="0"
-      max={@ruler.notches}
-      value={@ruler.handle_position(desk.open_quote)}
-      on.input={desk.drag_to(@ruler.aim_at(value, desk.open_quote))}
-      on.pointerdown={desk.end_drag()}
-      on.blur={desk.end_drag()}
-    />
+    <Handle ruler={@ruler}/>
   </div>
   <div class="under-track">
     <Legend lowest={@lowest} highest={@highest} threshold={@threshold}/>
@@ -49,6 +40,40 @@ pub view TotalSlider() {
       />
     </div>
   </div>
+}
+
+view Handle(ruler: Scale) {
+  live finger = finger_on_track()
+
+  // Where the finger landed, in case that turns out to be a tap.
+  var touched: Int? = none
+
+  fn move_to(position: Int) { desk.drag_to(ruler.aim_at(position, desk.open_quote)) }
+
+  fn lift() {
+    if @finger.is_resting and @touched is some(position) { move_to(position) }
+    @finger.lift()
+  }
+
+  <input
+    type="range"
+    aria-label="Drag your total"
+    aria-valuetext={show(desk.deal.total)}
+    min="0"
+    max={ruler.notches}
+    value={ruler.handle_position(desk.open_quote)}
+    on.input={if @finger.may_move_total { move_to(value) } else { @touched = value }}
+    on.pointerdown={desk.end_drag()}
+    on.blur={desk.end_drag()}
+    on.touchstart={
+      @touched = none
+      @finger.land(event.handle)
+    }
+    on.touchmove={@finger.travel(event.handle)}
+    on.pointercancel={@finger.scroll()}
+    on.touchend={lift()}
+    on.touchcancel={@finger.lift()}
+  />
 }
 
 // Marks their number, with a line from it to the total if there's still a gap.

@@ -1,6 +1,6 @@
 import test_tabs { BrowserTab, css, open_tab }
 import ./rules/money { Currency }
-import ./views/helpers { enter, open_phone, open_small_quote, saved_quote, text_of }
+import ./views/helpers { enter, expect_rules_on_screen, open_phone, open_small_quote, saved_quote, text_of }
 
 with test_tabs
 
@@ -12,30 +12,6 @@ test "a first visit shows the sample's lines" {
   expect tab.texts(css(".floor"))[..2] == ["$960.00", "$540.00"]
   expect tab.texts(css(".list-price"))[..2] == ["$1,149.00", "$649.00"]
   expect tab.texts(css(".table-total")) == ["$73,000.00"]
-}
-
-// This reads a figure off the page without the page's own parser.
-fn digits(shown: Str) -> Int {
-  shown.replace("$", "").replace(",", "").replace(".", "").to_int() else panic("that's no figure")
-}
-
-fn expect_rules_on_screen(tab: BrowserTab) {
-  quantities = tab.texts(css(".quantity"))
-  floors = tab.texts(css(".floor"))
-  amounts = tab.texts(css(".amount"))
-  var total = 0
-  for i, name in tab.texts(css(".name")) {
-    price = digits(tab.value("Unit price of {name}"))
-    expect price >= digits(floors[i]) and digits(quantities[i]) * price == digits(amounts[i])
-    total += digits(amounts[i])
-  }
-
-  expect tab.texts(css(".total, .table-total")).map(shown => digits(shown)) == [total, total]
-  expect tab.value("Unit price of Care plan") == "1,800.00"
-  gap = total - digits(tab.value("Their number"))
-  headline = text_of(tab, ".verdict h2")
-  expect headline.starts_with("Still ") == (gap > 0)
-  if gap > 0 { expect digits(headline.split(' ').list()[1]) == gap }
 }
 
 test "the figures on the screen keep the rules all along the slider" {

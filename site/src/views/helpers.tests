@@ -34,6 +34,31 @@ pub fn saved_quote(tab: BrowserTab) -> Quote {
   json.decode<Quote>(tab.stored(:local, "quote") else "")
 }
 
+// This reads a figure off the page without the page's own parser.
+fn digits(shown: Str) -> Int {
+  shown.replace("$", "").replace(",", "").replace(".", "").to_int() else panic("that's no figure")
+}
+
+// For the sample, whose care plan is locked.
+pub fn expect_rules_on_screen(tab: BrowserTab) {
+  quantities = tab.texts(css(".quantity"))
+  floors = tab.texts(css(".floor"))
+  amounts = tab.texts(css(".amount"))
+  var total = 0
+  for i, name in tab.texts(css(".name")) {
+    price = digits(tab.value("Unit price of {name}"))
+    expect price >= digits(floors[i]) and digits(quantities[i]) * price == digits(amounts[i])
+    total += digits(amounts[i])
+  }
+
+  expect tab.texts(css(".total, .table-total")).map(shown => digits(shown)) == [total, total]
+  expect tab.value("Unit price of Care plan") == "1,800.00"
+  gap = total - digits(tab.value("Their number"))
+  headline = text_of(tab, ".verdict h2")
+  expect headline.starts_with("Still ") == (gap > 0)
+  if gap > 0 { expect digits(headline.split(' ').list()[1]) == gap }
+}
+
 pub data RefusingCopier {}
 
 pub RefusingCopier is Copier {

@@ -1,6 +1,8 @@
 import test_tabs { BrowserTab, css }
 import ../rules/fixtures { after_first_offer, cents_in, mark }
-import ./helpers { enter, open_on, open_phone, open_small_quote, text_of }
+import ./helpers {
+  enter, expect_rules_on_screen, open_on, open_phone, open_small_quote, saved_quote, text_of,
+}
 
 with test_tabs
 
@@ -178,4 +180,38 @@ test "a touch that's interrupted moves nothing, and the keys still work after it
   expect tab.is_disabled("Undo")
   tab.press_in(handle, "right")
   expect text_of(tab, ".total") == "$73,050.00"
+}
+
+test "a counteroffer that's dragged by finger stands, against the number that she was typing" {
+  set_time_limit(120s)
+  tab = open_phone()
+  tab.type("Their number", "72000")
+  swipe(tab, on_handle, [(40.0, 0.0)])
+  total = text_of(tab, ".total")
+  expect cents_in(total[1..]) > 73_000_00 and tab.value("Their number") == "72,000.00"
+  expect_rules_on_screen(tab)
+
+  if each(true, false) {
+    tab.tap("Copy the revised quote")
+    expect (tab.copied() else "").contains("Total: {total}")
+  } else {
+    tab.tap("Mark as sent")
+    expect text_of(tab, ".offers tbody tr").contains("$72,000.00 {total}")
+  }
+
+  expect text_of(tab, ".total") == total
+}
+
+test "a price that she was typing is locked before a finger drags the rest" {
+  set_time_limit(120s)
+  tab = open_phone()
+  tab.type("Unit price of Task chair", "600")
+  swipe(tab, on_handle, [(40.0, 0.0)])
+  expect tab.value("Unit price of Task chair") == "600.00"
+  expect tab.attribute("Lock Task chair", "aria-pressed") == "true"
+  expect_rules_on_screen(tab)
+
+  dragged = saved_quote(tab)
+  tab.tap("Copy the revised quote")
+  expect saved_quote(tab) == dragged and dragged.aim is :total(_)
 }

@@ -215,3 +215,46 @@ test "a price that she was typing is locked before a finger drags the rest" {
   tab.tap("Copy the revised quote")
   expect saved_quote(tab) == dragged and dragged.aim is :total(_)
 }
+
+// Each field of the sample, with something new and with the figure that it shows.
+const entries = [
+  ("Quote for", "Acme"),
+  ("Their number", "72000"),
+  ("Their number", "73,000.00"),
+  ("Unit price of Task chair", "600"),
+  ("Unit price of Task chair", "590.00"),
+  ("Largest discount without approval", "20"),
+  ("Smallest margin without approval", "35"),
+]
+
+type Way = finger_drag | tap | click
+
+fn move_total(tab: BrowserTab, way: Way) {
+  match way {
+    :finger_drag => swipe(tab, 0.8, [(-40.0, 0.0)])
+    :tap => tab.tap(handle)
+    :click => tab.click(handle)
+  }
+}
+
+test "whatever she's typing, and however she moves the total, it's as if she had pressed Enter" {
+  set_time_limit(120s)
+  way = Way.all[each(0..Way.all.size)]
+  tab = open_phone()
+  for (field, text) in entries {
+    enter(tab, field, text)
+    entered = saved_quote(tab)
+    move_total(tab, way)
+    moved = saved_quote(tab)
+    expect moved.aim is :total(_)
+    while tab.is_enabled("Undo") { tab.click("Undo") }
+
+    tab.type(field, text)
+    move_total(tab, way)
+    tab.focus("Currency")
+    expect saved_quote(tab) == moved
+    tab.click("Undo")
+    expect saved_quote(tab) == entered
+    while tab.is_enabled("Undo") { tab.click("Undo") }
+  }
+}

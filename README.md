@@ -35,6 +35,8 @@ It's written in Stet, whose pages are experimental. It has only been tried in Ch
 
 ## Typing, dragging and pressing
 
+- **An entry takes effect** at Enter, when its field is left, or as you begin to move the total, by
+  mouse or finger. A scroll leaves it unfinished.
 - **A swipe from the track goes by the way that it sets off.** If that's more sideways than up or
   down, it's a drag until the finger lifts. Any other swipe only scrolls, and changes nothing. A tap
   moves the total as the finger lifts, unless it's the touch that stops the page coasting.

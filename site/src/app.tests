@@ -1,6 +1,8 @@
 import test_tabs { BrowserTab, css, open_tab }
 import ./rules/money { Currency }
-import ./views/helpers { enter, expect_rules_on_screen, open_phone, open_small_quote, saved_quote, text_of }
+import ./views/helpers {
+  enter, expect_rules_on_screen, open_phone, open_small_quote, saved_quote, text_of,
+}
 
 with test_tabs
 

@@ -1,4 +1,5 @@
 // The slider that drags the total, over a track that shows how far it can go.
+import browser
 import ../desk { show }
 import ../rules/line { highest_total, lowest_total }
 import ../rules/quote { Aim }
@@ -47,12 +48,24 @@ view Handle(ruler: Scale) {
 
   // Where the finger landed, in case that turns out to be a tap.
   var touched: Int? = none
+  var input: HTMLElement? = none
 
   fn move_to(position: Int) { desk.drag_to(ruler.aim_at(position, desk.open_quote)) }
 
+  // A mouse does this by itself. It finishes an entry, which has to take effect before the drag.
+  fn take_focus() {
+    if @input is some(element) { element.focus(focus_visible: false, prevent_scroll: true) }
+  }
+
   fn lift() {
-    if @finger.is_resting and @touched is some(position) { move_to(position) }
+    is_tap = @finger.is_resting
     @finger.lift()
+    if not is_tap { return }
+    take_focus()
+
+    // The field that was left has its turn meanwhile.
+    await next_draw()
+    if @touched is some(position) { move_to(position) }
   }
 
   <input
@@ -62,6 +75,7 @@ view Handle(ruler: Scale) {
     min="0"
     max={ruler.notches}
     value={ruler.handle_position(desk.open_quote)}
+    on.mount={@input = element}
     on.input={if @finger.may_move_total { move_to(value) } else { @touched = value }}
     on.pointerdown={desk.end_drag()}
     on.blur={desk.end_drag()}
@@ -69,9 +83,12 @@ view Handle(ruler: Scale) {
       @touched = none
       @finger.land(event.handle)
     }
-    on.touchmove={@finger.travel(event.handle)}
+    on.touchmove={
+      @finger.travel(event.handle)
+      if @finger.may_move_total { take_focus() }
+    }
     on.pointercancel={@finger.scroll()}
-    on.touchend={lift()}
+    on.touchend={await lift()}
     on.touchcancel={@finger.lift()}
   />
 }

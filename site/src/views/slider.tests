@@ -219,7 +219,7 @@ test "a price that she was typing is locked before a finger drags the rest" {
 // Each field of the sample, with something new and with the figure that it shows.
 const entries = [
   ("Quote for", "Acme"),
-  ("Their number", "72000"),
+  ("Their number", "75000"),
   ("Their number", "73,000.00"),
   ("Unit price of Task chair", "600"),
   ("Unit price of Task chair", "590.00"),

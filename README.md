@@ -37,6 +37,10 @@ It's written in Stet, whose pages are experimental. It has only been tried in Ch
 
 - **An entry takes effect** at Enter, when its field is left, or as you begin to move the total, by
   mouse or finger. A scroll leaves it unfinished.
+- **A press on a button** finishes the entry first, and then acts once, even if the entry moves the
+  button or is what makes it available. If the entry makes it unavailable, as any change does to
+  Redo, the page says that the press did nothing. An unlocked line's padlock is the exception: it
+  locks the price that's showing, before an entry in another field takes effect.
 - **A swipe from the track goes by the way that it sets off.** If that's more sideways than up or
   down, it's a drag until the finger lifts. Any other swipe only scrolls, and changes nothing. A tap
   moves the total as the finger lifts, unless it's the touch that stops the page coasting.
@@ -182,8 +186,8 @@ These are only tested.
   and an unlocked price may rise as the total falls, though never past its ceiling.
 - **Land exactly passes over** a line that's locked, would go over its sent price or would need a
   fraction of a cent, and takes the next that will do. If an unfinished entry or another tab changes
-  the line or the price as you press, nothing is landed, and the verdict shows what it would do now.
-  A long name is cut to one line there, and its tooltip has all of it.
+  the line or the price as you press, nothing is landed, the page says so, and the verdict shows what
+  it would do now. A long name is cut to one line there, and its tooltip has all of it.
 - **A line of many units** has a large step, and the small lines make up the difference, evenly and
   by priority. So they may give much more or much less than it does. If that takes a
   priority which isn't needed, a sentence over the table says why, until the prices are next revised.

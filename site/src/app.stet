@@ -10,6 +10,7 @@ import ./views/masthead { Masthead }
 import ./views/number { NumberPanel }
 import ./views/offers { Offers }
 import ./views/outbox { Outbox }
+import ./views/presses { keep_presses }
 import ./views/unsaved { AskBeforeLeaving }
 
 with Copier = BrowserCopier {}
@@ -38,6 +39,7 @@ view Page() {
 
   <main
     class="page"
+    on.mount={keep_presses()}
     on.keydown={if @keys.press(event, commands) is some(command) { run(command) }}
     on.beforeinput={@is_typing = true}
     on.change={@is_typing = false}

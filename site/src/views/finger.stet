@@ -26,7 +26,9 @@ pub helper finger_on_track() {
     :resting(x, y) = @gesture else return
     [touch, ..] = touch_event(handle).changed_touches else return
     (across, down) = ((touch.client_x - x).abs(), (touch.client_y - y).abs())
-    if max(across, down) >= min_travel { @gesture = if across > down { :drag } else { :scroll } }
+    if max(across, down) >= min_travel {
+      @gesture = if across > down { :drag } else { :scroll }
+    }
   }
 
   pub fn scroll() { @gesture = :scroll }

@@ -145,6 +145,7 @@ test "a press lands nothing if an unfinished entry changes the line or the price
   tab.type("Their number", number)
   if each(true, false) { tab.click(land) } else { tab.tap(land) }
   expect prices(tab) == unlanded and tab.is_enabled(land)
+  expect text_of(tab, ".toast").contains("so the press did nothing")
 }
 
 test "an unfinished entry that changes neither doesn't stop the press" {

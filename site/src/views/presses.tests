@@ -52,7 +52,7 @@ fn available_buttons(tab: BrowserTab) -> List<Text> {
   tab.screen()
     .split('[')
     .list()[1..]
-    .map(piece => piece.cut(']').0.replace(", on", ""))
+    .map(piece => piece.cut(']').0.cut(':').0.replace(", on", ""))
     .filter(name => not name.ends_with(", disabled"))
     .filter(name => name.ends_with("Care plan") or name.cut(' ').0 is not "Edit" | "Lock")
 }

@@ -1,5 +1,5 @@
-import test_tabs { BrowserTab }
-import ./helpers { open_small_quote, text_of }
+import test_tabs { BrowserTab, open_tab }
+import ./helpers { enter, open_small_quote, text_of }
 
 with test_tabs
 
@@ -31,4 +31,50 @@ test "passing through an amount's field changes nothing" {
   tab = open_small_quote([:set_target(950_00), :set_aim(:list)])
   for field in ["Unit price of Chair", "Their number"] { tab.press_in(field, "tab") }
   expect tab.is_disabled("Undo")
+}
+
+const chair = "Unit price of Task chair"
+
+fn chair_state(tab: BrowserTab) -> Text {
+  lock = if tab.attribute("Lock Task chair", "aria-pressed") == "true" { " locked" } else { "" }
+  "{tab.value(chair)}{lock}"
+}
+
+fn press_keys(tab: BrowserTab, keys: Str) {
+  for key in keys.words() { tab.press(key) }
+}
+
+test "a price that's typed and taken back isn't locked" {
+  tab = open_tab("/")
+  tab.type(chair, "600")
+  press_keys(tab, "ctrl+z tab")
+  expect chair_state(tab) == "590.00"
+  enter(tab, "Their number", "67,000")
+  expect text_of(tab, ".verdict h2") == "Met exactly"
+}
+
+test "a Ctrl+Z too many after Enter locks nothing, and keeps Redo" {
+  tab = open_tab("/")
+  tab.type(chair, "600")
+  press_keys(tab, "enter ctrl+z ctrl+z tab")
+  expect chair_state(tab) == "590.00"
+  tab.click("Redo")
+  expect chair_state(tab) == "600.00 locked"
+}
+
+test "typing out the price that's shown locks it" {
+  tab = open_tab("/")
+  tab.type(chair, "590.00")
+  tab.press("tab")
+  expect chair_state(tab) == "590.00 locked"
+}
+
+test "typing that's taken back in their number doesn't throw away a dragged total" {
+  tab = open_tab("/")
+  tab.type("Drag your total", "224")
+  tab.type("Their number", "7")
+  tab.press("ctrl+z")
+  tab.click("Copy the revised quote")
+  expect text_of(tab, ".total") == "$74,500.00"
+  expect (tab.copied() else "").contains("Total: $74,500.00")
 }

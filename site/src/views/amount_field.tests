@@ -1,5 +1,5 @@
 import test_tabs { BrowserTab, open_tab }
-import ./helpers { enter, open_small_quote, text_of }
+import ./helpers { enter, open_small_quote, saved_quote, text_of }
 
 with test_tabs
 
@@ -77,4 +77,64 @@ test "typing that's taken back in their number doesn't throw away a dragged tota
   tab.click("Copy the revised quote")
   expect text_of(tab, ".total") == "$74,500.00"
   expect (tab.copied() else "").contains("Total: $74,500.00")
+}
+
+// An entry of either amount would show here, and so would any step that's added to the history.
+fn open_with_history() -> BrowserTab {
+  tab = open_tab("/")
+  tab.type("Drag your total", "224")
+  for name in ["Round", "Undo"] { tab.click(name) }
+  tab
+}
+
+// Each starts with the field's text selected. SAME stands for typing out that text.
+fn type_keys(tab: BrowserTab, field: Str, keys: Str) {
+  shown = tab.value(field)
+  tab.press_in(field, "ctrl+a")
+  for key in keys.words() {
+    if key == "SAME" { tab.type(field, shown) } else { tab.press(key) }
+  }
+}
+
+test "keys that leave no typing behind change nothing, in any field, however it's left" {
+  set_time_limit(120s)
+  field = each(
+    chair,
+    "Their number",
+    "Quote for",
+    "Largest discount without approval",
+    "Smallest margin without approval",
+  )
+  tab = open_with_history()
+  before = saved_quote(tab)
+  for keys in [
+    "", "7 ctrl+z", "7 ctrl+z ctrl+z", "7 ctrl+z ctrl+shift+z ctrl+z", "SAME ctrl+z",
+    "end backspace ctrl+z", "home backspace ctrl+z", "7 home 1 ctrl+z ctrl+z",
+    "7 ctrl+z 8 ctrl+z", "SAME left 1 ctrl+z ctrl+z",
+  ] {
+    for ending in ["tab", "enter tab"] {
+      type_keys(tab, field, "{keys} {ending}")
+      expect saved_quote(tab) == before and tab.is_enabled("Redo")
+    }
+  }
+}
+
+test "an amount that's typed out still counts, if it's only partly taken back, or put back" {
+  set_time_limit(120s)
+  field = each(chair, "Their number")
+  tab = open_with_history()
+  before = saved_quote(tab)
+  enter(tab, field, tab.value(field))
+  entered = saved_quote(tab)
+  expect entered != before
+  for keys in [
+    "7 ctrl+z SAME",
+    "SAME ctrl+z ctrl+shift+z",
+    "SAME left 1 ctrl+z",
+    "end backspace 0",
+  ] {
+    tab.click("Undo")
+    type_keys(tab, field, "{keys} tab")
+    expect saved_quote(tab) == entered
+  }
 }

@@ -138,3 +138,18 @@ test "an amount that's typed out still counts, if it's only partly taken back, o
     expect saved_quote(tab) == entered
   }
 }
+
+test "a Ctrl+Z too many doesn't reach back into a field that she has finished with" {
+  set_time_limit(120s)
+  (field, text) = each(
+    ("Quote for", "Acme"),
+    ("Their number", "72,000.00"),
+    ("Largest discount without approval", "20"),
+    ("Smallest margin without approval", "30"),
+  )
+  tab = open_tab("/")
+  enter(tab, field, text)
+  before = saved_quote(tab)
+  type_keys(tab, chair, "7 ctrl+z ctrl+z ctrl+z tab")
+  expect saved_quote(tab) == before and tab.value(field) == text
+}

@@ -38,7 +38,8 @@ It's written in Stet, whose pages are experimental. It has only been tried in Ch
 - **An entry takes effect** at Enter, when its field is left, or as you begin to move the total, by
   mouse or finger. A scroll leaves it unfinished.
 - **Typing that's wholly taken back with Ctrl+Z** is no entry, and leaves Undo and Redo as they were.
-  Nor is Enter alone. Typing out the figure that's shown is one.
+  Nor is Enter alone. Typing out the figure that's shown is one. Ctrl+Z in a field never reaches
+  back into another.
 - **A press on a button** finishes the entry first, and then acts once, even if the entry moves the
   button or is what makes it available. If the entry makes it unavailable, as any change does to
   Redo, the page says that the press did nothing. An unlocked line's padlock is the exception: it

@@ -11,6 +11,7 @@ import ./views/number { NumberPanel }
 import ./views/offers { Offers }
 import ./views/outbox { Outbox }
 import ./views/presses { keep_presses }
+import ./views/typing { keep_undo_in_field }
 import ./views/unsaved { AskBeforeLeaving }
 
 with Copier = BrowserCopier {}
@@ -39,7 +40,10 @@ view Page() {
 
   <main
     class="page"
-    on.mount={keep_presses()}
+    on.mount={
+      keep_presses()
+      keep_undo_in_field()
+    }
     on.keydown={if @keys.press(event, commands) is some(command) { run(command) }}
     on.beforeinput={@is_typing = true}
     on.change={@is_typing = false}

@@ -47,3 +47,13 @@ pub helper typing_in_field() {
 fn selection_in(field: HTMLInputElement) -> (Int?, Int?) {
   (field.selection_start, field.selection_end)
 }
+
+// A browser has one undo list for all of a page's fields, so a Ctrl+Z too many would go on to put
+// back the old text of an entry that has taken effect. A form's fields are all still unfinished.
+pub fn keep_undo_in_field() {
+  document.on_beforeinput(event => {
+    field = event.target?.as<Element>() else return
+    is_elsewhere = field != document.active_element and field.closest("dialog") is none
+    if is_elsewhere and event.input_type.starts_with("history") { event.prevent_default() }
+  })
+}

@@ -1,5 +1,6 @@
 import test_tabs { BrowserTab, open_tab }
-import ./helpers { enter, open_small_quote, text_of }
+import ../rules/fixtures { desks_and_chairs }
+import ./helpers { enter, open_on, open_small_quote, text_of }
 
 with test_tabs
 
@@ -35,6 +36,23 @@ test "a gap says how much the locks hold back" {
   tab = open_small_quote([:lock_at(0, 93_00), :set_target(900_00)])
   expect verdict(tab)
     == "Still $30.00 over their number | Every unlocked line is at its floor. Locks hold back $130.00."
+}
+
+test "with every line locked, it points to the locks, unless they hold nothing back" {
+  tab = open_on(desks_and_chairs([]))
+  enter(tab, "Their number", "19,000")
+  for name in ["Lock Desk", "Lock Chair"] { tab.click(name) }
+  enter(tab, "Their number", "16,000")
+  expect verdict(tab)
+    == "Still $3,000.00 over their number | Every line is locked. Locks hold back $3,000.00."
+  tab.click("Lock Chair")
+  expect verdict(tab)
+    == "Still $1,000.00 over their number | Every unlocked line is at its floor. Locks hold back $1,000.00."
+
+  tab.click("Lock Desk")
+  enter(tab, "Their number", "15,000")
+  for name in ["Lock Desk", "Lock Chair"] { tab.click(name) }
+  expect verdict(tab) == "Still $1,000.00 over their number | Every line is at its floor."
 }
 
 test "text that isn't an amount changes nothing" {

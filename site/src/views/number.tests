@@ -1,5 +1,5 @@
 import test_tabs { BrowserTab, open_tab }
-import ../rules/fixtures { desks_and_chairs }
+import ../rules/fixtures { cents_in, desks_and_chairs }
 import ./helpers { enter, open_on, open_small_quote, text_of }
 
 with test_tabs
@@ -53,6 +53,28 @@ test "with every line locked, it points to the locks, unless they hold nothing b
   enter(tab, "Their number", "15,000")
   for name in ["Lock Desk", "Lock Chair"] { tab.click(name) }
   expect verdict(tab) == "Still $1,000.00 over their number | Every line is at its floor."
+}
+
+test "whichever lines are locked, a gap is put down only to what's really in the way" {
+  // Their floors are $800 and $400.
+  (desk, chair) = (each(none, 800_00, 900_00), each(none, 400_00, 500_00))
+  var quote = desks_and_chairs([:set_target(15_000_00)])
+  if desk is some(price) { quote.apply(:lock_at(0, price)) }
+  if chair is some(price) { quote.apply(:lock_at(1, price)) }
+  reason = text_of(open_on(quote), ".verdict p")
+
+  (blame, held) = reason.cut_text(" Locks hold back $")
+  held_back = held.map(amount => cents_in(amount[..amount.size - 1])) else 0
+  expect held_back == quote.deal().total - 16_000_00
+  unlocked = quote.lines.filter(line => not line.is_locked)
+  match blame {
+    "Every line is at its floor." => expect quote.lines.all(line => line.price == line.item.floor)
+    "Every line is locked." => expect unlocked.is_empty() and held_back > 0
+    else => {
+      expect blame == "Every unlocked line is at its floor." and held_back > 0
+      expect not unlocked.is_empty() and unlocked.all(line => line.price == line.item.floor)
+    }
+  }
 }
 
 test "text that isn't an amount changes nothing" {

@@ -85,6 +85,8 @@ fn reason(outcome: Outcome) -> Text {
     :short(_, :approval) => "You’ve stopped short of needing your manager."
     :short(_, :choice) => "There’s room for {show(desk.deal.total - lowest_total(lines))} more off."
     :short(_, :floors) if above_floors == 0 => "Every line is at its floor."
+    :short(_, :floors) if lines.all(line => line.is_locked) =>
+      "Every line is locked. Locks hold back {show(above_floors)}."
     :short(_, :floors) =>
       "Every unlocked line is at its floor. Locks hold back {show(above_floors)}."
   }

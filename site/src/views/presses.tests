@@ -42,6 +42,14 @@ test "a tap that finishes their number asks whether her manager has agreed to it
   expect text_of(tab, "dialog").contains("This offer of $70,000.00 needs approval.")
 }
 
+test "a click that finishes a price unlocks another line" {
+  tab = open_window(1180)
+  tab.type("Unit price of Task chair", "600")
+  tab.click("Lock Care plan")
+  expect saved_quote(tab).lines.filter(line => line.is_locked).map(line => line.item.name)
+    == ["Task chair"]
+}
+
 fn press(tab: BrowserTab, button: Str, by_finger: Bool) {
   if by_finger { tab.tap(button) } else { tab.click(button) }
 }
@@ -57,10 +65,10 @@ fn available_buttons(tab: BrowserTab) -> List<Text> {
     .filter(name => name.ends_with("Care plan") or name.cut(' ').0 is not "Edit" | "Lock")
 }
 
-// At each of these widths, the entry moves much of the page.
+// The limits move nearly every button, by shortening the track's legend.
 const hurries = [
   (320, true, "Their number", "70,000"),
-  (340, false, "Their number", "70,000"),
+  (340, false, "Smallest margin without approval", "60"),
   (1024, false, "Largest discount without approval", "20"),
   (1024, true, "Smallest margin without approval", "60"),
   (1180, false, "Unit price of Task chair", "560"),
@@ -71,6 +79,9 @@ test "whatever she's typing and whichever button she presses, it's as if she had
   set_time_limit(5m)
   (width, by_finger, field, text) = hurries[each(0..hurries.size)]
   tab = if by_finger { open_phone(width: width) } else { open_window(width) }
+
+  // In a page that's scrolled, the browser makes up for what moves above the window.
+  tab.resize(width, 4000)
   tab.click("Mark as sent")
   start = tab.stored(:local, "quote")
   enter(tab, "Their number", "72,000")

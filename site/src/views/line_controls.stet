@@ -68,7 +68,7 @@ view LockButton(line: Line, is_in_field: Bool) {
     aria-label="Lock {line.item.name}"
     aria-pressed={line.is_locked}
     data-tip={if line.is_locked { "Unlock this price" } else { "Lock this price" }}
-    data-own-entry-rule={not line.is_locked}
+    data-has-entry-rule={not line.is_locked}
     on.mousedown={press(event)}
     on.click={toggle()}
   >

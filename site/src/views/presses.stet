@@ -11,17 +11,22 @@ data Press { button: HTMLButtonElement, unavailable_at: DOMRect? }
 // The press that's under way, if it began with the focus in a field.
 var current: Press? = none
 
-// A button that deals with unfinished entries by itself says `data-own-entry-rule`.
+// A button that deals with unfinished entries by itself says `data-has-entry-rule={true}`.
 pub fn keep_presses() {
   document.on_pointerdown(event => @current = press_of(event))
-  document.on_mousedown(event => if @current is not none { event.prevent_default() })
+  document.on_mousedown(event => {
+    // A browser may give a tap to a button that the finger only came near.
+    @current = press_of(event)
+    if @current is not none { event.prevent_default() }
+  })
+
   document.on_mouseup(event => release(event))
 }
 
 fn press_of(event: MouseEvent) -> Press? {
   if event.button != 0 or document.active_element?.as<HTMLInputElement>() is none { return none }
   button = try button_under(event)
-  if button.has_attribute("data-own-entry-rule") { return none }
+  if button.get_attribute("data-has-entry-rule") == "true" { return none }
   Press {
     button,
     unavailable_at: if button.disabled { button.get_bounding_client_rect() } else { none },

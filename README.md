@@ -38,8 +38,9 @@ It's written in Stet, whose pages are experimental. It has only been tried in Ch
 - **An entry takes effect** at Enter, when its field is left, or as you begin to move the total, by
   mouse or finger. A scroll leaves it unfinished.
 - **Typing that's wholly taken back with Ctrl+Z** is no entry, and leaves Undo and Redo as they were.
-  Nor is Enter alone. Typing out the figure that's shown is one. Ctrl+Z in a field never reaches
-  back into another.
+  Nor is Enter alone. Typing out the figure that's shown is one. Outside a form, Ctrl+Z in one field
+  doesn't reach back into another. After Enter, it may bring back the field's own old text, which is
+  then a new entry.
 - **A press on a button** finishes the entry first, and then acts once, even if the entry moves the
   button or is what makes it available. If the entry makes it unavailable, as any change does to
   Redo, the page says that the press did nothing. An unlocked line's padlock is the exception: it
@@ -150,6 +151,12 @@ These are only tested.
   that was chosen. Page tests read them back, and measure the track and the bars.
 - That a padlock locks the price that's showing, before an unfinished entry in another field takes
   effect, and locks a price that's being typed on its own line.
+- That typing, dragging and pressing take effect in that order. Tests compare each kind of field
+  before a drag or a tap, and the buttons at six sizes of window, with pressing Enter first.
+- That a scroll, or typing that's taken back, changes nothing, and that a press which can't act says
+  so. Touch is Chromium's emulation, and not a real phone. That a touch which stops a coasting page
+  moves nothing was checked by hand.
+- The verdict's words, such as whether it puts a gap down to floors or to locks.
 - That the button for Land exactly shows when it should, sends the line and the price that it shows,
   and works from the keyboard, and that the handle holds still, at widths from 320 to 1,440 pixels.
 - Writing the figures into the three copied texts, the percentages, and which concessions the
@@ -181,6 +188,9 @@ These are only tested.
   later priority to end $90 under the number, where it would have ended $10 over.
 - **A dragged total** outlasts a change of lines, so a large new line can send every price to its
   floor.
+- **When floors or locks leave a gap,** the verdict says "Every line is at its floor" if that's so.
+  Otherwise it says that every line is locked, or that every unlocked one is at its floor, and how
+  much the locks hold back.
 - **A step** is a round amount of at most 0.1% (Fine), 1% (Tidy) or 4% (Round) of the list price,
   and at least a cent.
 - **Lines of one priority** give up the same percentage of their ceilings. A short search then trades
@@ -223,7 +233,8 @@ site/src/rules has the rules, with no state or views. Start at quote.stet, revis
 settle.stet, which are proved against effects.stet and pricing.stet. offer.stet has what the customer
 may know, sent.stet the offers that were sent, and comparison.stet what's new since one of them.
 top_up.stet picks the line for Land exactly.
-site/src/desk.stet holds the open quote and its history, and site/src/views draws it.
+site/src/desk.stet holds the open quote and its history, and site/src/views draws it. There,
+presses.stet, finger.stet and typing.stet work out what a press, a touch or a key was meant to do.
 
 The page uses Stet's look, data table, dialogs, tabs, toasts, tooltips, shortcuts, icons and undo. It
 leaves out two parts that might have fitted. The range slider has two thumbs, so the one handle here

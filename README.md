@@ -227,6 +227,16 @@ These are only tested.
 - **In a pasted row with no spaces,** every comma separates cells, so `Cable,1,200,5,2,3` is read as
   six cells: one cable at 200.00.
 
+## Limits of today's page
+
+- A change in another tab ends Undo, even the Undo that New quote promises.
+- A pasted Total row becomes a line, so leave it out.
+- Under headings, pasted priorities are read only from a column headed Priority. Without one, every
+  line is Next.
+- Changing the customer's name keeps the offers, so press New quote for another customer.
+- If an entry is refused, the page says so, and the button that you pressed still acts, on the
+  unchanged quote. That includes Mark as sent.
+
 ## The code
 
 site/src/rules has the rules, with no state or views. Start at quote.stet, revise.stet and

@@ -1,7 +1,7 @@
 import test_tabs { BrowserTab, css, open_tab }
 import ./rules/money { Currency }
 import ./views/helpers {
-  enter, expect_rules_on_screen, open_phone, open_small_quote, saved_quote, text_of,
+  enter, expect_rules_on_screen, open_phone, open_small_quote, paste_lines, saved_quote, text_of,
 }
 
 with test_tabs
@@ -98,9 +98,7 @@ test "the longest quote comes in pages, under the total of them all" {
   set_time_limit(120s)
   tab = open_tab("/")
   tab.click("New quote")
-  tab.click("Paste lines")
-  tab.paste("Rows", List.filled_by(200, i => "Part {i},2,{101 + i},40,80").join("\n"))
-  tab.click("Add these lines")
+  paste_lines(tab, List.filled_by(200, i => "Part {i},2,{101 + i},40,80").join("\n"))
   expect text_of(tab, ".table-total") == "$80,200.00"
   enter(tab, "Their number", "70k")
   for _ in 0..10 { tab.press_in("Drag your total", "left") }
@@ -114,9 +112,7 @@ test "the page keeps every cent of a huge total" {
   set_time_limit(120s)
   tab = open_tab("/")
   tab.click("New quote")
-  tab.click("Paste lines")
-  tab.paste("Rows", List.filled_by(11, i => "Ship {i},999999,9999999.99,1,9999998.99").join("\n"))
-  tab.click("Add these lines")
+  paste_lines(tab, List.filled_by(11, i => "Ship {i},999999,9999999.99,1,9999998.99").join("\n"))
   expect text_of(tab, ".table-total") == "$109,999,889,890,000.11"
   enter(tab, "Their number", "0.02")
   expect text_of(tab, ".verdict h2") == "Still $109,999,878,890,011.09 over their number"

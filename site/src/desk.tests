@@ -1,5 +1,6 @@
 import test_tabs { BrowserTab, open_tab }
-import ./views/helpers { enter, open_small_quote, text_of }
+import ./rules/fixtures { desks_and_chairs }
+import ./views/helpers { enter, open_on, open_small_quote, text_of }
 
 with test_tabs
 
@@ -87,4 +88,13 @@ test "it asks for a form that she has typed in, wherever the focus is" {
   tab.focus("Cancel")
   tab.reload()
   expect tab.browser_messages() == ["Leave site?"]
+}
+
+test "a change in another tab ends Undo, even the one that New quote promises" {
+  first = open_on(desks_and_chairs([]))
+  enter(first, "Their number", "19,000")
+  for name in ["Mark as sent", "New quote", "Replace it"] { first.click(name) }
+  expect first.is_enabled("Undo")
+  enter(open_tab("/"), "Quote for", "Acme")
+  expect first.value("Quote for") == "Acme" and first.is_disabled("Undo")
 }

@@ -212,3 +212,25 @@ test "a quote that was saved before lines gave out of turn keeps its prices" {
   expect loaded.target == 65_000_00 and prices(loaded) == [600_00, 3_200_00]
   expect loaded.out_of_turn.is_empty()
 }
+
+// It's written out, so that a new name in the code can't change what's saved.
+const saved_text = """
+  \{"customer":"Acme","currency":"euro","lines":[\{"id":0,"item":\{"name":"Desk","quantity":10,
+  "list":100000,"cost":50000,"floor":80000,"priority":"first"},"price":90000,"is_locked":true,
+  "sent":\{"quantity":10,"price":90000}}],"target":900000,"aim":AIM,"steps":"tidy",
+  "policy":\{"max_discount":10.0,"min_margin":25.0},"out_of_turn":[],"offers":[\{"date":"2027-01-08",
+  "currency":"dollar","target":900000,"lines":[\{"id":0,"name":"Desk","terms":\{"quantity":10,
+  "price":90000}}],"text":"Revised quote"}],"next_id":1}
+  """
+
+test "a saved quote is read and written under the names that it has always had" {
+  (aim, saved_aim) = each(
+    (Aim.their_number, `"their_number"`),
+    (:own_limit, `"own_limit"`),
+    (:list, `"list"`),
+    (:total(9_000_00), `{"total":900000}`),
+  )
+  saved = saved_text.replace("\n", "").replace("AIM", saved_aim)
+  quote = json.decode<Quote>(saved)
+  expect quote.aim == aim and json.encode(quote) == saved
+}

@@ -28,6 +28,12 @@ pub fn enter(tab: BrowserTab, field: Str, text: Str) {
   tab.press_in(field, "enter")
 }
 
+pub fn paste_lines(tab: BrowserTab, rows: Str) {
+  tab.click("Paste lines")
+  tab.paste("Rows", rows)
+  tab.click("Add these lines")
+}
+
 pub fn text_of(tab: BrowserTab, selector: Str) -> Text { tab.texts(css(selector)).join(" | ") }
 
 pub fn saved_quote(tab: BrowserTab) -> Quote {

@@ -97,3 +97,31 @@ test "a number in another currency is refused" {
   enter(tab, "Their number", "€70,000")
   expect text_of(tab, ".total") == "€70,000.00"
 }
+
+test "the list total is met with no concession, and a number far under the floors is off the scale" {
+  tab = open_on(desks_and_chairs([]))
+  enter(tab, "Their number", "20,000")
+  expect verdict(tab) == "Met exactly | No price has to come down."
+  expect text_of(tab, ".flag-label") == "Their number"
+
+  enter(tab, "Their number", "10,000")
+  expect text_of(tab, ".total, .verdict h2") == "$16,000.00 | Still $6,000.00 over their number"
+  expect text_of(tab, ".flag-label") == "Their number is off the scale"
+}
+
+test "Stop short of approval ends at her limit, with their number or without one" {
+  tab = open_on(desks_and_chairs([]))
+  enter(tab, "Their number", "17,000")
+  tab.click("Stop short of approval")
+  expect tab.value("Unit price of Desk") == "800.00"
+    and tab.value("Unit price of Chair") == "500.00"
+  expect text_of(tab, ".total") == "$18,000.00"
+  expect verdict(tab)
+    == "Still $1,000.00 over their number | You’ve stopped short of needing your manager."
+
+  enter(tab, "Their number", "")
+  expect text_of(tab, ".total") == "$20,000.00"
+  tab.click("Stop short of approval")
+  expect text_of(tab, ".total, .verdict h2, .sign-off")
+    == "$18,000.00 | What’s their number? | Your call"
+}

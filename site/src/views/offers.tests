@@ -1,7 +1,9 @@
 import test_tabs { BrowserTab, css, open_blank_tab, open_tab }
 import time
 import ../copier { Copier }
-import ../rules/fixtures { after_first_offer, after_second_offer, desks, mark, office_quote }
+import ../rules/fixtures {
+  after_first_offer, after_second_offer, desks, desks_and_chairs, mark, office_quote,
+}
 import ../rules/line { Item }
 import ./helpers { RefusingCopier, enter, open_on, saved_quote, text_of }
 
@@ -120,4 +122,19 @@ test "the offers, the sent prices and an offer's text fit a phone, a tablet and 
     expect not tab.overflows_horizontally(css(".sent-text"))
     tab.press("escape")
   }
+}
+
+test "a new customer and currency keep the offers, and the copy compares in the new symbol" {
+  tab = open_on(desks_and_chairs([]))
+  enter(tab, "Their number", "19,000")
+  tab.click("Mark as sent")
+  enter(tab, "Their number", "18,500")
+  enter(tab, "Quote for", "Acme")
+  tab.type("Currency", "Euros")
+  tab.click("Copy the revised quote")
+  copied = tab.copied() else ""
+  expect copied.starts_with("Revised quote for Acme\n")
+  expect copied.contains("Changes since our offer of €19,000.00\n")
+  expect copied.contains("• Desk: 10 at €900.00 → 10 at €850.00, down €500.00\n")
+  expect rows(tab).size == 1 and rows(tab)[0].ends_with("| $19,000.00 | $19,000.00 | –")
 }

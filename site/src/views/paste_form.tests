@@ -1,5 +1,5 @@
-import test_tabs
-import ./helpers { open_small_quote, text_of }
+import test_tabs { open_tab }
+import ./helpers { enter, open_small_quote, paste_lines, text_of }
 
 with test_tabs
 
@@ -41,4 +41,30 @@ test "a first row in another currency is refused as a row, and not taken for hea
   expect text_of(tab, ".reading")
     == "Row 1: List price is in another currency. This quote is in dollars ($)."
   expect tab.is_disabled("Add these lines")
+}
+
+test "a pasted Total row becomes a line" {
+  tab = open_tab("/")
+  tab.click("New quote")
+  tab.click("Paste lines")
+  rows = ["Desk,10,1000,500,800", "Chair,20,500,250,400", "Total,30,1500,750,1200"]
+  tab.paste("Rows", rows.join("\n").replace(",", "\t"))
+  expect text_of(tab, ".reading") == "3 lines, coming to $65,000.00 at list."
+  tab.click("Add these lines")
+  expect text_of(tab, ".name") == "Desk | Chair | Total"
+}
+
+test "priorities under a heading other than Priority aren't read" {
+  tab = open_tab("/")
+  tab.click("New quote")
+  paste_lines(tab, """
+    Item,Quantity,List price,Cost,Floor,Discount
+    Desk,10,1000,500,800,Last
+    Chair,20,500,250,400,First
+    """)
+  expect tab.value("When to discount Desk") == "next"
+    and tab.value("When to discount Chair") == "next"
+  enter(tab, "Their number", "19,000")
+  expect tab.value("Unit price of Desk") == "950.00"
+    and tab.value("Unit price of Chair") == "475.00"
 }

@@ -146,3 +146,13 @@ test "a press that slides off its button does nothing" {
   tab.press("tab")
   expect saved_quote(tab).offers.is_empty() and text_of(tab, ".total") == "$72,999.00"
 }
+
+test "a button still acts, on the unchanged quote, if the entry before it is refused" {
+  tab = open_tab("/")
+  tab.type("Unit price of Task chair", "500")
+  tab.click("Mark as sent")
+  expect text_of(tab, ".toast").contains("That’s under this line’s floor of $540.00.")
+  expect tab.value("Unit price of Task chair") == "590.00"
+  expect tab.attribute("Lock Task chair", "aria-pressed") == "false"
+  expect tab.texts(css(".read")) == ["Offer 1"] and saved_quote(tab).offers[0].total() == 73_000_00
+}

@@ -1,7 +1,8 @@
 import test_tabs { BrowserTab, css }
-import ../rules/fixtures { after_first_offer, cents_in, mark }
+import ../rules/fixtures { after_first_offer, cents_in, desks_and_chairs, mark }
 import ./helpers {
-  enter, expect_rules_on_screen, open_on, open_phone, open_small_quote, saved_quote, text_of,
+  enter, expect_rules_on_screen, open_on, open_phone, open_small_quote, paste_lines, saved_quote,
+  text_of,
 }
 
 with test_tabs
@@ -257,4 +258,18 @@ test "whatever she's typing, and however she moves the total, it's as if she had
     expect saved_quote(tab) == entered
     while tab.is_enabled("Undo") { tab.click("Undo") }
   }
+}
+
+test "a dragged total outlasts a new line, until she goes back to their number" {
+  tab = open_on(desks_and_chairs([]))
+  enter(tab, "Their number", "19,000")
+  tab.press_in(handle, "home")
+  expect text_of(tab, ".total") == "$16,000.00"
+  paste_lines(tab, "Lamp,5,100,40,80,Last")
+  expect text_of(tab, ".amount") == "$8,000.00 | $8,000.00 | $400.00"
+  expect text_of(tab, ".total, .verdict h2") == "$16,400.00 | Met, and $2,600.00 under"
+
+  tab.click("Go to their number")
+  expect text_of(tab, ".total, .concession") == "$19,000.00 | −$1,500.00 | at list | at list"
+  expect tab.value("Unit price of Desk") == "850.00"
 }

@@ -22,9 +22,7 @@ pub spec fn is_refused(quote: Quote, change: Change) -> Bool {
         and line.item.floor <= price <= line.item.list
         and honors(offers, id, line.item.quantity, price)
     }
-    :remove(id) | :set_priority(id, _) | :lock(id) | :unlock(id) => not any line in lines {
-      line.id == id
-    }
+    :remove(id) | :set_priority(id, _) | :unlock(id) => not any line in lines { line.id == id }
     :land_exactly(named) => not is_top_up(quote, named)
     :mark_sent(_) => lines.is_empty()
       or offers.size == max_offers
@@ -100,7 +98,7 @@ pub spec fn revises_prices(before: Quote, change: Change) -> Bool {
       line.id == id and not are_priced_alike(line.item, item, before.aim)
     }
     :lock_at(id, price) => any line in before.lines { line.id == id and line.price != price }
-    :set_customer(_) | :set_currency(_) | :lock(_) | :land_exactly(_) | :mark_sent(_) => false
+    :set_customer(_) | :set_currency(_) | :land_exactly(_) | :mark_sent(_) => false
   }
 }
 
@@ -183,7 +181,6 @@ spec fn is_line_after(before: Line, change: Change, after: Line) -> Bool {
   }
 
   has_lock = match change {
-    :lock(id) if id == before.id => locked_price(after) == before.price
     :lock_at(id, price) if id == before.id => locked_price(after) == price
     :land_exactly(named) if named.line.id == before.id => locked_price(after) == named.price
     :unlock(id) if id == before.id => not after.is_locked

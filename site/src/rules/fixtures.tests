@@ -135,6 +135,11 @@ pub fn Move.change(self, quote: Quote) -> Change {
   }
 }
 
+// What the padlock of the line at this position sends, while the line is unlocked.
+pub fn padlock(quote: Quote, at: Int) -> Change {
+  :lock_at(quote.lines[at].id, quote.lines[at].price)
+}
+
 const punctuation = ascii_set(".,)")
 
 // Reads a figure such as "1,250.00" without the page's own parser. Punctuation may follow it.

@@ -68,7 +68,7 @@ pub type Change =
   | replace(id: Int, item: Item)
   | remove(id: Int)
   | set_priority(id: Int, priority: Priority)
-  | lock(id: Int)
+  // A typed price sends this, and so does a padlock, with the price that it shows.
   | lock_at(id: Int, price: Total)
   | unlock(id: Int)
   | land_exactly(TopUp)
@@ -201,7 +201,6 @@ pub fn Quote.apply(edit self, change: Change) {
     :replace(id, item) => @replace(@position_of(id), item)
     :remove(id) => _ = @lines.remove(@position_of(id))
     :set_priority(id, priority) => @lines[@position_of(id)].item.priority = priority
-    :lock(id) => @lines[@position_of(id)].is_locked = true
     :lock_at(id, price) => @lock_at(@position_of(id), price)
     :unlock(id) => @lines[@position_of(id)].is_locked = false
     :land_exactly(named) => @land_exactly(named)
@@ -235,7 +234,7 @@ spec fn Quote.ids_asked_early(self) -> [Int] {
 // Many sets of prices reach the same total, so a needless search could shuffle them for no gain.
 fn Quote.is_repriced_by(self, change: Change) -> Bool {
   match change {
-    :set_customer(_) | :set_currency(_) | :lock(_) | :land_exactly(_) | :mark_sent(_) => false
+    :set_customer(_) | :set_currency(_) | :land_exactly(_) | :mark_sent(_) => false
     :set_steps(steps) => steps != @steps
     :set_policy(_) => @aim == :own_limit
     :lock_at(id, price) => price != @lines[@position_of(id)].price

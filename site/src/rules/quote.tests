@@ -1,4 +1,4 @@
-import ./fixtures { Sketch, chairs_quote, item_of, lines_of, small_quote }
+import ./fixtures { Sketch, chairs_quote, item_of, lines_of, padlock, small_quote }
 import ./sample { sample_quote }
 
 const chair = 0
@@ -29,7 +29,7 @@ test "the number is met again after each change to the lines" {
 }
 
 test "a line is locked where it stands, in both directions, until it's unlocked" {
-  var quote = small_quote([:set_target(1_100_00), :lock(delivery), :set_target(950_00)])
+  var quote = small_quote([:set_target(1_100_00), :lock_at(delivery, 100_00), :set_target(950_00)])
   expect prices(quote) == [85_00, 100_00]
   quote.apply(:set_target(none))
   expect prices(quote) == [100_00, 100_00]
@@ -62,7 +62,7 @@ test "a line that's removed twice takes no other with it" {
 test "a new line doesn't take the id of one that was removed" {
   var quote = small_quote([:lock_at(chair, 91_00), :remove(delivery), :add([item_of(1, 5_00, 0)])])
   expect quote.lines.map(line => (line.id, line.is_locked)) == [(chair, true), (2, false)]
-  expect quote.apply(:lock(delivery)) fails Refusal.no_such_line
+  expect quote.apply(:lock_at(delivery, 200_00)) fails Refusal.no_such_line
 }
 
 test "approval counts every unit's list price and cost, on locked lines too" {
@@ -121,7 +121,7 @@ test "the largest quote is revised, and takes no more lines" {
 }
 
 test "a saved quote reads back, unless a price in it is under its floor" {
-  quote = small_quote([:set_target(950_00), :lock(chair)])
+  quote = small_quote([:set_target(950_00), :lock_at(chair, 95_00)])
   expect json.try_decode<Quote>(json.encode(quote)) == quote
   expect json.try_decode<Quote>(json.encode(quote).replace(`"price":9500`, `"price":7999`)) is none
 }
@@ -144,7 +144,7 @@ test "locking a line changes no price" (sketches: List<Sketch>, percent_off: u8)
   quote.apply(:add(lines_of(sketches[..min(sketches.size, max_lines - 2)]).map(line => line.item)))
   quote.apply(:set_target(quote.deal().list * (100 - Int(percent_off) % 50) / 100))
   before = prices(quote)
-  quote.apply(:lock(chair))
+  quote.apply(padlock(quote, chair))
   expect prices(quote) == before
 }
 
@@ -159,7 +159,7 @@ test "a large line doesn't give a step that a small one could give for less" {
 test "correcting a line's name after a lock moves no price" {
   var quote = sample_quote()
   quote.apply(:set_target(77_000_00))
-  quote.apply(:lock(5))
+  quote.apply(padlock(quote, 5))
   before = prices(quote)
   quote.apply(:replace(2, Item { ..quote.lines[2].item, name: "Phone booth" }))
   expect prices(quote) == before
@@ -175,7 +175,7 @@ test "a later priority is asked before a large step gives money away" {
 test "it stays at list if asking it brings the total no closer" {
   expect prices(chairs_quote([:set_target(each(65_700_00, 65_750_00))])) == [625_00, 3_200_00]
   expect prices(chairs_quote([:set_target(64_000_00)])) == [600_00, 3_200_00]
-  expect prices(chairs_quote([:lock(1), :set_target(65_000_00)])) == [600_00, 3_200_00]
+  expect prices(chairs_quote([:lock_at(1, 3_200_00), :set_target(65_000_00)])) == [600_00, 3_200_00]
 }
 
 test "stopping short takes the room that's left from a later priority" {
@@ -200,7 +200,7 @@ test "a lock doesn't make a line that was needed seem to give out of turn" {
   var quote = Quote()
   quote.apply(:add(items))
   quote.apply(:set_target(83_037_46))
-  quote.apply(:lock(0))
+  quote.apply(padlock(quote, 0))
   expect prices(quote) == [820_00, 930_00, 107_00] and quote.out_of_turn.is_empty()
 }
 

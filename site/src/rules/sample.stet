@@ -30,7 +30,7 @@ pub fn sample_quote(currency: Currency = :dollar, policy: Policy = Policy {}) ->
   changes: List<Change> = [
     :set_customer("Harbor & Finch Architects"),
     :add(Product.all.map(product => product.item())),
-    :lock(Int(Product.care_plan)),
+    :lock_at(Int(Product.care_plan), Product.care_plan.list),
     :set_target(73_000_00),
   ]
   var quote = Quote(currency: currency, policy: policy)

@@ -88,7 +88,7 @@ test "once an offer is taken back, the one before rules again" {
 
 test "taking back is refused if it would leave a lock or a floor over the earlier offer's price" {
   (change, refusal) = each(
-    (Change.lock(desk), Refusal.locked_over_sent("Desk", 900_00)),
+    (Change.lock_at(desk, 1_000_00), Refusal.locked_over_sent("Desk", 900_00)),
     (:replace(desk, Item { ..desks, floor: 950_00 }), :floor_over_sent("Desk", 900_00)),
   )
   fewer = Item { ..desks, quantity: 8 }

@@ -1,5 +1,5 @@
 import json
-import ./fixtures { Draft, Move, desks, desks_and_chairs, item_of, mark, mixed_lines }
+import ./fixtures { Draft, Move, desks, desks_and_chairs, item_of, mark, mixed_lines, padlock }
 import ./line { Item }
 import ./quote { Change, Refusal, max_lines }
 
@@ -30,7 +30,8 @@ test "a tie goes to the smallest quantity, and then to the first in the quote" {
 }
 
 test "a locked line is passed over" {
-  expect named(desks_and_chairs([:set_target(17_560_00), :lock(chair)])) == (desk, 800_00, 806_00)
+  quote = desks_and_chairs([:set_target(17_560_00), :lock_at(chair, 475_00)])
+  expect named(quote) == (desk, 800_00, 806_00)
 }
 
 test "a concession that was sent isn't taken back, unless the quantity is lower now" {
@@ -89,7 +90,9 @@ test "landing locks the named line, and unlocking it revises the quote" {
 test "it's refused once the quote would name another line or price, or none" {
   var quote = desks_and_chairs([:set_target(17_560_00)])
   shown = landing_of(quote)
-  quote.apply(each(Change.set_target(17_580_00), :lock(chair), :remove(chair), mark, shown))
+  quote.apply(
+    each(Change.set_target(17_580_00), padlock(quote, chair), :remove(chair), mark, shown)
+  )
   before = copy quote
   expect quote.apply(shown) fails Refusal.out_of_date
   expect quote == before

@@ -101,7 +101,8 @@ test "an offer that another tab has marked meanwhile isn't the one that's taken 
 
 test "if a lock is in the way of taking back, she's told which" {
   fewer = Item { ..desks, quantity: 8 }
-  tab = open_on(after_first_offer([:replace(0, fewer), :lock(0), mark, :replace(0, desks)]))
+  quote = after_first_offer([:replace(0, fewer), :lock_at(0, 1_000_00), mark, :replace(0, desks)])
+  tab = open_on(quote)
   tab.click("Take back offer 2")
   tab.click("Take it back")
   expect tab.screen().contains("Desk locked over its sent price of $900.00") and rows(tab).size == 2

@@ -26,7 +26,7 @@ test "the customer's copy lists each concession, and nothing private" {
 }
 
 test "the manager's copy has the gap, the limits, the floors and the costs" {
-  tab = open_small_quote([:lock(1), :set_target(975_00)])
+  tab = open_small_quote([:lock_at(1, 200_00), :set_target(975_00)])
   tab.click("Manager")
   tab.click("Copy the manager’s note")
   expect tab.copied() == """

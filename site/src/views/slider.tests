@@ -51,7 +51,7 @@ test "prices follow the pointer before it's let go" {
 }
 
 test "the arrow keys get past a price step that's wider than a notch" {
-  tab = open_small_quote([:lock(1), :set_target(1_100_00)])
+  tab = open_small_quote([:lock_at(1, 200_00), :set_target(1_100_00)])
   for _ in 0..2 { tab.press_in(handle, "right") }
   expect text_of(tab, ".total") == "$1,110.00"
 }

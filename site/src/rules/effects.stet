@@ -5,7 +5,7 @@ import ./letters
 import ./line { Item, Line, highest_total_of, total_of }
 import ./quote { Aim, Change, Quote, max_lines }
 import ./sent { SentOffer, max_offers }
-import ./top_up { TopUp }
+import ./land_exactly { Landing }
 
 pub spec fn is_refused(quote: Quote, change: Change) -> Bool {
   (lines, offers) = (quote.lines, quote.offers)
@@ -23,7 +23,7 @@ pub spec fn is_refused(quote: Quote, change: Change) -> Bool {
         and honors(offers, id, line.item.quantity, price)
     }
     :remove(id) | :set_priority(id, _) | :unlock(id) => not any line in lines { line.id == id }
-    :land_exactly(named) => not is_top_up(quote, named)
+    :land_exactly(named) => not is_landing(quote, named)
     :mark_sent(_) => lines.is_empty()
       or offers.size == max_offers
       or (offers.last() is some(last) and has_same_terms(last, lines))
@@ -34,7 +34,7 @@ pub spec fn is_refused(quote: Quote, change: Change) -> Bool {
 }
 
 // The line is the one to take, of those that will do, and the price takes back the difference.
-pub spec fn is_top_up(quote: Quote, named: TopUp) -> Bool {
+pub spec fn is_landing(quote: Quote, named: Landing) -> Bool {
   has_missed_by_steps(quote)
     and quote.lines.has(named.line)
     and will_do(quote, named.line)

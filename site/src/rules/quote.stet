@@ -17,7 +17,7 @@ import ./pricing {
 import ./sent { SentOffer, as_sent, find_terms, max_offers }
 import ./settle { find_out_of_turn, settle_within }
 import ./steps { Steps }
-import ./top_up { TopUp, find_top_up }
+import ./land_exactly { Landing, find_landing }
 
 pub const max_lines = 200
 
@@ -71,7 +71,7 @@ pub type Change =
   // A typed price sends this, and so does a padlock, with the price that it shows.
   | lock_at(id: Int, price: Total)
   | unlock(id: Int)
-  | land_exactly(TopUp)
+  | land_exactly(Landing)
   | mark_sent(Date)
   | take_back
 
@@ -311,8 +311,8 @@ fn Quote.lock_at(edit self, at: Size, price: Total) {
 }
 
 // The quote may have changed since she was shown `named`, and she has agreed to no other.
-fn Quote.land_exactly(edit self, named: TopUp) {
-  if find_top_up(self) != named { fail Refusal.out_of_date }
+fn Quote.land_exactly(edit self, named: Landing) {
+  if find_landing(self) != named { fail Refusal.out_of_date }
   @lines[@position_of(named.line.id)] = Line { ..named.line, price: named.price, is_locked: true }
 }
 

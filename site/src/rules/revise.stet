@@ -1,5 +1,5 @@
 // Works back from the customer's number to unit prices, asking only the priorities that it needs.
-import ./landing
+import ./search
 import ./line { Line, Priority, highest_total, highest_total_of, lowest_total_of, total, total_of }
 import ./pricing {
   has_no_step_down, has_no_step_within, has_tidy_prices, is_at_ceiling, is_down_to,
@@ -35,7 +35,7 @@ pub fn revise(lines: [Line], steps: Steps, target: Int) -> List<Line> {
   if total(deepest) > target { return deepest }
 
   even = spread(lines, steps, priority, target)
-  near = give_back(land(even, steps, priority, target), steps, target)
+  near = give_back(search_closer(even, steps, priority, target), steps, target)
   trade(near, steps, priority.turn, target)
 }
 
@@ -341,18 +341,18 @@ fn spread(lines: [Line], steps: Steps, priority: Priority, target: Int) -> List<
 }
 
 // The search for a closer total only proposes prices, so no rule depends on it.
-fn land(lines: [Line], steps: Steps, priority: Priority, target: Int) -> List<Line> {
+fn search_closer(lines: [Line], steps: Steps, priority: Priority, target: Int) -> List<Line> {
   claim result == lines or (is_fair_revision(lines, result, steps) and total_of(result) <= target)
   claim if spares_lines_after(lines, priority.turn) { spares_lines_after(result, priority.turn) }
 
-  prices = landing.closest_prices(lines, steps, priority, target)
-  var landed = List<Line>()
+  prices = search.closest_prices(lines, steps, priority, target)
+  var found = List<Line>()
   for i, line in lines {
     wanted = if line.item.priority.turn > priority.turn { line.ceiling() } else { prices[i] }
-    landed.push(steps.move(line, wanted))
+    found.push(steps.move(line, wanted))
   }
 
-  if total(landed) <= target { landed } else { lines }
+  if total(found) <= target { found } else { lines }
 }
 
 // Raises any price that can go up a step and still meet the target. The later priorities come

@@ -59,7 +59,7 @@ test "a revision keeps every rule" (sketches: List<Sketch>, steps: Steps, depth:
   }
 }
 
-test "a step up on one line and a step down on another land exactly on the number" {
+test "a step up on one line and a step down on another add up exactly to the number" {
   // At an even 11% off, the total is $10 too low, and no line's step is worth $10.
   lines = [line_of(7, 100_00, 0), line_of(4, 100_00, 0)]
   expect prices(lines, 989_00) == [91_00, 88_00]
@@ -108,7 +108,7 @@ fn all_revisions(seed: u64, steps: Steps) -> List<List<Line>> {
 
 fn step_of(line: Line, steps: Steps) -> Int { steps.size_for(line.item.list) }
 
-// How far a unit price may stray so that the total lands on a number.
+// How far a unit price may stray so that the total adds up to a number.
 fn stray_of(line: Line, steps: Steps) -> Int { max(step_of(line, steps), line.item.list * 3 / 100) }
 
 test "no line gives what one of an earlier priority could give in its place" (

@@ -12,7 +12,7 @@ pub helper finger_on_track() {
   pub live is_resting = @gesture is :resting(_, _)
   pub live may_move_total = @gesture is :lifted | :drag
 
-  pub fn land(handle: EventHandle) {
+  pub fn touch_down(handle: EventHandle) {
     event = touch_event(handle)
 
     // The browser won't let a page cancel the touch that stops it coasting after a scroll.

@@ -81,7 +81,7 @@ view Handle(ruler: Scale) {
     on.blur={desk.end_drag()}
     on.touchstart={
       @touched = none
-      @finger.land(event.handle)
+      @finger.touch_down(event.handle)
     }
     on.touchmove={
       @finger.travel(event.handle)

@@ -8,7 +8,7 @@ const chair = 1
 
 // The line's id, with its old and new price.
 fn named(quote: Quote) -> (Int, Int, Int)? {
-  find_top_up(quote).map(found => (found.line.id, Int(found.line.price), Int(found.price)))
+  find_landing(quote).map(found => (found.line.id, Int(found.line.price), Int(found.price)))
 }
 
 test "a line with no concession is passed over, and otherwise the latest priority is taken" {
@@ -71,7 +71,7 @@ test "there's none unless it was the steps that ended under their number" {
 }
 
 fn landing_of(quote: Quote) -> Change {
-  :land_exactly(find_top_up(quote) else panic("some line will do"))
+  :land_exactly(find_landing(quote) else panic("some line will do"))
 }
 
 fn prices(quote: Quote) -> List<(Int, Bool)> {
@@ -127,7 +127,7 @@ fn expect_landing(take quote: Quote, target: Int) {
   quote.apply(:set_target(target))
   difference = target - quote.deal().total
   expected = if difference > 0 { slow_landing(quote, difference) } else { none }
-  expect find_top_up(quote).map(found => (found.line.id, Int(found.price))) == expected
+  expect find_landing(quote).map(found => (found.line.id, Int(found.price))) == expected
 
   (id, price) = expected else return
   lines = quote.lines.map(line => {

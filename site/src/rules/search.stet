@@ -1,6 +1,6 @@
-// An even spread usually ends a little under the customer's number. This looks for the fewest
-// steps, up on some lines and down on others, that end exactly on it. Each step is taken toward
-// the number, so that no time goes on totals that are far from it.
+// Searches for tidy prices that add up to the target, since an even spread usually ends a little
+// under it. It looks for the fewest steps, up on some lines and down on others. Each step is taken
+// toward the target, so that no time goes on totals that are far from it.
 import ./line { Line, Priority, total }
 import ./steps { Steps }
 

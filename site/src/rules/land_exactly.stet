@@ -1,17 +1,17 @@
-// The steps often end a little under the customer's number. One line can take that back, at a price
-// that needn't be tidy.
-import ./effects { has_missed_by_steps, is_top_up, will_do }
+// Picks the line for Land exactly. The steps often end a little under the customer's number, and
+// one line can take that back, at a price that needn't be tidy.
+import ./effects { has_missed_by_steps, is_landing, will_do }
 import ./line { Line }
 import ./money { Price }
 import ./outcome { outcome_of }
 import ./quote { Quote }
 
 // A line as it stands, and the price at which it would bring the total up to their number.
-pub data TopUp { line: Line, price: Price }
+pub data Landing { line: Line, price: Price }
 
 // Returns none unless the steps ended under their number, and some line will do.
-pub fn find_top_up(quote: Quote) -> TopUp? {
-  claim every named: TopUp { (result == named) == is_top_up(quote, named) }
+pub fn find_landing(quote: Quote) -> Landing? {
+  claim every named: Landing { (result == named) == is_landing(quote, named) }
   claim (result is not none)
     == (has_missed_by_steps(quote) and any line in quote.lines { will_do(quote, line) })
 
@@ -19,8 +19,8 @@ pub fn find_top_up(quote: Quote) -> TopUp? {
   prove every line in quote.lines { can_take_back(line, difference) == will_do(quote, line) }
   able = quote.lines.filter(line => can_take_back(line, difference))
   chosen = try able.min_by(line => (-line.item.priority.turn, line.item.quantity, line.id))
-  found = TopUp { line: chosen, price: chosen.price + difference / chosen.item.quantity }
-  prove is_top_up(quote, found)
+  found = Landing { line: chosen, price: chosen.price + difference / chosen.item.quantity }
+  prove is_landing(quote, found)
 
   found
 }

@@ -240,7 +240,7 @@ These are only tested.
 ## The code
 
 site/src/rules has the rules, with no state or views. Start at quote.stet, revise.stet and
-settle.stet, which are proved against effects.stet and pricing.stet. offer.stet has what the customer
+settle.stet, which are proved against effects.stet and pricing.stet. figures.stet has what the customer
 may know, sent.stet the offers that were sent, and comparison.stet what's new since one of them.
 land_exactly.stet picks the line for Land exactly.
 site/src/desk.stet holds the open quote and its history, and site/src/views draws it. There,

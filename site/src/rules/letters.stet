@@ -2,11 +2,11 @@
 import ./comparison { Comparison, Difference }
 import ./line { Line, Terms }
 import ./money { Currency, percent }
-import ./offer { Offer, Row, Standing, look_alike, offer_of, row_of }
+import ./figures { Figures, Row, Standing, look_alike, figures_of, row_of }
 import ./quote { Quote }
 import ./sent { as_sent }
 
-pub fn for_customer(quote: Quote) -> Text { revised_quote(offer_of(quote)) }
+pub fn for_customer(quote: Quote) -> Text { revised_quote(figures_of(quote)) }
 
 // No cost, floor or limit makes any difference to the customer's copy, even to its wording. This is
 // only here to be proved, and nothing calls it.
@@ -14,32 +14,32 @@ pub fn keeps_the_rest_private(a: Quote, b: Quote) -> Bool {
   proved require look_alike(a, b)
   claim result
 
-  // The two quotes make the same offer, which is all that the copy is written from.
-  (first, second) = (offer_of(a), offer_of(b))
+  // The two quotes have the same figures, which are all that the copy is written from.
+  (first, second) = (figures_of(a), figures_of(b))
   prove identical(first.rows, second.rows)
   prove identical(a.lines.map(as_sent), b.lines.map(as_sent))
   for_customer(a) == for_customer(b)
 }
 
-fn revised_quote(offer: Offer) -> Text {
+fn revised_quote(figures: Figures) -> Text {
   paragraphs([
-    [title("Revised quote", offer)],
-    offer.rows.map(row => priced(row, offer.currency)),
-    totals(offer) + standing(offer, "your"),
-    changes(offer),
-    section("Concessions", offer.concessions.map(row => concession(row, offer.currency))),
+    [title("Revised quote", figures)],
+    figures.rows.map(row => priced(row, figures.currency)),
+    totals(figures) + standing(figures, "your"),
+    changes(figures),
+    section("Concessions", figures.concessions.map(row => concession(row, figures.currency))),
   ])
 }
 
 pub fn for_manager(quote: Quote) -> Text {
-  offer = offer_of(quote)
+  figures = figures_of(quote)
   conceded = quote.lines.filter(line => line.concession() > 0)
   paragraphs([
-    [title(if quote.needs_approval() { "Approval needed" } else { "No approval needed" }, offer)],
-    totals(offer) + standing(offer, "their"),
+    [title(if quote.needs_approval() { "Approval needed" } else { "No approval needed" }, figures)],
+    totals(figures) + standing(figures, "their"),
     limits(quote),
-    changes(offer),
-    section("Concessions", conceded.map(line => backed_concession(line, offer.currency))),
+    changes(figures),
+    section("Concessions", conceded.map(line => backed_concession(line, figures.currency))),
   ])
 }
 
@@ -51,8 +51,8 @@ fn section(heading: Text, rows: List<Text>) -> List<Text> {
   if rows.is_empty() { [] } else { [heading] + rows }
 }
 
-fn title(subject: Str, offer: Offer) -> Text {
-  if offer.customer.is_blank() { subject } else { "{subject} for {offer.customer}" }
+fn title(subject: Str, figures: Figures) -> Text {
+  if figures.customer.is_blank() { subject } else { "{subject} for {figures.customer}" }
 }
 
 fn priced(row: Row, currency: Currency) -> Text {
@@ -60,40 +60,43 @@ fn priced(row: Row, currency: Currency) -> Text {
   "{row.name}: {units} = {currency.show(row.amount)}"
 }
 
-fn totals(offer: Offer) -> List<Text> {
-  currency = offer.currency
-  total = "Total: {currency.show(offer.total)}"
-  if offer.saving == 0 { return [total] }
-  [total, "That’s {currency.show(offer.saving)} off the original {currency.show(offer.list)}."]
+fn totals(figures: Figures) -> List<Text> {
+  currency = figures.currency
+  total = "Total: {currency.show(figures.total)}"
+  if figures.saving == 0 { return [total] }
+  [total, "That’s {currency.show(figures.saving)} off the original {currency.show(figures.list)}."]
 }
 
-fn standing(offer: Offer, whose: Str) -> List<Text> {
-  Standing { target, gap } = offer.standing else return []
-  figure = "{whose} figure of {offer.currency.show(target)}"
+fn standing(figures: Figures, whose: Str) -> List<Text> {
+  Standing { target, gap } = figures.standing else return []
+  figure = "{whose} figure of {figures.currency.show(target)}"
   if gap > 0 {
-    return ["It’s still {offer.currency.show(gap)} over {figure}."]
+    return ["It’s still {figures.currency.show(gap)} over {figure}."]
   }
 
-  if gap < 0 { return ["It’s {offer.currency.show(-gap)} under {figure}."] }
+  if gap < 0 {
+    return ["It’s {figures.currency.show(-gap)} under {figure}."]
+  }
+
   ["It meets {figure}."]
 }
 
-fn changes(offer: Offer) -> List<Text> {
-  Comparison { since, differences, rise } = offer.changes else return []
+fn changes(figures: Figures) -> List<Text> {
+  Comparison { since, differences, rise } = figures.changes else return []
   if differences.is_empty() { return [] }
-  ["Changes since our offer of {offer.currency.show(since)}"]
-    + differences.map(difference => change(difference, offer.currency))
-    + ["In all: {offer.currency.show_rise(rise)}"]
+  ["Changes since our offer of {figures.currency.show(since)}"]
+    + differences.map(difference => change(difference, figures.currency))
+    + ["In all: {figures.currency.show_rise(rise)}"]
 }
 
 fn change(difference: Difference, currency: Currency) -> Text {
-  figures = match difference.kind {
+  terms_text = match difference.kind {
     :added(terms) => "added, {units_at(terms, currency)}"
     :changed(from, to) => "{units_at(from, currency)} → {units_at(to, currency)}"
     :removed(terms) => "removed, was {units_at(terms, currency)}"
   }
 
-  "• {difference.name}: {figures}, {currency.show_rise(difference.rise())}"
+  "• {difference.name}: {terms_text}, {currency.show_rise(difference.rise())}"
 }
 
 fn units_at(terms: Terms, currency: Currency) -> Text {

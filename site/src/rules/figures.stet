@@ -1,4 +1,4 @@
-// The figures that go into the copied texts. An Offer has only what the customer may know.
+// The figures that go into the copied texts. They are only what the customer may know.
 import ./comparison { Comparison, compare }
 import ./line { Line, list_total_of, total_of }
 import ./money { Currency }
@@ -10,7 +10,7 @@ pub data Row { name: Text, quantity: Int, list: Int, price: Int, amount: Int, sa
 // The gap is negative if the total is under their number.
 pub data Standing { target: Int, gap: Int }
 
-pub data Offer {
+pub data Figures {
   customer: Text,
   currency: Currency,
   rows: List<Row>,
@@ -44,7 +44,7 @@ pub fn row_of(line: Line) -> Row {
   }
 }
 
-pub fn offer_of(quote: Quote) -> Offer {
+pub fn figures_of(quote: Quote) -> Figures {
   claim result.customer == quote.customer and result.currency == quote.currency
 
   // Each line has its row, and each row that's under its list price is a concession.
@@ -72,7 +72,7 @@ pub fn offer_of(quote: Quote) -> Offer {
 
   deal = quote.deal()
   rows = quote.lines.map(row_of)
-  Offer {
+  Figures {
     customer: quote.customer,
     currency: quote.currency,
     concessions: rows.filter(row => row.price < row.list),

@@ -241,7 +241,7 @@ These are only tested.
 
 site/src/rules has the rules, with no state or views. Start at quote.stet, revise.stet and
 settle.stet, which are proved against effects.stet and pricing.stet. figures.stet has what the customer
-may know, sent.stet the offers that were sent, and comparison.stet what's new since one of them.
+may know, offer.stet the offers that were sent, and comparison.stet what's new since one of them.
 land_exactly.stet picks the line for Land exactly.
 site/src/desk.stet holds the open quote and its history, and site/src/views draws it. There,
 presses.stet, finger.stet and typing.stet work out what a press, a touch or a key was meant to do.

@@ -4,7 +4,7 @@ import extra/undo { History }
 import widgets/toasts
 import ./rules/quote { Aim, Change, Quote, Refusal, max_lines }
 import ./rules/sample { sample_quote }
-import ./rules/sent { max_offers }
+import ./rules/offer { max_offers }
 
 var history = History<Quote>.new(max_steps: 200)
 

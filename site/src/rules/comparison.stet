@@ -1,6 +1,6 @@
 // What's new in a quote, since an offer that she sent.
 import ./line { Terms }
-import ./sent { SentLine, SentOffer, find_terms, sent_total_of }
+import ./offer { Offer, SentLine, find_terms, sent_total_of }
 
 pub type Kind = added(Terms) | changed(from: Terms, to: Terms) | removed(Terms)
 
@@ -19,7 +19,7 @@ pub fn Difference.rise(self) -> Int {
 pub data Comparison { since: Int, differences: List<Difference>, rise: Int }
 
 // Returns none if there's no offer to compare with.
-pub fn compare(offers: [SentOffer], lines: [SentLine]) -> Comparison? {
+pub fn compare(offers: [Offer], lines: [SentLine]) -> Comparison? {
   proved require have_rising_ids(lines)
   spec at = offers.size - if offers.last() is some(last) and last.matches(lines) { 2 } else { 1 }
   claim (result is none) == (at < 0)

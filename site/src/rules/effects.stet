@@ -4,7 +4,7 @@ import time { Date }
 import ./letters
 import ./line { Item, Line, highest_total_of, total_of }
 import ./quote { Aim, Change, Quote, max_lines }
-import ./sent { SentOffer, max_offers }
+import ./offer { Offer, max_offers }
 import ./land_exactly { Landing }
 
 pub spec fn is_refused(quote: Quote, change: Change) -> Bool {
@@ -68,18 +68,18 @@ spec fn goes_before(a: Line, b: Line) -> Bool {
 }
 
 // The price isn't over this line's in the last offer, unless the quantity is lower than was sent.
-pub spec fn honors(offers: [SentOffer], id: Int, quantity: Int, price: Int) -> Bool {
+pub spec fn honors(offers: [Offer], id: Int, quantity: Int, price: Int) -> Bool {
   offers.is_empty() or every offered in offers[offers.size - 1].lines {
     offered.id != id or price <= offered.terms.price or quantity < offered.terms.quantity
   }
 }
 
-spec fn can_honor(offers: [SentOffer], line: Line, item: Item) -> Bool {
+spec fn can_honor(offers: [Offer], line: Line, item: Item) -> Bool {
   honors(offers, line.id, item.quantity, if line.is_locked { line.price } else { item.floor })
 }
 
 // The lines, quantities and prices are the offer's.
-pub spec fn has_same_terms(offer: SentOffer, lines: [Line]) -> Bool {
+pub spec fn has_same_terms(offer: Offer, lines: [Line]) -> Bool {
   offer.lines.size == lines.size and every i, line in lines {
     offer.lines[i].id == line.id
       and offer.lines[i].terms.quantity == line.item.quantity
@@ -132,13 +132,13 @@ pub spec fn has_settings_after(before: Quote, change: Change, after: Quote) -> B
 }
 
 // The line carries its own terms from the last offer, and has none if it wasn't in that.
-pub spec fn has_sent_terms(offers: [SentOffer], line: Line) -> Bool {
+pub spec fn has_sent_terms(offers: [Offer], line: Line) -> Bool {
   last = offers.last() else return line.sent is none
   (every offered in last.lines { offered.id != line.id or line.sent == offered.terms })
     and (line.sent is none or any offered in last.lines { offered.id == line.id })
 }
 
-pub spec fn has_offers_after(before: Quote, change: Change, after: [SentOffer]) -> Bool {
+pub spec fn has_offers_after(before: Quote, change: Change, after: [Offer]) -> Bool {
   count = before.offers.size
   match change {
     :mark_sent(date) => after.size == count + 1 and records(after[count], before, date)
@@ -147,7 +147,7 @@ pub spec fn has_offers_after(before: Quote, change: Change, after: [SentOffer]) 
   }
 }
 
-spec fn records(offer: SentOffer, quote: Quote, date: Date) -> Bool {
+spec fn records(offer: Offer, quote: Quote, date: Date) -> Bool {
   has_same_terms(offer, quote.lines)
     and (every i, line in quote.lines { offer.lines[i].name == line.item.name })
     and offer.date == date

@@ -3,7 +3,7 @@ import ./comparison { Comparison, compare }
 import ./line { Line, list_total_of, total_of }
 import ./money { Currency }
 import ./quote { Quote }
-import ./sent { as_sent }
+import ./offer { as_sent }
 
 pub data Row { name: Text, quantity: Int, list: Int, price: Int, amount: Int, saving: Int }
 

@@ -4,7 +4,7 @@ import ./line { Line, Terms }
 import ./money { Currency, percent }
 import ./figures { Figures, Row, Standing, look_alike, figures_of, row_of }
 import ./quote { Quote }
-import ./sent { as_sent }
+import ./offer { as_sent }
 
 pub fn for_customer(quote: Quote) -> Text { revised_quote(figures_of(quote)) }
 

@@ -14,7 +14,7 @@ import ./money { Currency, Price, Total }
 import ./pricing {
   ids_out_of_turn, is_at_ceiling, is_fair_revision, is_settled_for, is_settled_within, meets,
 }
-import ./sent { SentOffer, as_sent, find_terms, max_offers }
+import ./offer { Offer, as_sent, find_terms, max_offers }
 import ./settle { find_out_of_turn, settle_within }
 import ./steps { Steps }
 import ./land_exactly { Landing, find_landing }
@@ -38,7 +38,7 @@ pub type Quote {
   // prices can't tell, since a lock changes which priorities are needed and revises nothing.
   pub readonly out_of_turn: List<Int> = [],
   // Oldest first.
-  pub readonly offers: List<SentOffer> = [],
+  pub readonly offers: List<Offer> = [],
   next_id: Int = 0,
 }
   claim @lines.size <= max_lines
@@ -329,7 +329,7 @@ pub fn Quote.why_not_send(self) -> Refusal? {
 
 fn Quote.mark_sent(edit self, date: Date) {
   if @why_not_send() is some(refusal) { fail refusal }
-  @offers.push(SentOffer(self, date))
+  @offers.push(Offer(self, date))
   @lines = @lines.map(line => Line { ..line, sent: line.terms() })
 }
 

@@ -6,14 +6,14 @@ import locale
 import extra/data_table { column }
 import widgets/dialog
 import ../desk
-import ../rules/sent { SentOffer }
+import ../rules/offer { Offer }
 import ./outbox { copy_or_select }
 
 // An offer as the table shows it, in the currency that it was sent in.
 data Summary { number: Int, date: Text, target: Text, total: Text, change: Text }
 Summary is fields.Fields
 
-fn summaries(offers: [SentOffer]) -> List<Summary> {
+fn summaries(offers: [Offer]) -> List<Summary> {
   List.filled_by(offers.size, i => {
     (offer, currency) = (offers[i], offers[i].currency)
     Summary {

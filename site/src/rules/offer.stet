@@ -11,7 +11,7 @@ pub const max_offers = 20
 // `id` is that of the quote's line, which keeps it through any edit.
 pub data SentLine { id: Int, name: Text, terms: Terms }
 
-pub type SentOffer {
+pub type Offer {
   pub readonly date: Date,
   pub readonly currency: Currency,
   pub readonly target: Total?,
@@ -26,10 +26,10 @@ pub type SentOffer {
     every earlier in 0..later { @lines[earlier].id < @lines[later].id }
   }
 
-pub SentOffer is Json
+pub Offer is Json
 
-pub fn SentOffer.new(quote: Quote, date: Date) -> SentOffer {
-  SentOffer {
+pub fn Offer.new(quote: Quote, date: Date) -> Offer {
+  Offer {
     date,
     currency: quote.currency,
     target: quote.target,
@@ -38,7 +38,7 @@ pub fn SentOffer.new(quote: Quote, date: Date) -> SentOffer {
   }
 }
 
-pub fn SentOffer.total(self) -> Total { @lines.sum(line => line.terms.amount()) }
+pub fn Offer.total(self) -> Total { @lines.sum(line => line.terms.amount()) }
 
 pub spec fn sent_total_of(lines: [SentLine]) -> Int {
   lines.sum(line => line.terms.quantity * line.terms.price)
@@ -49,7 +49,7 @@ pub fn as_sent(line: Line) -> SentLine {
 }
 
 // Whether these are its lines, quantities and prices. A new name doesn't count.
-pub fn SentOffer.matches(self, lines: [SentLine]) -> Bool {
+pub fn Offer.matches(self, lines: [SentLine]) -> Bool {
   @lines.map(line => (line.id, line.terms)) == lines.map(line => (line.id, line.terms))
 }
 

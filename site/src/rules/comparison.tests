@@ -49,7 +49,8 @@ test "a new quantity is a change, even if the amount is the same" {
     (8, "$1,000.00", "down $1,000.00"),
     (9, "$1,000.00", "same amount"),
   )
-  expect news(after_first_offer([:set_aim(:list), :replace(desk, Item { ..desks, quantity })])) == [
+  quote = after_first_offer([:set_aim(:ceilings), :replace(desk, Item { ..desks, quantity })])
+  expect news(quote) == [
     "Changes since our offer of $21,000.00",
     "• Desk: 10 at $900.00 → {quantity} at {price}, {rise}",
     "In all: {rise}",
@@ -58,7 +59,7 @@ test "a new quantity is a change, even if the amount is the same" {
 
 test "lines that were added or removed are listed, and one that was renamed isn't" {
   bench = Item { ..desks, name: "Bench" }
-  quote = after_first_offer([:set_aim(:list), :replace(desk, bench), :remove(2), :add([lamps])])
+  quote = after_first_offer([:set_aim(:ceilings), :replace(desk, bench), :remove(2), :add([lamps])])
   expect quote.deal().total == 19_500_00
   expect news(quote) == [
     "Changes since our offer of $21,000.00",

@@ -122,7 +122,7 @@ pub fn Move.change(self, quote: Quote) -> Change {
     :take_back => :take_back
     :ask(share) => :set_target(quote.deal().total * (800 + Int(share)) / 1000)
     :stop_short => :set_aim(:own_limit)
-    :go_back => :set_aim(:list)
+    :go_back => :set_aim(:ceilings)
     :choose(steps) => :set_steps(steps)
     :add(sketch) => :add([sketch.line(0).item])
     :remove(_) => :remove(id)

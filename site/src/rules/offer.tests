@@ -20,7 +20,7 @@ test "the sample's chair doesn't rise once it has been sent" {
 }
 
 test "a higher number, or going back, stops at the last offer" {
-  change = each(Change.set_target(21_500_00), :set_target(none), :set_aim(:list))
+  change = each(Change.set_target(21_500_00), :set_target(none), :set_aim(:ceilings))
   expect prices(after_first_offer([:set_target(0), change])) == [900_00, 500_00, 2_000_00]
 }
 
@@ -46,7 +46,8 @@ test "a sent price counts as tidy, whatever the steps" {
 }
 
 test "a sent price holds for more units, and not for fewer" {
-  var quote = after_first_offer([:set_aim(:list), :replace(desk, Item { ..desks, quantity: 12 })])
+  var quote =
+    after_first_offer([:set_aim(:ceilings), :replace(desk, Item { ..desks, quantity: 12 })])
   expect prices(quote)[desk] == 900_00 and quote.deal().total == 22_800_00
   quote.apply(:replace(desk, Item { ..desks, quantity: 8 }))
   expect prices(quote)[desk] == 1_000_00 and quote.deal().total == 20_000_00
@@ -59,7 +60,7 @@ test "a sent price holds for more units, and not for fewer" {
 
 test "a renamed line keeps its sent price, a new one has none, and the offer stays as it was" {
   bench = Item { ..desks, name: "Bench" }
-  quote = after_first_offer([:set_aim(:list), :replace(desk, bench), :remove(2), :add([desks])])
+  quote = after_first_offer([:set_aim(:ceilings), :replace(desk, bench), :remove(2), :add([desks])])
   expect prices(quote) == [900_00, 500_00, 1_000_00]
   expect quote.offers == after_first_offer([]).offers
   expect quote.offers[0].text == for_customer(office_quote([:set_target(21_000_00)]))
@@ -92,8 +93,13 @@ test "taking back is refused if it would leave a lock or a floor over the earlie
     (:replace(desk, Item { ..desks, floor: 950_00 }), :floor_over_sent("Desk", 900_00)),
   )
   fewer = Item { ..desks, quantity: 8 }
-  var quote =
-    after_first_offer([:set_aim(:list), :replace(desk, fewer), mark, :replace(desk, desks), change])
+  var quote = after_first_offer([
+    :set_aim(:ceilings),
+    :replace(desk, fewer),
+    mark,
+    :replace(desk, desks),
+    change,
+  ])
   before = copy quote
   var refused: Refusal? = none
   quote.apply(:take_back) catch e { refused = e }
@@ -126,7 +132,7 @@ test "a quote that was saved before there were offers has none" {
   saved = `{"lines":[{"id":0,"item":` + item + `,"price":90000,"is_locked":false}],"next_id":1}`
   var quote = json.decode<Quote>(saved)
   expect quote.offers.is_empty() and prices(quote) == [900_00]
-  quote.apply(:set_aim(:list))
+  quote.apply(:set_aim(:ceilings))
   expect prices(quote) == [1_000_00]
 }
 

@@ -2,7 +2,7 @@
 import ./line { highest_total, highest_total_of, lowest_total, lowest_total_of, total_of }
 import ./quote { Quote }
 
-pub type Obstacle = floors | approval | choice
+pub type Obstacle = floors_and_locks | approval | choice
 
 pub type Outcome =
   | no_number
@@ -25,8 +25,8 @@ pub fn outcome_of(quote: Quote) -> Outcome {
 
   // She's told that there's no more room, or that nothing had to come down, exactly when that's so.
   claim if result is :short(_, reason) {
-    (reason == :floors) == (sum == lowest_total_of(quote.lines))
-      and (reason == :floors or (reason == :approval) == (quote.aim == :own_limit))
+    (reason == :floors_and_locks) == (sum == lowest_total_of(quote.lines))
+      and (reason == :floors_and_locks or (reason == :approval) == (quote.aim == :own_limit))
   }
 
   claim if result is :under(_) | :dragged_under(_) | :already_under(_) {
@@ -53,6 +53,6 @@ pub fn outcome_of(quote: Quote) -> Outcome {
 }
 
 fn obstacle(quote: Quote) -> Obstacle {
-  if line.total(quote.lines) == lowest_total(quote.lines) { return :floors }
+  if line.total(quote.lines) == lowest_total(quote.lines) { return :floors_and_locks }
   if quote.aim == :own_limit { :approval } else { :choice }
 }

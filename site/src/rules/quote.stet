@@ -21,9 +21,12 @@ import ./land_exactly { Landing, find_landing }
 
 pub const max_lines = 200
 
-// Where she wants the total. `own_limit` is as near their number as she can go without approval,
-// and `list` puts every unlocked line at its ceiling.
-pub type Aim = their_number | own_limit | list | total(Total)
+// Where she wants the total. `own_limit` is Stop short of approval, `ceilings` is Back to list or
+// Back to last offer, and `total` is where she dragged it.
+pub type Aim = their_number | own_limit | ceilings | total(Total)
+
+// Saved quotes say "list", from when every ceiling was a list price, so that name has to stay.
+pub Aim is Json { ceilings as "list" }
 
 pub type Quote {
   pub readonly customer: Text = "",
@@ -217,7 +220,7 @@ pub fn Quote.apply(edit self, change: Change) {
 spec fn Quote.suits_aim(self, lines: [Line]) -> Bool {
   match (@aim, @target) {
     (:total(wanted), _) | (:their_number, some(wanted)) => is_settled_for(lines, @steps, wanted)
-    (:list, _) | (:their_number, none) => is_at_ceiling(lines)
+    (:ceilings, _) | (:their_number, none) => is_at_ceiling(lines)
     (:own_limit, _) =>
       is_settled_within(lines, @steps, @target else 0, @policy.lowest_allowed(lines))
   }
@@ -226,7 +229,7 @@ spec fn Quote.suits_aim(self, lines: [Line]) -> Bool {
 spec fn Quote.ids_asked_early(self) -> [Int] {
   match (@aim, @target) {
     (:total(wanted), _) | (:their_number, some(wanted)) => ids_out_of_turn(@lines, wanted)
-    (:list, _) | (:their_number, none) => []
+    (:ceilings, _) | (:their_number, none) => []
     (:own_limit, _) => ids_out_of_turn(@lines, max(@target else 0, @policy.lowest_allowed(@lines)))
   }
 }
@@ -264,7 +267,7 @@ fn Quote.aimed_total(self) -> Int {
   match @aim {
     :their_number => @target else money.max_total
     :own_limit => max(@target else 0, @approval_threshold())
-    :list => money.max_total
+    :ceilings => money.max_total
     :total(wanted) => wanted
   }
 }

@@ -227,7 +227,7 @@ test "a saved quote is read and written under the names that it has always had" 
   (aim, saved_aim) = each(
     (Aim.their_number, `"their_number"`),
     (:own_limit, `"own_limit"`),
-    (:list, `"list"`),
+    (:ceilings, `"list"`),
     (:total(9_000_00), `{"total":900000}`),
   )
   saved = saved_text.replace("\n", "").replace("AIM", saved_aim)

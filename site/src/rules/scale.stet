@@ -53,7 +53,11 @@ pub fn Scale.aim_at(self, position: Int, quote: Quote) -> Aim {
     return :their_number
   }
 
-  if position == @notches { :list } else { :total(within_reach(quote, @low + position * @notch)) }
+  if position == @notches {
+    :ceilings
+  } else {
+    :total(within_reach(quote, @low + position * @notch))
+  }
 }
 
 fn within_reach(quote: Quote, amount: Int) -> Int {

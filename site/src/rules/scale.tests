@@ -8,7 +8,8 @@ test "the handle aims at the amount that it's over, as far as the floors and loc
   ruler = scale_for(quote)
   (lowest, highest) = (lowest_total(quote.lines), highest_total(quote.lines))
   expect ruler.covers(lowest) and ruler.covers(highest)
-  expect ruler.aim_at(0, quote) == :total(lowest) and ruler.aim_at(ruler.notches, quote) == :list
+  expect ruler.aim_at(0, quote) == :total(lowest)
+    and ruler.aim_at(ruler.notches, quote) == :ceilings
 
   for position in 0..ruler.notches {
     :total(amount) = ruler.aim_at(position, quote) else panic("the handle aims at no amount")

@@ -15,7 +15,7 @@ fn finish(tab: BrowserTab, field: Str, text: Str, ending: Ending) {
 
 test "an amount takes effect once, whether it's new or not, however the entry ends" {
   set_time_limit(120s)
-  tab = open_small_quote([:set_target(950_00), :set_aim(:list)])
+  tab = open_small_quote([:set_target(950_00), :set_aim(:ceilings)])
   (price, number) = each(("100.00", "950.00"), ("100", "950"))
   ending = each(Ending.enter, Ending.tab, Ending.click)
   finish(tab, "Unit price of Chair", price, ending)
@@ -28,7 +28,7 @@ test "an amount takes effect once, whether it's new or not, however the entry en
 }
 
 test "passing through an amount's field changes nothing" {
-  tab = open_small_quote([:set_target(950_00), :set_aim(:list)])
+  tab = open_small_quote([:set_target(950_00), :set_aim(:ceilings)])
   for field in ["Unit price of Chair", "Their number"] { tab.press_in(field, "tab") }
   expect tab.is_disabled("Undo")
 }

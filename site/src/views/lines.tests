@@ -87,7 +87,7 @@ test "a typed price or a floor over the sent price is refused, naming it" {
 }
 
 test "a line says when its quantity is too low for its sent price to hold" {
-  tab = open_on(after_first_offer([:set_aim(:list)]))
+  tab = open_on(after_first_offer([:set_aim(:ceilings)]))
   edit_desk(tab, "quantity", "8")
   expect text_of(tab, ".lifted") == "Sent at $900.00 for 10. With fewer, it can go up to list."
   tab.click("Lock Desk")

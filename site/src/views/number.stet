@@ -84,10 +84,10 @@ fn reason(outcome: Outcome) -> Text {
     :short(_, :approval) if desk.open_quote.needs_approval() => "Even this total needs approval."
     :short(_, :approval) => "You’ve stopped short of needing your manager."
     :short(_, :choice) => "There’s room for {show(desk.deal.total - lowest_total(lines))} more off."
-    :short(_, :floors) if above_floors == 0 => "Every line is at its floor."
-    :short(_, :floors) if lines.all(line => line.is_locked) =>
+    :short(_, :floors_and_locks) if above_floors == 0 => "Every line is at its floor."
+    :short(_, :floors_and_locks) if lines.all(line => line.is_locked) =>
       "Every line is locked. Locks hold back {show(above_floors)}."
-    :short(_, :floors) =>
+    :short(_, :floors_and_locks) =>
       "Every unlocked line is at its floor. Locks hold back {show(above_floors)}."
   }
 }

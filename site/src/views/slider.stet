@@ -34,7 +34,7 @@ pub view TotalSlider() {
       />
       <AimButton aim={:own_limit} label="Stop short of approval"/>
       <AimButton
-        aim={:list}
+        aim={:ceilings}
         label={
           if desk.open_quote.offers.is_empty() { "Back to list" } else { "Back to last offer" }
         }

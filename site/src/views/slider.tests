@@ -29,7 +29,7 @@ test "dragging moves the total, leaves their number, and states the gap" {
 }
 
 test "the handle snaps to their number, and stops at the floors" {
-  tab = open_small_quote([:set_target(1_101_00), :set_aim(:list)])
+  tab = open_small_quote([:set_target(1_101_00), :set_aim(:ceilings)])
   tab.type(handle, "76")
   expect text_of(tab, ".total") == "$1,101.00"
   tab.type(handle, "3")

@@ -58,7 +58,7 @@ fn offer_amount(tab: BrowserTab, place: Str, amount: Str) {
   match place {
     "list" | "cost" | "floor" => {
       tab.click("Edit Chair")
-      enter(tab, css("#entry-{place}"), amount)
+      enter(tab, css("#typed-{place}"), amount)
     }
     "Rows" => {
       tab.click("Paste lines")

@@ -1,7 +1,7 @@
 // A quote's lines as rows of a spreadsheet.
 import csv
 import extra/data_table/clipboard_text
-import ./entry { Entry, Field }
+import ./typed_item { TypedItem, Field }
 import ./line { Item, Line, Priority }
 import ./money { Currency, Total }
 import ./quote { max_lines }
@@ -119,7 +119,7 @@ fn read_row(
     fail Unreadable { message: "A quotation mark runs this row into the next. Take it out." }
   }
 
-  typed = Entry {
+  typed = TypedItem {
     name: cell_for(:item, row, columns),
     quantity: cell_for(:quantity, row, columns),
     list: cell_for(:list, row, columns),

@@ -1,21 +1,21 @@
 // The form that adds a line, or changes or removes one.
 import widgets/dialog
 import ../desk
-import ../rules/entry { Entry, Field, entry_of }
+import ../rules/typed_item { TypedItem, Field, as_typed }
 import ../rules/line { Line, Priority }
 import ../rules/quote { Change }
 import ./unsaved { AskBeforeLeaving }
 
 // `line` is as it was when the form opened, or none for a new one.
 pub view LineForm(line: Line?, on.close) {
-  live untouched = if line is some(opened) { entry_of(opened.item) } else { Entry {} }
+  live untouched = if line is some(opened) { as_typed(opened.item) } else { TypedItem {} }
   var typed = @untouched
   var problem: Text? = none
 
   fn submit() {
     item = @typed.item(desk.open_quote.currency) catch mistake {
       @problem = mistake.message
-      Window.focus("entry-{mistake.field.name}")
+      Window.focus("typed-{mistake.field.name}")
       return
     }
 
@@ -38,13 +38,13 @@ pub view LineForm(line: Line?, on.close) {
 
   // A stray click outside this kind of dialog doesn't close it, so it can't lose a half-filled
   // form.
-  <dialog.AlertDialog aria-labelledby="entry-title" on.close={on.close()}>
+  <dialog.AlertDialog aria-labelledby="line-form-title" on.close={on.close()}>
     <form on.submit={submit()}>
-      <h2 id="entry-title">
+      <h2 id="line-form-title">
         if line is none { "New line" } else { "Edit line" }
       </h2>
       <label>
-        "Item name" <input id="entry-item" autocomplete="off" value={edit @typed.name}/>
+        "Item name" <input id="typed-item" autocomplete="off" value={edit @typed.name}/>
       </label>
       <div class="pairs">
         <NumberField field={:quantity} hint="How many they’re buying" text={edit @typed.quantity}/>
@@ -80,7 +80,7 @@ fn is_current(opened: Line) -> Bool {
 view NumberField(field: Field, hint: Str, edit text: Text) {
   <label>
     {field.label}
-    <input id="entry-{field.name}" inputmode="decimal" autocomplete="off" value={edit @text}/>
+    <input id="typed-{field.name}" inputmode="decimal" autocomplete="off" value={edit @text}/>
     <small>{hint}</small>
   </label>
 }

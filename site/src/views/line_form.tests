@@ -3,7 +3,7 @@ import ./helpers { open_small_quote, text_of }
 
 with test_tabs
 
-fn fill(tab: BrowserTab, field: Field, text: Str) { tab.type(css("#entry-{field.name}"), text) }
+fn fill(tab: BrowserTab, field: Field, text: Str) { tab.type(css("#typed-{field.name}"), text) }
 
 test "a new line takes its share of the concession" {
   tab = open_small_quote([:set_target(1_235_00)])

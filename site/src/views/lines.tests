@@ -60,7 +60,7 @@ test "the table holds still as the reason appears" {
 
 fn edit_desk(tab: BrowserTab, field: Str, text: Str) {
   tab.click("Edit Desk")
-  enter(tab, css("#entry-{field}"), text)
+  enter(tab, css("#typed-{field}"), text)
 }
 
 test "each line shows its sent price, unless it was added since" {

@@ -14,7 +14,7 @@ pub table Field | label: Str {
 
 pub data Mistake { field: Field, message: Text }
 
-pub data Entry {
+pub data TypedItem {
   name: Text = "",
   quantity: Text = "1",
   list: Text = "",
@@ -23,8 +23,8 @@ pub data Entry {
   priority: Priority = :next,
 }
 
-pub fn entry_of(item: Item) -> Entry {
-  Entry {
+pub fn as_typed(item: Item) -> TypedItem {
+  TypedItem {
     name: item.name,
     quantity: "{item.quantity}",
     list: grouped(item.list),
@@ -36,7 +36,7 @@ pub fn entry_of(item: Item) -> Entry {
 
 // Fails with the first Mistake. A blank floor or cost is one, since a zero in its place could give
 // the item away.
-pub fn Entry.item(self, currency: Currency) -> Item {
+pub fn TypedItem.item(self, currency: Currency) -> Item {
   name = unicode.trim(@name.lines().join(" "))
   if name.is_empty() {
     fail Mistake { field: :item, message: "The item needs a name." }

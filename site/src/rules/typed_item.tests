@@ -1,4 +1,4 @@
 test "a line's form that's saved untouched gives the same item" (drawn: Item) {
   item = Item { ..drawn, name: "Task chair" }
-  expect entry_of(item).item(:dollar) == item
+  expect as_typed(item).item(:dollar) == item
 }

@@ -1,6 +1,6 @@
 import json
 import ./fixtures { Draft, Move, desks, desks_and_chairs, item_of, mark, mixed_lines, padlock }
-import ./line { Item }
+import ./line { Item, Priority }
 import ./quote { Change, Refusal, max_lines }
 
 const desk = 0
@@ -108,10 +108,10 @@ test "the largest quote lands to the cent" {
 
 // Tries typing a price into each line in turn, in the order that the lines should be taken.
 fn slow_landing(quote: Quote, difference: Int) -> (Int, Int)? {
-  for turn in [3, 2, 1] {
+  for priority in [Priority.last, :next, :first] {
     for line in quote.lines.sorted_by(line => line.item.quantity) {
       price = line.price + difference / line.item.quantity
-      if line.item.priority.turn != turn or line.concession() < difference { continue }
+      if line.item.priority != priority or line.concession() < difference { continue }
       if line.item.quantity * price != line.amount() + difference { continue }
       var tried = quote
       tried.apply(:lock_at(line.id, price)) catch _ { continue }

@@ -7,7 +7,7 @@ pub const max_quantity = 1_000_000
 
 pub type Quantity = Int where 1 <= it <= max_quantity
 
-// The order in which lines are asked for a discount.
+// The order in which lines are asked for a discount. `turn` is only for comparing two of these.
 pub table Priority | label: Str | turn: Int {
   first            | "First"    | 1
   next             | "Next"     | 2
@@ -63,6 +63,9 @@ pub fn Item.ceiling(self, sent: Terms?) -> Price {
 
 pub fn Line.ceiling(self) -> Price { @item.ceiling(@sent) }
 pub fn Line.terms(self) -> Terms { Terms { quantity: @item.quantity, price: @price } }
+
+pub fn Line.comes_before(self, priority: Priority) -> Bool { @item.priority.turn < priority.turn }
+pub fn Line.comes_after(self, priority: Priority) -> Bool { @item.priority.turn > priority.turn }
 
 pub fn Line.amount(self) -> Int { @item.quantity * @price }
 pub fn Line.list_amount(self) -> Int { @item.quantity * @item.list }

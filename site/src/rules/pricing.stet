@@ -11,17 +11,26 @@ pub spec fn is_fair_revision(before: [Line], after: [Line], steps: Steps) -> Boo
     and every i in 0..before.size { is_fair_move(before[i], after[i], steps) }
 }
 
-// The total if the lines up to this turn gave all that they can, and the rest gave nothing.
-pub spec fn total_through(lines: [Line], turn: Int) -> Int {
+// The total if the lines up to this priority gave all that they can, and the rest gave nothing.
+pub spec fn total_through(lines: [Line], priority: Priority) -> Int {
   lines.sum(line => {
-    bound = if line.item.priority.turn <= turn { line.item.floor } else { line.ceiling() }
+    bound = if line.item.priority.turn <= priority.turn { line.item.floor } else { line.ceiling() }
     line.item.quantity * if line.is_locked { line.price } else { bound }
   })
 }
 
-pub spec fn spares_lines_after(lines: [Line], turn: Int) -> Bool {
+// The same for the lines before this priority.
+spec fn total_before(lines: [Line], priority: Priority) -> Int {
+  match priority {
+    :first => highest_total_of(lines)
+    :next => total_through(lines, :first)
+    :last => total_through(lines, :next)
+  }
+}
+
+pub spec fn spares_lines_after(lines: [Line], priority: Priority) -> Bool {
   every line in lines {
-    line.item.priority.turn <= turn or line.is_locked or line.price == line.ceiling()
+    line.item.priority.turn <= priority.turn or line.is_locked or line.price == line.ceiling()
   }
 }
 
@@ -37,7 +46,7 @@ pub spec fn has_no_step_within(lines: [Line], steps: Steps, spare: Int) -> Bool 
 // No line gives anything if those of the earlier priorities could reach the target by themselves.
 pub spec fn keeps_priorities(lines: [Line], target: Int) -> Bool {
   every priority: Priority {
-    if total_through(lines, priority.turn) <= target { spares_lines_after(lines, priority.turn) }
+    if total_through(lines, priority) <= target { spares_lines_after(lines, priority) }
   }
 }
 
@@ -60,16 +69,17 @@ pub spec fn gives_no_more_than_needed(lines: [Line], steps: Steps, target: Int) 
     and if highest_total_of(lines) <= target { is_at_ceiling(lines) }
 }
 
-pub spec fn last_turn_needed(lines: [Line], target: Int) -> Int {
-  if total_through(lines, 1) <= target { return 1 }
-  if total_through(lines, 2) <= target { 2 } else { 3 }
+pub spec fn last_priority_for(lines: [Line], target: Int) -> Priority {
+  if total_through(lines, :first) <= target { return :first }
+  if total_through(lines, :next) <= target { :next } else { :last }
 }
 
-// What the lines up to this turn could still give, of those whose step is worth `spare` or less.
-pub spec fn small_room_of(lines: [Line], steps: Steps, turn: Int, spare: Int) -> Int {
+// What the lines up to this priority could still give, of those whose step is worth `spare` or
+// less.
+pub spec fn small_room_of(lines: [Line], steps: Steps, priority: Priority, spare: Int) -> Int {
   lines.sum(line => {
     is_small = line.item.quantity * steps.size_for(line.item.list) <= spare
-    is_asked = not line.is_locked and line.item.priority.turn <= turn
+    is_asked = not line.is_locked and line.item.priority.turn <= priority.turn
     if is_small and is_asked { line.item.quantity * (line.price - line.item.floor) } else { 0 }
   })
 }
@@ -77,7 +87,7 @@ pub spec fn small_room_of(lines: [Line], steps: Steps, turn: Int, spare: Int) ->
 // No line could take back a step, even if the small lines gave all that they can to make up for it.
 pub spec fn has_no_step_to_trade(lines: [Line], steps: Steps, target: Int) -> Bool {
   spare = target - total_of(lines)
-  room = small_room_of(lines, steps, last_turn_needed(lines, target), spare)
+  room = small_room_of(lines, steps, last_priority_for(lines, target), spare)
   has_no_step_within(lines, steps, spare + room)
 }
 
@@ -89,11 +99,12 @@ pub spec fn is_priced_for(lines: [Line], steps: Steps, target: Int) -> Bool {
     and has_no_step_to_trade(lines, steps, target)
 }
 
-// Whether one step down would take more than `spare` on every line up to this turn that could fall.
-pub spec fn has_no_step_down(lines: [Line], steps: Steps, turn: Int, spare: Int) -> Bool {
+// Whether one step down would take more than `spare` on every line up to this priority that could
+// fall.
+pub spec fn has_no_step_down(lines: [Line], steps: Steps, priority: Priority, spare: Int) -> Bool {
   every line in lines {
     line.is_locked
-      or line.item.priority.turn > turn
+      or line.item.priority.turn > priority.turn
       or line.price == line.item.floor
       or line.item.quantity * steps.size_for(line.item.list) > spare
   }
@@ -102,8 +113,8 @@ pub spec fn has_no_step_down(lines: [Line], steps: Steps, turn: Int, spare: Int)
 // No line whose priority is needed could give another step and keep the total at `minimum`.
 pub spec fn is_down_to(lines: [Line], steps: Steps, minimum: Int) -> Bool {
   every priority: Priority {
-    total_through(lines, priority.turn - 1) <= minimum
-      or has_no_step_down(lines, steps, priority.turn, total_of(lines) - minimum)
+    total_before(lines, priority) <= minimum
+      or has_no_step_down(lines, steps, priority, total_of(lines) - minimum)
   }
 }
 
@@ -118,7 +129,7 @@ pub spec fn is_priced_within(lines: [Line], steps: Steps, target: Int, minimum: 
 // No line gives a whole step that the small lines, of any priority, could cover.
 pub spec fn has_no_step_to_cover(lines: [Line], steps: Steps, target: Int) -> Bool {
   spare = target - total_of(lines)
-  has_no_step_within(lines, steps, spare + small_room_of(lines, steps, Priority.last.turn, spare))
+  has_no_step_within(lines, steps, spare + small_room_of(lines, steps, :last, spare))
 }
 
 // The total if every line whose step is worth `spare` or less went to its floor.
@@ -144,10 +155,15 @@ pub spec fn could_give_instead(early: Line, late: Line, steps: Steps, spare: Int
     }
 }
 
-// No line after this turn gives what an earlier line could give in its place.
-pub spec fn has_no_step_to_hand_over(lines: [Line], steps: Steps, turn: Int, spare: Int) -> Bool {
+// No line after this priority gives what an earlier line could give in its place.
+pub spec fn has_no_step_to_hand_over(
+  lines: [Line],
+  steps: Steps,
+  priority: Priority,
+  spare: Int,
+) -> Bool {
   every late in lines {
-    late.item.priority.turn <= turn
+    late.item.priority.turn <= priority.turn
       or every early in lines { not could_give_instead(early, late, steps, spare) }
   }
 }
@@ -166,7 +182,7 @@ pub spec fn improves_on(plain: [Line], lines: [Line], steps: Steps, target: Int)
 
 // All that the prices for a number promise, once any priority may have been asked.
 pub spec fn is_settled_for(lines: [Line], steps: Steps, target: Int) -> Bool {
-  needed = last_turn_needed(lines, target)
+  needed = last_priority_for(lines, target)
   meets(lines, target)
     and has_tidy_prices(lines, steps)
     and has_no_step_to_cover(lines, steps, target)
@@ -179,10 +195,10 @@ pub spec fn is_settled_for(lines: [Line], steps: Steps, target: Int) -> Bool {
 
 // All that they promise if they mustn't go under `minimum`.
 pub spec fn is_settled_within(lines: [Line], steps: Steps, target: Int, minimum: Int) -> Bool {
-  needed = last_turn_needed(lines, max(target, minimum))
+  needed = last_priority_for(lines, max(target, minimum))
   room = total_of(lines) - minimum
   (room >= 0 or is_at_ceiling(lines))
-    and (total_of(lines) <= target or has_no_step_down(lines, steps, Priority.last.turn, room))
+    and (total_of(lines) <= target or has_no_step_down(lines, steps, :last, room))
     and has_tidy_prices(lines, steps)
     and has_no_step_to_cover(lines, steps, target)
     and has_no_step_to_hand_over(lines, steps, needed, target - total_of(lines))
@@ -197,16 +213,16 @@ pub spec fn ids_out_of_turn(lines: [Line], target: Int) -> [Int] {
     .filter(line => {
       not line.is_locked
         and line.price < line.ceiling()
-        and line.item.priority.turn > last_turn_needed(lines, target)
+        and line.item.priority.turn > last_priority_for(lines, target).turn
     })
     .map(line => line.id)
 }
 
 // A revision moves no floor, ceiling or lock, so the totals that can be reached stay the same.
-pub proof fn keeps_reach(before: [Line], after: [Line], steps: Steps, turn: Int) {
-  about is_fair_revision(before, after, steps), total_through(after, turn)
+pub proof fn keeps_reach(before: [Line], after: [Line], steps: Steps, priority: Priority) {
+  about is_fair_revision(before, after, steps), total_through(after, priority)
   claim if is_fair_revision(before, after, steps) {
-    total_through(after, turn) == total_through(before, turn)
+    total_through(after, priority) == total_through(before, priority)
   }
 }
 
@@ -221,14 +237,13 @@ pub proof fn keeps_bounds(before: [Line], after: [Line], steps: Steps) {
 }
 
 pub proof fn totals_are_ordered(lines: [Line]) {
-  claim total_through(lines, 2) <= total_through(lines, 1)
+  claim total_through(lines, :next) <= total_through(lines, :first)
   claim total_of(lines) <= highest_total_of(lines)
 }
 
 // These three show that the small lines do cover a step, if they have the room for it.
 pub proof fn small_room_adds_up(lines: [Line], steps: Steps, spare: Int) {
-  claim total_without_small(lines, steps, spare)
-      + small_room_of(lines, steps, Priority.last.turn, spare)
+  claim total_without_small(lines, steps, spare) + small_room_of(lines, steps, :last, spare)
     == total_of(lines)
 }
 
@@ -242,7 +257,7 @@ pub proof fn lowering_keeps_cover(before: [Line], after: [Line], steps: Steps, s
 
 pub proof fn small_lines_run_out(lines: [Line], steps: Steps, spare: Int) {
   about total_without_small(lines, steps, spare)
-  claim if has_no_step_down(lines, steps, Priority.last.turn, spare) {
+  claim if has_no_step_down(lines, steps, :last, spare) {
     total_without_small(lines, steps, spare) == total_of(lines)
   }
 }

@@ -26,7 +26,7 @@ pub fn revise(lines: [Line], steps: Steps, target: Int) -> List<Line> {
 
   // A line is only asked once those before it aren't enough.
   claim every priority: Priority {
-    if total_through(lines, priority.turn) <= target { spares_lines_after(result, priority.turn) }
+    if total_through(lines, priority) <= target { spares_lines_after(result, priority) }
   }
 
   if highest_total(lines) <= target { return discounted(lines, steps, :first, 0) }
@@ -36,7 +36,7 @@ pub fn revise(lines: [Line], steps: Steps, target: Int) -> List<Line> {
 
   even = spread(lines, steps, priority, target)
   near = give_back(search_closer(even, steps, priority, target), steps, target)
-  trade(near, steps, priority.turn, target)
+  trade(near, steps, priority, target)
 }
 
 // Comes as near to the target as it can without going under `minimum`.
@@ -49,8 +49,8 @@ pub fn revise_within(lines: [Line], steps: Steps, target: Int, minimum: Int) -> 
 
   // The priorities that were enough for the target have just reached `minimum` too.
   prove every priority: Priority {
-    if spares_lines_after(revised, priority.turn) {
-      total_through(revised, priority.turn) <= total_of(revised)
+    if spares_lines_after(revised, priority) {
+      total_through(revised, priority) <= total_of(revised)
     }
   }
 
@@ -72,36 +72,38 @@ fn revise_not_under(lines: [Line], steps: Steps, minimum: Int) -> List<Line> {
 
   // A step up on a large line can leave room that smaller lines are able to use.
   proof pricing.totals_are_ordered(revised)
-  take_in_turn(revised, steps, last_priority_needed(lines, steps, minimum).turn, minimum)
+  take_in_turn(revised, steps, last_priority_needed(lines, steps, minimum), minimum)
 }
 
 // Takes back a large line's step for as long as the small lines can make up for it. Each round ends
 // less than a small line's step under the target, so fewer lines count as small in the next.
-fn trade(lines: [Line], steps: Steps, turn: Int, target: Int) -> List<Line> {
-  proved require total_through(lines, turn) <= target < highest_total_of(lines)
+fn trade(lines: [Line], steps: Steps, priority: Priority, target: Int) -> List<Line> {
+  proved require total_through(lines, priority) <= target < highest_total_of(lines)
   proved require total_of(lines) <= target and has_tidy_prices(lines, steps)
-  proved require spares_lines_after(lines, turn)
+  proved require spares_lines_after(lines, priority)
   spec spare = target - total_of(result)
-  claim is_fair_revision(lines, result, steps) and spares_lines_after(result, turn) and spare >= 0
-  claim has_no_step_within(result, steps, spare + small_room_of(result, steps, turn, spare))
+  claim is_fair_revision(lines, result, steps)
+    and spares_lines_after(result, priority)
+    and spare >= 0
+  claim has_no_step_within(result, steps, spare + small_room_of(result, steps, priority, spare))
 
   var traded: List<Line> = lines
-  while can_trade(traded, steps, turn, target - total(traded)) {
-    invariant spares_lines_after(traded, turn)
+  while can_trade(traded, steps, priority, target - total(traded)) {
+    invariant spares_lines_after(traded, priority)
 
-    over = take_in_turn(step_up_to(traded, steps, target), steps, turn, target)
-    traded = give_back(step_down_to(over, steps, turn, target), steps, target)
+    over = take_in_turn(step_up_to(traded, steps, target), steps, priority, target)
+    traded = give_back(step_down_to(over, steps, priority, target), steps, target)
   }
 
   traded
 }
 
-pub fn can_trade(lines: [Line], steps: Steps, turn: Int, spare: Int) -> Bool {
+pub fn can_trade(lines: [Line], steps: Steps, priority: Priority, spare: Int) -> Bool {
   claim result
-    == not has_no_step_within(lines, steps, spare + small_room_of(lines, steps, turn, spare))
+    == not has_no_step_within(lines, steps, spare + small_room_of(lines, steps, priority, spare))
 
   room = lines.sum(line => {
-    is_asked = line.item.priority.turn <= turn and step_worth(line, steps) <= spare
+    is_asked = not line.comes_after(priority) and step_worth(line, steps) <= spare
     if is_asked { line.item.quantity * (line.price - line.lowest()) } else { 0 }
   })
 
@@ -112,14 +114,15 @@ fn step_worth(line: Line, steps: Steps) -> Int {
   line.item.quantity * steps.size_for(line.item.list)
 }
 
-// Lowers the lines up to this turn, those with the smallest steps first, until the target is met.
-pub fn step_down_to(lines: [Line], steps: Steps, turn: Int, target: Int) -> List<Line> {
+// Lowers the lines up to this priority, those with the smallest steps first, until the target is
+// met.
+pub fn step_down_to(lines: [Line], steps: Steps, priority: Priority, target: Int) -> List<Line> {
   proved require has_tidy_prices(lines, steps)
-  spec asks_all = turn == Priority.last.turn
+  spec asks_all = priority == :last
   claim is_fair_revision(lines, result, steps)
-  claim if spares_lines_after(lines, turn) {
-    spares_lines_after(result, turn)
-      and (total_of(result) <= target or total_of(result) == total_through(result, turn))
+  claim if spares_lines_after(lines, priority) {
+    spares_lines_after(result, priority)
+      and (total_of(result) <= target or total_of(result) == total_through(result, priority))
   }
 
   // If the small lines are enough, it ends less than one of their steps under the target.
@@ -137,7 +140,7 @@ pub fn step_down_to(lines: [Line], steps: Steps, turn: Int, target: Int) -> List
       }
     }
 
-    at = smallest_step_down(lowered, steps, turn) else break
+    at = smallest_step_down(lowered, steps, priority) else break
     prove every small: Int {
       if asks_all and total_without_small(lowered, steps, small) <= target {
         step_worth(lowered[at], steps) <= small
@@ -154,15 +157,13 @@ pub fn step_down_to(lines: [Line], steps: Steps, turn: Int, target: Int) -> List
   lowered
 }
 
-fn smallest_step_down(lines: [Line], steps: Steps, turn: Int) -> Int? {
+fn smallest_step_down(lines: [Line], steps: Steps, priority: Priority) -> Int? {
   claim match result {
-    none => every line in lines {
-      line.item.priority.turn > turn or line.price == line.lowest()
-    }
+    none => every line in lines { line.comes_after(priority) or line.price == line.lowest() }
     some(at) => 0 <= at < lines.size
-      and lines[at].item.priority.turn <= turn
+      and not lines[at].comes_after(priority)
       and every line in lines {
-        line.item.priority.turn > turn
+        line.comes_after(priority)
           or line.price == line.lowest()
           or step_worth(lines[at], steps) <= step_worth(line, steps)
       }
@@ -171,10 +172,10 @@ fn smallest_step_down(lines: [Line], steps: Steps, turn: Int) -> Int? {
   var found: Int? = none, least = 0
   for i, line in lines {
     invariant if found is some(at) {
-      0 <= at < i and lines[at].item.priority.turn <= turn and least == step_worth(lines[at], steps)
+      0 <= at < i and not lines[at].comes_after(priority) and least == step_worth(lines[at], steps)
     }
 
-    if line.item.priority.turn > turn or line.price == line.lowest() { continue }
+    if line.comes_after(priority) or line.price == line.lowest() { continue }
     worth = step_worth(line, steps)
     if found is none or worth < least { (found, least) = (i, worth) }
   }
@@ -183,19 +184,22 @@ fn smallest_step_down(lines: [Line], steps: Steps, turn: Int) -> Int? {
 }
 
 // Takes the room that's left over `minimum` from each priority in turn.
-pub fn take_in_turn(lines: [Line], steps: Steps, last_turn: Int, minimum: Int) -> List<Line> {
+pub fn take_in_turn(lines: [Line], steps: Steps, priority: Priority, minimum: Int) -> List<Line> {
   proved require total_of(lines) >= minimum and has_tidy_prices(lines, steps)
   claim is_fair_revision(lines, result, steps) and total_of(result) >= minimum
-  claim if spares_lines_after(lines, last_turn) { spares_lines_after(result, last_turn) }
-  claim has_no_step_down(result, steps, last_turn, total_of(result) - minimum)
+  claim if spares_lines_after(lines, priority) { spares_lines_after(result, priority) }
+  claim has_no_step_down(result, steps, priority, total_of(result) - minimum)
   claim every i in 0..lines.size { result[i].price <= lines[i].price }
 
   var lowered: List<Line> = lines
-  for turn in 1..last_turn + 1 {
-    // The earlier turns have given all that they can, so this one takes only what they left.
-    invariant has_no_step_down(lowered, steps, turn - 1, total_of(lowered) - minimum)
+  for i, asked in Priority.all {
+    // The earlier priorities have given all that they can, so this one takes only what they left.
+    invariant every done in Priority.all[..i] {
+      done.turn > priority.turn
+        or has_no_step_down(lowered, steps, done, total_of(lowered) - minimum)
+    }
 
-    lowered = take_more(lowered, steps, turn, minimum)
+    if asked.turn <= priority.turn { lowered = take_more(lowered, steps, asked, minimum) }
   }
 
   lowered
@@ -217,43 +221,56 @@ fn step_up_to(lines: [Line], steps: Steps, minimum: Int) -> List<Line> {
   raised
 }
 
-// Lowers any price up to this turn that can go down a step and keep the total at `minimum` or more.
-fn take_more(lines: [Line], steps: Steps, turn: Int, minimum: Int) -> List<Line> {
+// Lowers any price up to this priority that can go down a step and keep the total at `minimum` or
+// more.
+fn take_more(lines: [Line], steps: Steps, priority: Priority, minimum: Int) -> List<Line> {
   proved require total_of(lines) >= minimum and has_tidy_prices(lines, steps)
   claim is_fair_revision(lines, result, steps) and total_of(result) >= minimum
-  claim has_no_step_down(result, steps, turn, total_of(result) - minimum)
-  claim every i, line in lines { line.item.priority.turn <= turn or result[i] == line }
+  claim has_no_step_down(result, steps, priority, total_of(result) - minimum)
+  claim every i, line in lines {
+    if line.comes_after(priority) { result[i] == line }
+  }
+
   claim every i in 0..lines.size { result[i].price <= lines[i].price }
 
   // Going a percent at a time shares the room evenly, whatever order the lines are in.
   var lowered: List<Line> = lines
   for percent in 1..100 {
     if total(lowered) == minimum { break }
-    lowered = lower_toward(lowered, steps, turn, percent, minimum)
+    lowered = lower_toward(lowered, steps, priority, percent, minimum)
   }
 
-  lower_toward(lowered, steps, turn, 100, minimum)
+  lower_toward(lowered, steps, priority, 100, minimum)
 }
 
-// Lowers the lines up to this turn toward `percent` off, as far as `minimum` allows.
-fn lower_toward(lines: [Line], steps: Steps, turn: Int, percent: Int, minimum: Int) -> List<Line> {
+// Lowers the lines up to this priority toward `percent` off, as far as `minimum` allows.
+fn lower_toward(
+  lines: [Line],
+  steps: Steps,
+  priority: Priority,
+  percent: Int,
+  minimum: Int,
+) -> List<Line> {
   proved require total_of(lines) >= minimum and has_tidy_prices(lines, steps)
   claim is_fair_revision(lines, result, steps) and total_of(result) >= minimum
   claim if percent == 100 {
-    has_no_step_down(result, steps, turn, total_of(result) - minimum)
+    has_no_step_down(result, steps, priority, total_of(result) - minimum)
   }
 
-  claim every i, line in lines { line.item.priority.turn <= turn or result[i] == line }
+  claim every i, line in lines {
+    if line.comes_after(priority) { result[i] == line }
+  }
+
   claim every i in 0..lines.size { result[i].price <= lines[i].price }
 
   var spare = total(lines) - minimum, lowered = List<Line>()
   for i, line in lines {
     invariant 0 <= spare == total_of(lines) - minimum - total_of(lines[..i]) + total_of(lowered)
-    invariant if percent == 100 { has_no_step_down(lowered, steps, turn, spare) }
+    invariant if percent == 100 { has_no_step_down(lowered, steps, priority, spare) }
 
     least = line.price - spare / line.item.quantity
     wanted = if percent == 100 { least } else { price_at(line, percent).clamp(least, line.price) }
-    lower = if line.item.priority.turn > turn { line } else { steps.move(line, wanted) }
+    lower = if line.comes_after(priority) { line } else { steps.move(line, wanted) }
     spare -= line.amount() - lower.amount()
     lowered.push(lower)
   }
@@ -300,8 +317,8 @@ fn next_rise(line: Line, steps: Steps) -> Int {
 // Takes `share` off the lines that have this priority. Those that come before them go to their
 // floors, and those that come after stay at their ceilings.
 fn discounted(lines: [Line], steps: Steps, priority: Priority, share: Int) -> List<Line> {
-  claim is_fair_revision(lines, result, steps) and spares_lines_after(result, priority.turn)
-  claim if share == whole_price { total_of(result) == total_through(lines, priority.turn) }
+  claim is_fair_revision(lines, result, steps) and spares_lines_after(result, priority)
+  claim if share == whole_price { total_of(result) == total_through(lines, priority) }
   claim if share == whole_price and priority == :last { total_of(result) == lowest_total_of(lines) }
   claim if share == 0 and priority == :first { total_of(result) == highest_total_of(lines) }
 
@@ -309,15 +326,15 @@ fn discounted(lines: [Line], steps: Steps, priority: Priority, share: Int) -> Li
 }
 
 fn wanted_price(line: Line, priority: Priority, share: Int) -> Int {
-  if line.item.priority.turn < priority.turn { return line.item.floor }
-  if line.item.priority.turn > priority.turn { return line.ceiling() }
+  if line.comes_before(priority) { return line.item.floor }
+  if line.comes_after(priority) { return line.ceiling() }
   line.ceiling() - line.ceiling() * share / whole_price
 }
 
 pub fn last_priority_needed(lines: [Line], steps: Steps, target: Int) -> Priority {
-  claim result == :last or total_through(lines, result.turn) <= target
-  claim result == :first or total_through(lines, 1) > target
-  claim result != :last or total_through(lines, 2) > target
+  claim result == :last or total_through(lines, result) <= target
+  claim result == :first or total_through(lines, :first) > target
+  claim result != :last or total_through(lines, :next) > target
 
   if total(discounted(lines, steps, :first, whole_price)) <= target { return :first }
   if total(discounted(lines, steps, :next, whole_price)) <= target { return :next }
@@ -326,8 +343,8 @@ pub fn last_priority_needed(lines: [Line], steps: Steps, target: Int) -> Priorit
 
 // Gives the lines of one priority the smallest common discount that meets the target.
 fn spread(lines: [Line], steps: Steps, priority: Priority, target: Int) -> List<Line> {
-  proved require total_through(lines, priority.turn) <= target
-  claim is_fair_revision(lines, result, steps) and spares_lines_after(result, priority.turn)
+  proved require total_through(lines, priority) <= target
+  claim is_fair_revision(lines, result, steps) and spares_lines_after(result, priority)
   claim total_of(result) <= target
 
   var too_little = 0, enough = whole_price, best = discounted(lines, steps, priority, whole_price)
@@ -343,12 +360,12 @@ fn spread(lines: [Line], steps: Steps, priority: Priority, target: Int) -> List<
 // The search for a closer total only proposes prices, so no rule depends on it.
 fn search_closer(lines: [Line], steps: Steps, priority: Priority, target: Int) -> List<Line> {
   claim result == lines or (is_fair_revision(lines, result, steps) and total_of(result) <= target)
-  claim if spares_lines_after(lines, priority.turn) { spares_lines_after(result, priority.turn) }
+  claim if spares_lines_after(lines, priority) { spares_lines_after(result, priority) }
 
   prices = search.closest_prices(lines, steps, priority, target)
   var found = List<Line>()
   for i, line in lines {
-    wanted = if line.item.priority.turn > priority.turn { line.ceiling() } else { prices[i] }
+    wanted = if line.comes_after(priority) { line.ceiling() } else { prices[i] }
     found.push(steps.move(line, wanted))
   }
 
@@ -368,11 +385,11 @@ pub fn give_back(lines: [Line], steps: Steps, target: Int) -> List<Line> {
   for priority in Priority.all.reversed() {
     for percent in reverse 0..100 {
       if not can_rise(raised, steps, priority, target) { break }
-      raised = raise_toward(raised, steps, priority.turn, percent, target)
+      raised = raise_toward(raised, steps, priority, percent, target)
     }
   }
 
-  raise_toward(raised, steps, Priority.first.turn, 0, target)
+  raise_toward(raised, steps, :first, 0, target)
 }
 
 fn can_rise(lines: [Line], steps: Steps, priority: Priority, target: Int) -> Bool {
@@ -380,10 +397,16 @@ fn can_rise(lines: [Line], steps: Steps, priority: Priority, target: Int) -> Boo
   lines.any(line => line.item.priority == priority and 0 < next_rise(line, steps) <= spare)
 }
 
-// Raises the lines from this turn on toward `percent` off, as far as the target allows.
-fn raise_toward(lines: [Line], steps: Steps, turn: Int, percent: Int, target: Int) -> List<Line> {
+// Raises the lines from this priority on toward `percent` off, as far as the target allows.
+fn raise_toward(
+  lines: [Line],
+  steps: Steps,
+  priority: Priority,
+  percent: Int,
+  target: Int,
+) -> List<Line> {
   proved require total_of(lines) <= target and has_tidy_prices(lines, steps)
-  spec is_free = turn == 1 and percent == 0
+  spec is_free = priority == :first and percent == 0
   claim if is_free { has_no_step_within(result, steps, target - total_of(result)) }
   claim is_fair_revision(lines, result, steps) and total_of(result) <= target
   claim every i in 0..lines.size { result[i].price >= lines[i].price }
@@ -397,7 +420,7 @@ fn raise_toward(lines: [Line], steps: Steps, turn: Int, percent: Int, target: In
 
     most = line.price + spare / line.item.quantity
     limit = if percent == 0 { most } else { price_at(line, percent).clamp(line.price, most) }
-    higher = if line.item.priority.turn < turn { line } else { steps.move_within(line, limit) }
+    higher = if line.comes_before(priority) { line } else { steps.move_within(line, limit) }
     spare -= higher.amount() - line.amount()
     raised.push(higher)
   }

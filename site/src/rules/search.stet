@@ -22,7 +22,7 @@ pub fn closest_prices(lines: [Line], steps: Steps, priority: Priority, target: I
   while best.total != target and seen.size < max_totals {
     attempt = waiting.pop_front() else break
     for i, line in lines {
-      if line.item.priority.turn > priority.turn { continue }
+      if line.comes_after(priority) { continue }
       price = next_price(line, steps, attempt.prices[i], attempt.total < target) else continue
       reached = attempt.total + line.item.quantity * (price - attempt.prices[i])
       if seen.has(reached) { continue }

@@ -4,15 +4,13 @@ import ./line { Line, Priority, total, total_of }
 import ./pricing {
   could_give_instead, has_no_step_to_cover, has_no_step_to_hand_over, has_tidy_prices,
   ids_out_of_turn, improves_on, is_fair_revision, is_priced_for, is_priced_within, is_settled_for,
-  is_settled_within, keeps_priorities, last_turn_needed, total_without_small,
+  is_settled_within, keeps_priorities, last_priority_for, total_without_small,
 }
 import ./revise {
   can_trade, give_back, last_priority_needed, revise_within, smallest_step_up, step_down_to,
   take_in_turn,
 }
 import ./steps { Steps, is_fair_move }
-
-const last_turn = Priority.last.turn
 
 pub fn settle(lines: [Line], steps: Steps, target: Int) -> List<Line> {
   claim is_fair_revision(lines, result, steps) and is_settled_for(result, steps, target)
@@ -31,7 +29,7 @@ pub fn settle_within(lines: [Line], steps: Steps, target: Int, minimum: Int) -> 
   if total(plain) < minimum { return plain }
   if total(plain) <= target { return close_in(plain, steps, target) }
 
-  var taken = take_in_turn(plain, steps, last_turn, minimum)
+  var taken = take_in_turn(plain, steps, :last, minimum)
   proof pricing.lowering_shows(plain, taken, steps)
   if total(taken) <= target {
     taken = close_in(give_back(taken, steps, target), steps, target)
@@ -50,9 +48,9 @@ pub fn settle_within(lines: [Line], steps: Steps, target: Int, minimum: Int) -> 
 pub fn find_out_of_turn(lines: [Line], steps: Steps, target: Int) -> List<Int> {
   claim result == ids_out_of_turn(lines, target)
 
-  needed = last_priority_needed(lines, steps, target).turn
+  needed = last_priority_needed(lines, steps, target)
   lines
-    .filter(line => line.item.priority.turn > needed and line.price < line.highest())
+    .filter(line => line.comes_after(needed) and line.price < line.highest())
     .map(line => line.id)
 }
 
@@ -69,15 +67,15 @@ fn close_in(lines: [Line], steps: Steps, target: Int) -> List<Line> {
   spec spare = target - total_of(result)
   claim is_fair_revision(lines, result, steps) and total_of(lines) <= total_of(result) <= target
   claim has_no_step_to_cover(result, steps, target)
-  claim has_no_step_to_hand_over(result, steps, last_turn_needed(lines, target), spare)
+  claim has_no_step_to_hand_over(result, steps, last_priority_for(lines, target), spare)
   claim if keeps_priorities(lines, target) { improves_on(lines, result, steps, target) }
 
-  needed = last_priority_needed(lines, steps, target).turn
+  needed = last_priority_needed(lines, steps, target)
   var closer: List<Line> = lines
   loop {
     if hand_over(closer, steps, needed, target) is some(handed) {
       closer = give_back(handed, steps, target)
-    } else if can_trade(closer, steps, last_turn, target - total(closer)) {
+    } else if can_trade(closer, steps, :last, target - total(closer)) {
       closer = cover_a_step(closer, steps, needed, target)
     } else {
       return closer
@@ -87,7 +85,7 @@ fn close_in(lines: [Line], steps: Steps, target: Int) -> List<Line> {
 
 // Takes back the smallest step. A priority makes up for it only if those before it can't do so and
 // leave the total closer.
-fn cover_a_step(lines: [Line], steps: Steps, needed: Int, target: Int) -> List<Line> {
+fn cover_a_step(lines: [Line], steps: Steps, needed: Priority, target: Int) -> List<Line> {
   proved require total_of(lines) <= target and has_tidy_prices(lines, steps)
   proved require not has_no_step_to_cover(lines, steps, target)
   claim is_fair_revision(lines, result, steps) and total_of(lines) < total_of(result) <= target
@@ -100,34 +98,35 @@ fn cover_a_step(lines: [Line], steps: Steps, needed: Int, target: Int) -> List<L
   spec spare = target - total_of(lines)
   proof pricing.small_room_adds_up(lines, steps, spare)
   prove total_of(raised) - total_of(lines)
-    <= spare + pricing.small_room_of(lines, steps, last_turn, spare)
+    <= spare + pricing.small_room_of(lines, steps, :last, spare)
   prove total_without_small(raised, steps, spare) <= target
-  for turn in needed..last_turn {
-    tried = make_up(raised, steps, turn, target)
+  for priority in [Priority.first, :next] {
+    if priority.turn < needed.turn { continue }
+    tried = make_up(raised, steps, priority, target)
     if total(lines) < total(tried) <= target { return tried }
   }
 
-  make_up(raised, steps, last_turn, target)
+  make_up(raised, steps, :last, target)
 }
 
-// Has the lines up to this turn bring the total down to the target, if they can.
-fn make_up(lines: [Line], steps: Steps, turn: Int, target: Int) -> List<Line> {
+// Has the lines up to this priority bring the total down to the target, if they can.
+fn make_up(lines: [Line], steps: Steps, priority: Priority, target: Int) -> List<Line> {
   proved require total_of(lines) >= target and has_tidy_prices(lines, steps)
   claim is_fair_revision(lines, result, steps)
   claim every small: Int {
-    if turn == last_turn and small > 0 and total_without_small(lines, steps, small) <= target {
+    if priority == :last and small > 0 and total_without_small(lines, steps, small) <= target {
       target - small < total_of(result) <= target
     }
   }
 
-  over = take_in_turn(lines, steps, turn, target)
-  lowered = step_down_to(over, steps, turn, target)
+  over = take_in_turn(lines, steps, priority, target)
+  lowered = step_down_to(over, steps, priority, target)
   if total(lowered) > target { lowered } else { give_back(lowered, steps, target) }
 }
 
 // Has an earlier line give one more step in the place of a line whose priority isn't needed.
 // Returns none if that can't be done without ending farther from the target.
-fn hand_over(lines: [Line], steps: Steps, needed: Int, target: Int) -> List<Line>? {
+fn hand_over(lines: [Line], steps: Steps, needed: Priority, target: Int) -> List<Line>? {
   proved require total_of(lines) <= target and has_tidy_prices(lines, steps)
   claim match result {
     none => has_no_step_to_hand_over(lines, steps, needed, target - total_of(lines))
@@ -139,11 +138,11 @@ fn hand_over(lines: [Line], steps: Steps, needed: Int, target: Int) -> List<Line
   spare = target - total(lines)
   for i, late in lines {
     invariant every done in lines[..i] {
-      done.item.priority.turn <= needed
+      not done.comes_after(needed)
         or every early in lines { not could_give_instead(early, done, steps, spare) }
     }
 
-    if late.item.priority.turn <= needed or late.price == late.highest() { continue }
+    if not late.comes_after(needed) or late.price == late.highest() { continue }
     for j, early in lines {
       invariant every done in lines[..j] { not could_give_instead(done, late, steps, spare) }
 
@@ -162,7 +161,7 @@ fn hand_over(lines: [Line], steps: Steps, needed: Int, target: Int) -> List<Line
 fn exchange(early: Line, late: Line, steps: Steps, spare: Int) -> (Line, Line)? {
   claim if result is none { not could_give_instead(early, late, steps, spare) }
 
-  if early.item.priority.turn >= late.item.priority.turn { return none }
+  if not early.comes_before(late.item.priority) { return none }
   lower = steps.move_within(early, early.price - 1)
   spec step = steps.size_for(early.item.list)
   prove if not early.is_locked

@@ -62,6 +62,7 @@ pub fn Item.ceiling(self, sent: Terms?) -> Price {
 }
 
 pub fn Line.ceiling(self) -> Price { @item.ceiling(@sent) }
+pub fn Line.price_at(self, percent_off: Int) -> Int { @ceiling() * (100 - percent_off) / 100 }
 pub fn Line.terms(self) -> Terms { Terms { quantity: @item.quantity, price: @price } }
 
 pub fn Line.comes_before(self, priority: Priority) -> Bool { @item.priority.turn < priority.turn }

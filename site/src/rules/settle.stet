@@ -1,15 +1,15 @@
 // A revision asks only the priorities that it needs. If their steps are too large to come close to
 // the number, this goes on to ask the later ones.
 import ./line { Line, Priority, total, total_of }
+import ./lowering { step_down_until_met, take_room_in_turn }
 import ./pricing {
   could_give_instead, has_no_step_to_cover, has_no_step_to_hand_over, has_tidy_prices,
   ids_out_of_turn, improves_on, is_fair_revision, is_priced_for, is_priced_within, is_settled_for,
   is_settled_within, keeps_priorities, last_priority_for, total_without_small,
 }
-import ./revise {
-  can_trade, give_back, last_priority_needed, revise_within, smallest_step_up, step_down_to,
-  take_in_turn,
-}
+import ./raising { give_back, smallest_step_up }
+import ./revise { can_trade, revise_within }
+import ./spreading { last_priority_needed }
 import ./steps { Steps, is_fair_move }
 
 pub fn settle(lines: [Line], steps: Steps, target: Int) -> List<Line> {
@@ -29,7 +29,7 @@ pub fn settle_within(lines: [Line], steps: Steps, target: Int, minimum: Int) -> 
   if total(plain) < minimum { return plain }
   if total(plain) <= target { return close_in(plain, steps, target) }
 
-  var taken = take_in_turn(plain, steps, :last, minimum)
+  var taken = take_room_in_turn(plain, steps, :last, minimum)
   proof pricing.lowering_shows(plain, taken, steps)
   if total(taken) <= target {
     taken = close_in(give_back(taken, steps, target), steps, target)
@@ -119,8 +119,8 @@ fn make_up(lines: [Line], steps: Steps, priority: Priority, target: Int) -> List
     }
   }
 
-  over = take_in_turn(lines, steps, priority, target)
-  lowered = step_down_to(over, steps, priority, target)
+  over = take_room_in_turn(lines, steps, priority, target)
+  lowered = step_down_until_met(over, steps, priority, target)
   if total(lowered) > target { lowered } else { give_back(lowered, steps, target) }
 }
 

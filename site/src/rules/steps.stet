@@ -34,6 +34,9 @@ pub fn Steps.size_for(self, list: Price) -> Step {
   sizes.last_where(size => size * @parts <= list) else 1
 }
 
+// What one whole step of this line's price adds to the total, or takes off it.
+pub fn Steps.worth(self, line: Line) -> Int { line.item.quantity * @size_for(line.item.list) }
+
 pub spec fn is_tidy(line: Line, steps: Steps) -> Bool {
   line.price == line.ceiling()
     or line.price == line.item.floor

@@ -1,6 +1,6 @@
 // Works back from the customer's number to unit prices, asking only the priorities that it needs.
 import ./line { Line, Priority, highest_total, highest_total_of, lowest_total_of, total, total_of }
-import ./lowering { step_down_until_met, take_room_in_turn }
+import ./lowering { take_room_in_turn }
 import ./pricing {
   has_no_step_within, has_tidy_prices, is_at_ceiling, is_down_to, is_fair_revision, is_priced_for,
   is_priced_within, keeps_priorities, small_room_of, spares_lines_after, total_through,
@@ -9,6 +9,7 @@ import ./raising { give_back, step_up_until_reached }
 import ./search { search_closer }
 import ./spreading { at_ceilings, at_floors_through, last_priority_needed, spread_evenly }
 import ./steps { Steps }
+import ./trading { can_trade, make_up }
 
 pub fn revise(lines: [Line], steps: Steps, target: Int) -> List<Line> {
   claim is_fair_revision(lines, result, steps) and is_priced_for(result, steps, target)
@@ -90,21 +91,8 @@ fn trade(lines: [Line], steps: Steps, priority: Priority, target: Int) -> List<L
   while can_trade(traded, steps, priority, target - total(traded)) {
     invariant spares_lines_after(traded, priority)
 
-    over = take_room_in_turn(step_up_until_reached(traded, steps, target), steps, priority, target)
-    traded = give_back(step_down_until_met(over, steps, priority, target), steps, target)
+    traded = make_up(step_up_until_reached(traded, steps, target), steps, priority, target)
   }
 
   traded
-}
-
-pub fn can_trade(lines: [Line], steps: Steps, priority: Priority, spare: Int) -> Bool {
-  claim result
-    == not has_no_step_within(lines, steps, spare + small_room_of(lines, steps, priority, spare))
-
-  room = lines.sum(line => {
-    is_asked = not line.comes_after(priority) and steps.worth(line) <= spare
-    if is_asked { line.item.quantity * (line.price - line.lowest()) } else { 0 }
-  })
-
-  lines.any(line => line.price < line.highest() and steps.worth(line) <= spare + room)
 }

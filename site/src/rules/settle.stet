@@ -1,16 +1,17 @@
 // A revision asks only the priorities that it needs. If their steps are too large to come close to
 // the number, this goes on to ask the later ones.
 import ./line { Line, Priority, total, total_of }
-import ./lowering { step_down_until_met, take_room_in_turn }
+import ./lowering { take_room_in_turn }
 import ./pricing {
   could_give_instead, has_no_step_to_cover, has_no_step_to_hand_over, has_tidy_prices,
-  ids_out_of_turn, improves_on, is_fair_revision, is_priced_for, is_priced_within, is_settled_for,
-  is_settled_within, keeps_priorities, last_priority_for, total_without_small,
+  ids_out_of_turn, improves_on, is_fair_revision, is_settled_for, is_settled_within,
+  keeps_priorities, last_priority_for, total_without_small,
 }
 import ./raising { give_back, smallest_step_up }
-import ./revise { can_trade, revise_within }
+import ./revise { revise_within }
 import ./spreading { last_priority_needed }
-import ./steps { Steps, is_fair_move }
+import ./steps { Steps }
+import ./trading { can_trade, make_up }
 
 pub fn settle(lines: [Line], steps: Steps, target: Int) -> List<Line> {
   claim is_fair_revision(lines, result, steps) and is_settled_for(result, steps, target)
@@ -107,21 +108,6 @@ fn cover_a_step(lines: [Line], steps: Steps, needed: Priority, target: Int) -> L
   }
 
   make_up(raised, steps, :last, target)
-}
-
-// Has the lines up to this priority bring the total down to the target, if they can.
-fn make_up(lines: [Line], steps: Steps, priority: Priority, target: Int) -> List<Line> {
-  proved require total_of(lines) >= target and has_tidy_prices(lines, steps)
-  claim is_fair_revision(lines, result, steps)
-  claim every small: Int {
-    if priority == :last and small > 0 and total_without_small(lines, steps, small) <= target {
-      target - small < total_of(result) <= target
-    }
-  }
-
-  over = take_room_in_turn(lines, steps, priority, target)
-  lowered = step_down_until_met(over, steps, priority, target)
-  if total(lowered) > target { lowered } else { give_back(lowered, steps, target) }
 }
 
 // Has an earlier line give one more step in the place of a line whose priority isn't needed.

@@ -1,4 +1,15 @@
-// Works back from the customer's number to unit prices, asking only the priorities that it needs.
+// The first stage of a revision, which works back from a target to unit prices, and asks only the
+// priorities that it needs. settle.stet has the second. If the ceilings meet the target, or the
+// floors can't, there's nothing to choose. Otherwise it makes four passes.
+//
+// 1. Spread. The last priority that's needed takes one common discount, and those before it go to
+//    their floors. That's fair, but whole steps usually leave the total under the target.
+// 2. Search. A few steps up and down may add up exactly to the target.
+// 3. Give back. If they don't, no line should give a step that it has no need to.
+// 4. Trade. Nor should a large line give a step that the small lines could make up for.
+//
+// Stop short of approval mustn't go under a `minimum`, though those passes may end under it. If
+// they do, `revise_within` steps back up, and takes the room that this leaves from smaller steps.
 import ./line { Line, Priority, highest_total, highest_total_of, lowest_total_of, total, total_of }
 import ./lowering { take_room_in_turn }
 import ./pricing {
@@ -30,13 +41,14 @@ pub fn revise(lines: [Line], steps: Steps, target: Int) -> List<Line> {
   }
 
   if highest_total(lines) <= target { return at_ceilings(lines, steps) }
-  priority = last_priority_needed(lines, steps, target)
-  deepest = at_floors_through(lines, steps, priority)
+  needed = last_priority_needed(lines, steps, target)
+  deepest = at_floors_through(lines, steps, needed)
   if total(deepest) > target { return deepest }
 
-  even = spread_evenly(lines, steps, priority, target)
-  near = give_back(search_closer(even, steps, priority, target), steps, target)
-  trade(near, steps, priority, target)
+  spread = spread_evenly(lines, steps, needed, target)
+  searched = search_closer(spread, steps, needed, target)
+  given_back = give_back(searched, steps, target)
+  trade(given_back, steps, needed, target)
 }
 
 // Comes as near to the target as it can without going under `minimum`.
@@ -56,6 +68,8 @@ pub fn revise_within(lines: [Line], steps: Steps, target: Int, minimum: Int) -> 
 
   stopped = revise_not_under(lines, steps, minimum)
   proof pricing.totals_are_ordered(stopped)
+
+  // Once the target is met, there's no reason to go on down to `minimum`.
   if minimum <= total(stopped) <= target { give_back(stopped, steps, target) } else { stopped }
 }
 
@@ -77,21 +91,19 @@ fn revise_not_under(lines: [Line], steps: Steps, minimum: Int) -> List<Line> {
 
 // Takes back a large line's step for as long as the small lines can make up for it. Each round ends
 // less than a small line's step under the target, so fewer lines count as small in the next.
-fn trade(lines: [Line], steps: Steps, priority: Priority, target: Int) -> List<Line> {
-  proved require total_through(lines, priority) <= target < highest_total_of(lines)
+fn trade(lines: [Line], steps: Steps, needed: Priority, target: Int) -> List<Line> {
+  proved require total_through(lines, needed) <= target < highest_total_of(lines)
   proved require total_of(lines) <= target and has_tidy_prices(lines, steps)
-  proved require spares_lines_after(lines, priority)
+  proved require spares_lines_after(lines, needed)
   spec spare = target - total_of(result)
-  claim is_fair_revision(lines, result, steps)
-    and spares_lines_after(result, priority)
-    and spare >= 0
-  claim has_no_step_within(result, steps, spare + small_room_of(result, steps, priority, spare))
+  claim is_fair_revision(lines, result, steps) and spares_lines_after(result, needed) and spare >= 0
+  claim has_no_step_within(result, steps, spare + small_room_of(result, steps, needed, spare))
 
   var traded: List<Line> = lines
-  while can_trade(traded, steps, priority, target - total(traded)) {
-    invariant spares_lines_after(traded, priority)
+  while can_trade(traded, steps, needed, target - total(traded)) {
+    invariant spares_lines_after(traded, needed)
 
-    traded = make_up(step_up_until_reached(traded, steps, target), steps, priority, target)
+    traded = make_up(step_up_until_reached(traded, steps, target), steps, needed, target)
   }
 
   traded

@@ -1,5 +1,16 @@
-// A revision asks only the priorities that it needs. If their steps are too large to come close to
-// the number, this goes on to ask the later ones.
+// The second stage of a revision, and where a quote asks for one. The first stage, in revise.stet,
+// asks only the priorities that it needs, and their steps may be too large to come close to the
+// target. So this starts from its prices, and may ask the later priorities too. Once the target is
+// met, `close_in` repeats two passes until neither applies.
+//
+// 1. Hand over. An earlier line gives a step in the place of a line whose priority isn't needed, so
+//    that the later line gives no more than it has to. This goes first, and undoes any such excess
+//    from the other pass.
+// 2. Cover a step. A large line takes back a step, and the small lines of any priority make up for
+//    it, so that less is given away.
+//
+// Stop short of approval may still be over the target after the first stage. `settle_within` then
+// has two ways to come closer without going under `minimum`, and keeps the better.
 import ./line { Line, Priority, total, total_of }
 import ./lowering { take_room_in_turn }
 import ./pricing {
@@ -30,6 +41,7 @@ pub fn settle_within(lines: [Line], steps: Steps, target: Int, minimum: Int) -> 
   if total(plain) < minimum { return plain }
   if total(plain) <= target { return close_in(plain, steps, target) }
 
+  // The first way is to take the room that's left from any priority.
   var taken = take_room_in_turn(plain, steps, :last, minimum)
   proof pricing.lowering_shows(plain, taken, steps)
   if total(taken) <= target {
@@ -39,20 +51,12 @@ pub fn settle_within(lines: [Line], steps: Steps, target: Int, minimum: Int) -> 
   prove is_settled_within(taken, steps, target, minimum)
   if target < minimum { return taken }
 
-  // Trading steps can meet a number that taking one step after another would miss.
+  // The second is to settle as if there were no minimum, since trading steps can meet a target that
+  // taking one step after another would miss.
   traded = settle(lines, steps, target)
   if not (minimum <= total(traded) <= target) { return taken }
   prove improves_on(plain, traded, steps, target)
   if total(taken) <= target and merit(taken) > merit(traded) { taken } else { traded }
-}
-
-pub fn find_out_of_turn(lines: [Line], steps: Steps, target: Int) -> List<Int> {
-  claim result == ids_out_of_turn(lines, target)
-
-  needed = last_priority_needed(lines, steps, target)
-  lines
-    .filter(line => line.comes_after(needed) and line.price < line.highest())
-    .map(line => line.id)
 }
 
 // Of two ways to meet a number, the better one gives less, or else asks fewer priorities.
@@ -167,4 +171,14 @@ fn exchange(early: Line, late: Line, steps: Steps, spare: Int) -> (Line, Line)? 
   }
 
   if 0 < given <= higher.amount() - late.amount() { (lower, higher) } else { none }
+}
+
+// The ids of the lines that give something, although their priority isn't needed.
+pub fn find_out_of_turn(lines: [Line], steps: Steps, target: Int) -> List<Int> {
+  claim result == ids_out_of_turn(lines, target)
+
+  needed = last_priority_needed(lines, steps, target)
+  lines
+    .filter(line => line.comes_after(needed) and line.price < line.highest())
+    .map(line => line.id)
 }

@@ -2,9 +2,9 @@
 import storage
 import extra/undo { History }
 import widgets/toasts
+import ./rules/offer { max_offers }
 import ./rules/quote { Aim, Change, Quote, Refusal, max_lines }
 import ./rules/sample { sample_quote }
-import ./rules/offer { max_offers }
 
 var history = History<Quote>.new(max_steps: 200)
 

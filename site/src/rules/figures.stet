@@ -2,8 +2,8 @@
 import ./comparison { Comparison, compare }
 import ./line { Line, list_total_of, total_of }
 import ./money { Currency }
-import ./quote { Quote }
 import ./offer { as_sent }
+import ./quote { Quote }
 
 pub data Row { name: Text, quantity: Int, list: Int, price: Int, amount: Int, saving: Int }
 

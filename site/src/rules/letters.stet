@@ -1,10 +1,10 @@
 // The revised quote as plain text. Nothing is lined up with spaces, so it reads well in any font.
 import ./comparison { Comparison, Difference }
+import ./figures { Figures, Row, Standing, figures_of, look_alike, row_of }
 import ./line { Line, Terms }
 import ./money { Currency, percent }
-import ./figures { Figures, Row, Standing, look_alike, figures_of, row_of }
-import ./quote { Quote }
 import ./offer { as_sent }
+import ./quote { Quote }
 
 pub fn for_customer(quote: Quote) -> Text { revised_quote(figures_of(quote)) }
 

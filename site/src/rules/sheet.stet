@@ -1,10 +1,10 @@
 // A quote's lines as rows of a spreadsheet.
 import csv
 import extra/data_table/clipboard_text
-import ./typed_item { TypedItem, Field }
 import ./line { Item, Line, Priority }
 import ./money { Currency, Total }
 import ./quote { max_lines }
+import ./typed_item { Field, TypedItem }
 
 pub data Unreadable { message: Text }
 

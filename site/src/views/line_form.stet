@@ -1,9 +1,9 @@
 // The form that adds a line, or changes or removes one.
 import widgets/dialog
 import ../desk
-import ../rules/typed_item { TypedItem, Field, as_typed }
 import ../rules/line { Line, Priority }
 import ../rules/quote { Change }
+import ../rules/typed_item { Field, TypedItem, as_typed }
 import ./unsaved { AskBeforeLeaving }
 
 // `line` is as it was when the form opened, or none for a new one.

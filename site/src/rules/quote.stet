@@ -3,21 +3,17 @@ import json { Json }
 import time { Date }
 import ./approval { Deal, Policy }
 import ./effects {
-  has_lines_after, has_offers_after, has_sent_terms, has_settings_after, honors, is_refused,
-  revises_prices,
+  asked_out_of_turn, avoids_approval, has_landed, has_lines_after, has_offers_after, has_sent_terms,
+  has_settings_after, honors, is_refused, keeps_locked_lines, keeps_prices, revises_prices,
+  suits_aim,
 }
-import ./line {
-  Item, Line, Priority, Terms, cost_total_of, highest_total_of, list_total_of, lowest_total_of,
-  total_of,
-}
+import ./land_exactly { Landing, find_landing }
+import ./line { Item, Line, Priority, Terms, cost_total_of, list_total_of, total_of }
 import ./money { Currency, Price, Total }
-import ./pricing {
-  ids_out_of_turn, is_at_ceiling, is_fair_revision, is_settled_for, is_settled_within, meets,
-}
 import ./offer { Offer, as_sent, find_terms, max_offers }
+import ./pricing { is_fair_revision }
 import ./settle { find_out_of_turn, settle_within }
 import ./steps { Steps }
-import ./land_exactly { Landing, find_landing }
 
 pub const max_lines = 200
 
@@ -104,95 +100,42 @@ pub fn Quote.new(currency: Currency = :dollar, policy: Policy = Policy {}) -> Qu
   Quote { currency, policy }
 }
 
+// Its claims are grouped by README.md's rules, and effects.stet spells each of them out.
 pub fn Quote.apply(edit self, change: Change) {
+  // A change does what it says, and alters nothing else but unlocked prices.
   claim fails == is_refused(old self, change)
   claim if fails { identical(self, old self) }
-
-  // A change does what it says, and alters nothing else but unlocked prices.
   claim if succeeds { has_settings_after(old self, change, self) }
   claim if succeeds { has_lines_after(old @lines, change, @lines) }
   claim if succeeds { has_offers_after(old self, change, @offers) }
-
-  // An offer never changes while it's on the list.
-  claim every i in 0..min(@offers.size, (old @offers).size) { @offers[i] == (old @offers)[i] }
-
-  // A locked line stays in the quote, under its own id, until it's unlocked or removed.
-  claim every before in old @lines {
-    if before.is_locked and change != :unlock(before.id) and change != :remove(before.id) {
-      any after in @lines { after.id == before.id }
-    }
-  }
 
   // An id is never used again, so a change that's meant for a removed line can't reach another.
   claim @next_id >= old @next_id
   claim every i in (old @lines).size..@lines.size { @lines[i].id >= old @next_id }
 
-  // Until it's unlocked, a locked line keeps its price, whatever else is done to the quote.
-  claim every before in old @lines {
-    every after in @lines {
-      if before.is_locked and after.id == before.id and change != :unlock(before.id) {
-        after.is_locked and after.price == before.price
-      }
-    }
-  }
+  // A revision suits her aim, and records the lines that it asked out of turn.
+  spec has_revised = succeeds and revises_prices(old self, change)
+  claim if has_revised { suits_aim(self, @lines) }
+  claim @out_of_turn == if has_revised { asked_out_of_turn(self) } else { old @out_of_turn }
 
-  // A number that has just been named is met, unless the floors and the locks are in the way.
-  claim if change is :set_target(some(target)) {
-    total_of(@lines) <= target or total_of(@lines) == lowest_total_of(old @lines)
-  }
+  // Stop short of approval needs none, unless the highest prices would too.
+  claim if has_revised and @aim == :own_limit { avoids_approval(@policy, @lines) }
 
-  // The same goes for a total that she drags to.
-  claim if change is :set_aim(:total(wanted)) {
-    total_of(@lines) <= wanted or total_of(@lines) == lowest_total_of(old @lines)
-  }
-
-  // After any change that bears on the prices, they're right for her aim. No other moves a price,
-  // apart from landing exactly.
-  claim if succeeds and revises_prices(old self, change) { @suits_aim(@lines) }
+  // No other change moves a price, apart from Land exactly.
   claim if not revises_prices(old self, change) and change is not :land_exactly(_) {
-    every i, before in old @lines { @lines[i].price == before.price }
+    keeps_prices(old @lines, @lines)
   }
 
-  // So those others, such as a lock, leave a number met if it was.
-  claim if not revises_prices(old self, change) and change is not :land_exactly(_) {
-    every number: Total {
-      if meets(old @lines, number) { meets(@lines, number) }
-    }
-  }
+  // A locked line never moves.
+  claim keeps_locked_lines(old @lines, change, @lines)
 
-  // Landing exactly makes the total their number, and moves the price of the named line alone.
-  claim if succeeds and change is :land_exactly(_) {
-    @target is some(number) and total_of(@lines) == number
-  }
+  // Land exactly makes the total their number, and never sends her to her manager.
+  claim if succeeds and change is :land_exactly(named) { has_landed(old self, named, self) }
 
-  claim if succeeds and change is :land_exactly(named) {
-    (old @lines).has(named.line) and every i, before in old @lines {
-      if before == named.line {
-        before.price < @lines[i].price == named.price
-      } else {
-        @lines[i] == before
-      }
-    }
-  }
+  // An offer never changes while it's on the list.
+  claim every i in 0..min(@offers.size, (old @offers).size) { @offers[i] == (old @offers)[i] }
 
-  // It never sends her to her manager.
-  claim if change is :land_exactly(_) and @policy.allows(old @lines, total_of(old @lines)) {
-    @policy.allows(@lines, total_of(@lines))
-  }
-
-  // Stopping short needs no approval, unless the highest prices would too.
-  claim if succeeds and revises_prices(old self, change) and @aim == :own_limit {
-    @policy.allows(@lines, total_of(@lines)) or not @policy.allows(@lines, highest_total_of(@lines))
-  }
-
-  // The lines that are said to give out of turn are just those that did at the last revision.
-  claim if succeeds and revises_prices(old self, change) {
-    @out_of_turn == @ids_asked_early()
-  } else {
-    @out_of_turn == old @out_of_turn
-  }
-
-  is_repriced = @is_repriced_by(change)
+  is_revised = @is_revised_by(change)
   match change {
     :set_customer(name) => @customer = name
     :set_currency(currency) => @currency = currency
@@ -211,31 +154,14 @@ pub fn Quote.apply(edit self, change: Change) {
     :take_back => @take_back()
   }
 
-  if is_repriced {
-    @lines = @repriced()
+  if is_revised {
+    @lines = @revised_lines()
     @out_of_turn = find_out_of_turn(@lines, @steps, @aimed_total())
   }
 }
 
-spec fn Quote.suits_aim(self, lines: [Line]) -> Bool {
-  match (@aim, @target) {
-    (:total(wanted), _) | (:their_number, some(wanted)) => is_settled_for(lines, @steps, wanted)
-    (:ceilings, _) | (:their_number, none) => is_at_ceiling(lines)
-    (:own_limit, _) =>
-      is_settled_within(lines, @steps, @target else 0, @policy.lowest_allowed(lines))
-  }
-}
-
-spec fn Quote.ids_asked_early(self) -> [Int] {
-  match (@aim, @target) {
-    (:total(wanted), _) | (:their_number, some(wanted)) => ids_out_of_turn(@lines, wanted)
-    (:ceilings, _) | (:their_number, none) => []
-    (:own_limit, _) => ids_out_of_turn(@lines, max(@target else 0, @policy.lowest_allowed(@lines)))
-  }
-}
-
 // Many sets of prices reach the same total, so a needless search could shuffle them for no gain.
-fn Quote.is_repriced_by(self, change: Change) -> Bool {
+fn Quote.is_revised_by(self, change: Change) -> Bool {
   match change {
     :set_customer(_) | :set_currency(_) | :land_exactly(_) | :mark_sent(_) => false
     :set_steps(steps) => steps != @steps
@@ -250,11 +176,9 @@ fn Quote.is_repriced_by(self, change: Change) -> Bool {
   }
 }
 
-fn Quote.repriced(self) -> List<Line> {
-  claim is_fair_revision(@lines, result, @steps) and @suits_aim(result)
-  claim if @aim == :own_limit {
-    @policy.allows(result, total_of(result)) or not @policy.allows(result, highest_total_of(result))
-  }
+fn Quote.revised_lines(self) -> List<Line> {
+  claim is_fair_revision(@lines, result, @steps) and suits_aim(self, result)
+  claim if @aim == :own_limit { avoids_approval(@policy, result) }
 
   if @aim == :own_limit {
     settle_within(@lines, @steps, @target else 0, @approval_threshold())

@@ -10,7 +10,7 @@
 //
 // Stop short of approval mustn't go under a `minimum`, though those passes may end under it. If
 // they do, `revise_within` steps back up, and takes the room that this leaves from smaller steps.
-import ./line { Line, Priority, highest_total, highest_total_of, lowest_total_of, total, total_of }
+import ./line { Line, Priority, highest_total, highest_total_of, total, total_of }
 import ./lowering { take_room_in_turn }
 import ./pricing {
   has_no_step_within, has_tidy_prices, is_at_ceiling, is_down_to, is_fair_revision, is_priced_for,
@@ -25,20 +25,8 @@ import ./trading { can_trade, make_up }
 pub fn revise(lines: [Line], steps: Steps, target: Int) -> List<Line> {
   claim is_fair_revision(lines, result, steps) and is_priced_for(result, steps, target)
 
-  // The number is met whenever it can be. Otherwise the gap is as small as it can be.
-  claim total_of(result) <= target or total_of(result) == lowest_total_of(lines)
+  // If the target is missed, no line has anything left to give.
   claim total_of(result) <= target or every line in result { line.price == line.lowest() }
-
-  // Nothing is given away to a customer who would pay the full price.
-  claim if highest_total_of(lines) <= target { total_of(result) == highest_total_of(lines) }
-
-  // No line gives a whole step more than it has to.
-  claim has_no_step_within(result, steps, target - total_of(result))
-
-  // A line is only asked once those before it aren't enough.
-  claim every priority: Priority {
-    if total_through(lines, priority) <= target { spares_lines_after(result, priority) }
-  }
 
   if highest_total(lines) <= target { return at_ceilings(lines, steps) }
   needed = last_priority_needed(lines, steps, target)
@@ -65,6 +53,9 @@ pub fn revise_within(lines: [Line], steps: Steps, target: Int, minimum: Int) -> 
       total_through(revised, priority) <= total_of(revised)
     }
   }
+
+  // If the ceilings met the target, these prices are at them, so even those are under `minimum`.
+  prove if highest_total_of(lines) <= target { total_of(revised) == highest_total_of(lines) }
 
   stopped = revise_not_under(lines, steps, minimum)
   proof pricing.totals_are_ordered(stopped)
@@ -103,7 +94,11 @@ fn trade(lines: [Line], steps: Steps, needed: Priority, target: Int) -> List<Lin
   while can_trade(traded, steps, needed, target - total(traded)) {
     invariant spares_lines_after(traded, needed)
 
-    traded = make_up(step_up_until_reached(traded, steps, target), steps, needed, target)
+    raised = step_up_until_reached(traded, steps, target)
+    prove is_fair_revision(lines, raised, steps)
+    prove total_through(raised, needed) <= target < highest_total_of(raised)
+    prove total_of(raised) >= target
+    traded = make_up(raised, steps, needed, target)
   }
 
   traded

@@ -5,12 +5,12 @@ import widgets/tooltips
 import ./copier { BrowserCopier, Copier }
 import ./desk
 import ./views/approval_card { ApprovalCard }
+import ./views/entries { watch_presses }
 import ./views/lines { Lines }
 import ./views/masthead { Masthead }
 import ./views/number { NumberPanel }
 import ./views/offers { Offers }
 import ./views/outbox { Outbox }
-import ./views/presses { keep_presses }
 import ./views/typing { keep_undo_in_field }
 import ./views/unsaved { AskBeforeLeaving }
 
@@ -41,7 +41,7 @@ view Page() {
   <main
     class="page"
     on.mount={
-      keep_presses()
+      watch_presses()
       keep_undo_in_field()
     }
     on.keydown={if @keys.press(event, commands) is some(command) { run(command) }}

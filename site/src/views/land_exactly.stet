@@ -1,21 +1,21 @@
 // The button that has one line take back what the steps left under their number.
 import ../desk { show }
 import ../rules/land_exactly { find_landing }
+import ./entries { ButtonAsShown }
 
 pub view LandExactly() {
   landing = find_landing(desk.open_quote)
 
-  // A press here may leave a field, which revises the quote before the click comes. The key then
-  // replaces the button, so that the press can't go on to a line or a price that she hasn't seen.
-  <button
-    key={landing.map(named => (named.line.id, named.line.price, named.price))}
+  // This is one of the exceptions in entries.stet.
+  <ButtonAsShown
+    shown={landing.map(named => "{named.line.id} {named.line.price} {named.price}") else ""}
     class="small land"
     disabled={landing is none}
     aria-describedby="land-hint"
     on.click={if landing is some(named) { desk.apply(:land_exactly(named)) }}
   >
     "Land exactly"
-  </button>
+  </ButtonAsShown>
   <small id="land-hint" class="land-hint">
     if landing is some(named) {
       name = named.line.item.name

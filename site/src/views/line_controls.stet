@@ -6,6 +6,7 @@ import ../rules/line { Line, Priority }
 import ../rules/money
 import ../rules/steps { Steps }
 import ./amount_field { AmountField }
+import ./entries { ButtonAsShown }
 
 pub view PriorityChoice(line: Line) {
   <select
@@ -18,15 +19,15 @@ pub view PriorityChoice(line: Line) {
 }
 
 pub view UnitPrice(line: Line) {
-  var is_in_field = false
   step = show(desk.open_quote.steps.size_for(line.item.list))
 
   // If the field grew with what's typed, leaving it could move a column from under her press.
   longest = money.grouped(line.item.list).size
 
   <div class="unit-price" class.locked={line.is_locked}>
-    <LockButton line={line} is_in_field={@is_in_field}/>
+    <LockButton line={line}/>
     <AmountField
+      id={price_id(line)}
       class="price"
       style.width="calc({longest}ch + 1.25rem)"
       aria-label="Unit price of {line.item.name}"
@@ -39,41 +40,34 @@ pub view UnitPrice(line: Line) {
       }
       readonly={line.is_locked}
       amount={line.price}
-      on.focusin={@is_in_field = true}
-      on.focusout={@is_in_field = false}
       on.enter={if value is some(price) { desk.apply(:lock_at(line.id, price)) }}
     />
   </div>
 }
 
-// `is_in_field` says whether the focus is in this line's own price.
-view LockButton(line: Line, is_in_field: Bool) {
+fn price_id(line: Line) -> HtmlName { "price-{line.id}" }
+
+// While its line is unlocked, this is one of the exceptions in entries.stet.
+view LockButton(line: Line) {
   fn toggle() {
     desk.apply(if line.is_locked { :unlock(line.id) } else { :lock_at(line.id, line.price) })
+
+    // That replaces the button, so this focuses the new one, which finishes any entry too.
     Window.focus("lock-{line.id}")
   }
 
-  // Leaving another field could revise this price before the click comes. So the focus stays there
-  // until `toggle` has locked the line.
-  fn press(event: PointerEvent) {
-    if not (line.is_locked or is_in_field) { event.prevent_default() }
-  }
-
-  // A press here may leave a typed price, which locks the line before the click comes. The key then
-  // replaces the button, so that the same press doesn't go on to unlock it.
-  <button
-    key={line.is_locked}
+  <ButtonAsShown
+    shown={if line.is_locked { "locked" } else { "unlocked" }}
+    own_field={if line.is_locked { none } else { price_id(line) }}
     id="lock-{line.id}"
     class="ghost icon small lock"
     aria-label="Lock {line.item.name}"
     aria-pressed={line.is_locked}
     data-tip={if line.is_locked { "Unlock this price" } else { "Lock this price" }}
-    data-has-entry-rule={not line.is_locked}
-    on.mousedown={press(event)}
     on.click={toggle()}
   >
     <Icon name={if line.is_locked { icons.lock } else { icons.lock_open }}/>
-  </button>
+  </ButtonAsShown>
 }
 
 pub view StepsChoice() {

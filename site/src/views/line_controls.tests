@@ -101,7 +101,7 @@ test "a padlock locks the price that's showing, even while their number is being
 }
 
 // Each of these would move the delivery from $80.
-const entries = [
+const unfinished = [
   ("Their number", "1150"),
   ("Unit price of Chair", "95"),
   ("Largest discount without approval", "5"),
@@ -110,7 +110,7 @@ const entries = [
 
 test "whatever she's typing and however she presses, the lock comes first" {
   set_time_limit(120s)
-  (field, text) = entries[each(0..entries.size)]
+  (field, text) = unfinished[each(0..unfinished.size)]
   tab = open_small_quote([:set_target(900_00), :set_aim(:own_limit)])
   tab.type(field, text)
   if each(true, false) { tab.click("Lock Delivery") } else { tab.tap("Lock Delivery") }

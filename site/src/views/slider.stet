@@ -4,6 +4,7 @@ import ../desk { show }
 import ../rules/line { highest_total, lowest_total }
 import ../rules/quote { Aim }
 import ../rules/scale { Scale, scale_for }
+import ./entries { finish_entry, leave_field }
 import ./finger { finger_on_track }
 
 pub view TotalSlider() {
@@ -52,19 +53,11 @@ view Handle(ruler: Scale) {
 
   fn move_to(position: Int) { desk.drag_to(ruler.aim_at(position, desk.open_quote)) }
 
-  // A mouse does this by itself. It finishes an entry, which has to take effect before the drag.
-  fn take_focus() {
-    if @input is some(element) { element.focus(focus_visible: false, prevent_scroll: true) }
-  }
-
   fn lift() {
     is_tap = @finger.is_resting
     @finger.lift()
     if not is_tap { return }
-    take_focus()
-
-    // The field that was left has its turn meanwhile.
-    await next_draw()
+    if @input is some(element) { await finish_entry(element) }
     if @touched is some(position) { move_to(position) }
   }
 
@@ -85,7 +78,7 @@ view Handle(ruler: Scale) {
     }
     on.touchmove={
       @finger.travel(event.handle)
-      if @finger.may_move_total { take_focus() }
+      if @finger.may_move_total and @input is some(element) { leave_field(element) }
     }
     on.pointercancel={@finger.scroll()}
     on.touchend={await lift()}

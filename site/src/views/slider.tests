@@ -218,7 +218,7 @@ test "a price that she was typing is locked before a finger drags the rest" {
 }
 
 // Each field of the sample, with something new and with the figure that it shows.
-const entries = [
+const unfinished = [
   ("Quote for", "Acme"),
   ("Their number", "75000"),
   ("Their number", "73,000.00"),
@@ -242,7 +242,7 @@ test "whatever she's typing, and however she moves the total, it's as if she had
   set_time_limit(120s)
   way = Way.all[each(0..Way.all.size)]
   tab = open_phone()
-  for (field, text) in entries {
+  for (field, text) in unfinished {
     enter(tab, field, text)
     entered = saved_quote(tab)
     move_total(tab, way)

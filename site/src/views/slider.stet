@@ -1,10 +1,8 @@
 // The slider that drags the total, over a track that shows how far it can go.
-import browser
 import ../desk { show }
 import ../rules/line { highest_total, lowest_total }
 import ../rules/quote { Aim }
 import ../rules/scale { Scale, scale_for }
-import ./entries { finish_entry, leave_field }
 import ./finger { finger_on_track }
 
 pub view TotalSlider() {
@@ -45,21 +43,7 @@ pub view TotalSlider() {
 }
 
 view Handle(ruler: Scale) {
-  live finger = finger_on_track()
-
-  // Where the finger landed, in case that turns out to be a tap.
-  var touched: Int? = none
-  var input: HTMLElement? = none
-
-  fn move_to(position: Int) { desk.drag_to(ruler.aim_at(position, desk.open_quote)) }
-
-  fn lift() {
-    is_tap = @finger.is_resting
-    @finger.lift()
-    if not is_tap { return }
-    if @input is some(element) { await finish_entry(element) }
-    if @touched is some(position) { move_to(position) }
-  }
+  live finger = finger_on_track(on.move: desk.drag_to(ruler.aim_at(value, desk.open_quote)))
 
   <input
     type="range"
@@ -68,21 +52,14 @@ view Handle(ruler: Scale) {
     min="0"
     max={ruler.notches}
     value={ruler.handle_position(desk.open_quote)}
-    on.mount={@input = element}
-    on.input={if @finger.may_move_total { move_to(value) } else { @touched = value }}
+    on.input={@finger.slide_to(value)}
     on.pointerdown={desk.end_drag()}
     on.blur={desk.end_drag()}
-    on.touchstart={
-      @touched = none
-      @finger.touch_down(event.handle)
-    }
-    on.touchmove={
-      @finger.travel(event.handle)
-      if @finger.may_move_total and @input is some(element) { leave_field(element) }
-    }
+    on.touchstart={@finger.touch_down(event.handle)}
+    on.touchmove={@finger.travel(event.handle)}
+    on.touchend={await @finger.lift(event.handle)}
     on.pointercancel={@finger.scroll()}
-    on.touchend={await lift()}
-    on.touchcancel={@finger.lift()}
+    on.touchcancel={@finger.cancel()}
   />
 }
 

@@ -11,7 +11,7 @@ import ./views/masthead { Masthead }
 import ./views/number { NumberPanel }
 import ./views/offers { Offers }
 import ./views/outbox { Outbox }
-import ./views/typing { keep_undo_in_field }
+import ./views/typing { watch_typing }
 import ./views/unsaved { AskBeforeLeaving }
 
 with Copier = BrowserCopier {}
@@ -32,25 +32,17 @@ fn run(shortcut: Shortcut) {
 
 view Page() {
   var keys = shortcuts.Listener()
-
-  // A field isn't saved until Enter, or until it's left. One that closes with its dialog is never
-  // left, but the focus does arrive somewhere else.
-  var is_typing = false
   live has_lines = not desk.open_quote.lines.is_empty()
 
   <main
     class="page"
     on.mount={
       watch_presses()
-      keep_undo_in_field()
+      watch_typing()
     }
     on.keydown={if @keys.press(event, commands) is some(command) { run(command) }}
-    on.beforeinput={@is_typing = true}
-    on.change={@is_typing = false}
-    on.focusout={@is_typing = false}
-    on.focusin={@is_typing = false}
   >
-    if @is_typing { <AskBeforeLeaving/> }
+    if typing.has_begun { <AskBeforeLeaving/> }
     <Masthead/>
     if desk.is_unreadable {
       <p class="alert warning" role="alert">

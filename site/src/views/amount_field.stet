@@ -1,18 +1,16 @@
 // A field for an amount of money, which takes effect at Enter or when it's left.
-import browser
 import widgets/toasts
 import ../desk
 import ../rules/money { Total }
-import ./typing { typing_in_field }
+import ./typing
 
 // It sends none if it's left blank. Text that isn't an amount is turned down, so that the field
 // never goes on showing a figure that the quote doesn't have.
 pub view AmountField(amount: Total?, on.enter: Total?, ...input) {
   live shown = amount.map(cents => money.grouped(cents)) else ""
-  live typing = typing_in_field()
 
   fn enter(text: Str) {
-    @typing.forget()
+    typing.reset_steps()
     if text.is_blank() {
       on.enter(none)
       return
@@ -34,20 +32,16 @@ pub view AmountField(amount: Total?, on.enter: Total?, ...input) {
 
   // The browser reports no change if she types just what was there, but she means it all the same.
   fn enter_if_retyped(text: Str) {
-    if @typing.any_stands and text == @shown { enter(text) }
+    if typing.any_stands and text == @shown { enter(text) }
   }
 
   <input
     inputmode="decimal"
     autocomplete="off"
     value={@shown}
-    on.mount={@typing.watch(element)}
     on.change={enter(value)}
     on.keydown.enter={enter_if_retyped(value)}
-    on.blur={
-      enter_if_retyped(value)
-      @typing.forget()
-    }
+    on.blur={enter_if_retyped(value)}
     ...
   />
 }

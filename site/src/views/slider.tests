@@ -273,3 +273,16 @@ test "a dragged total outlasts a new line, until she goes back to their number" 
   expect text_of(tab, ".total, .concession") == "$19,000.00 | −$1,500.00 | at list | at list"
   expect tab.value("Unit price of Desk") == "850.00"
 }
+
+// After an interrupted touch, the browser has the slider report a change as the next one ends.
+test "a scroll from the track doesn't stop a reload from asking, even after an interrupted touch" {
+  set_time_limit(120s)
+  tab = open_phone()
+  tab.finger_down(handle, 30.0, 22.0)
+  tab.cancel_touch()
+  enter(tab, "Their number", "76,543")
+  tab.type("Quote for", "Acme")
+  swipe(tab, 0.5, [(0.0, -60.0)])
+  tab.reload()
+  expect tab.browser_messages() == ["Leave site?"]
+}

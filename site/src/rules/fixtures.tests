@@ -135,6 +135,9 @@ pub fn Move.change(self, quote: Quote) -> Change {
   }
 }
 
+pub fn prices(quote: Quote) -> List<Int> { prices_on(quote.lines) }
+pub fn prices_on(lines: [Line]) -> List<Int> { lines.map(line => line.price) }
+
 // What the padlock of the line at this position sends, while the line is unlocked.
 pub fn padlock(quote: Quote, at: Int) -> Change {
   :lock_at(quote.lines[at].id, quote.lines[at].price)

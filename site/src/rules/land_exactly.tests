@@ -1,5 +1,7 @@
 import json
-import ./fixtures { Draft, Move, desks, desks_and_chairs, item_of, mark, mixed_lines, padlock }
+import ./fixtures {
+  Draft, Move, desks, desks_and_chairs, item_of, mark, mixed_lines, padlock, prices,
+}
 import ./line { Item, Priority }
 import ./quote { Change, Refusal, max_lines }
 
@@ -25,7 +27,7 @@ test "a tie goes to the smallest quantity, and then to the first in the quote" {
     quote.apply(change)
   }
 
-  expect quote.lines.map(line => line.price) == [475_00, 950_00, 950_00]
+  expect prices(quote) == [475_00, 950_00, 950_00]
   expect named(quote) == (quote.lines[1].id, 950_00, 956_00)
 }
 
@@ -74,15 +76,12 @@ fn landing_of(quote: Quote) -> Change {
   :land_exactly(find_landing(quote) else panic("some line will do"))
 }
 
-fn prices(quote: Quote) -> List<(Int, Bool)> {
-  quote.lines.map(line => (Int(line.price), line.is_locked))
-}
-
 test "landing locks the named line, and unlocking it revises the quote" {
   before = desks_and_chairs([:set_target(17_560_00)])
   var quote = copy before
   quote.apply(landing_of(quote))
-  expect prices(quote) == [(800_00, false), (478_00, true)]
+  expect prices(quote) == [800_00, 478_00]
+  expect quote.lines.map(line => line.is_locked) == [false, true]
   quote.apply(:unlock(chair))
   expect quote == before
 }

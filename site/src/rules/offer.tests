@@ -1,13 +1,13 @@
 import json
-import ./fixtures { after_first_offer, after_second_offer, desks, lamps, mark, office_quote }
+import ./fixtures {
+  after_first_offer, after_second_offer, desks, lamps, mark, office_quote, prices,
+}
 import ./letters { for_customer }
 import ./line { Item }
 import ./quote { Aim, Change, Quote, Refusal }
 import ./sample { sample_quote }
 
 const desk = 0
-
-fn prices(quote: Quote) -> List<Int> { quote.lines.map(line => line.price) }
 
 test "the sample's chair doesn't rise once it has been sent" {
   var quote = sample_quote()

@@ -1,10 +1,10 @@
-import ./fixtures { Sketch, chairs_quote, item_of, lines_of, padlock, small_quote }
+import ./fixtures { Sketch, chairs_quote, item_of, lines_of, padlock, prices, small_quote }
 import ./sample { sample_quote }
 
+// The ids of the lines in the small quote, and in the chairs' quote.
 const chair = 0
 const delivery = 1
-
-fn prices(quote: Quote) -> List<Int> { quote.lines.map(line => line.price) }
+const installation = 1
 
 test "prices follow the number down, and go back to list when it's cleared" {
   expect prices(small_quote([:set_target(950_00)])) == [95_00, 0]
@@ -82,26 +82,19 @@ test "avoiding approval stops the total at the limit, and follows that limit" {
   expect quote.deal().total == 900_00
 }
 
-// A step is $2,500 on the hundred chairs, and $100 on the installation. The list total is $68,100,
-// and approval is needed under $64,695.
-fn bulk_quote_stopped_short(target: Total, installation: Priority) -> Quote {
-  var quote = Quote(policy: Policy { max_discount: 5 })
-  quote.apply(:add([item_of(100, 649_00, 540_00)]))
-  quote.apply(:add([item_of(1, 3_200_00, 2_200_00, priority: installation)]))
-  quote.apply(:set_steps(:round))
-  quote.apply(:set_target(target))
-  quote.apply(:set_aim(:own_limit))
-  quote
-}
-
 test "stopping short takes the rest of her limit from a small line, of any priority" {
-  expect prices(bulk_quote_stopped_short(58_000_00, :first)) == [625_00, 2_200_00]
-  expect prices(bulk_quote_stopped_short(58_000_00, :next)) == [625_00, 2_200_00]
-  expect prices(bulk_quote_stopped_short(58_000_00, :last)) == [625_00, 2_200_00]
+  quote = chairs_quote([
+    :set_priority(installation, each(Priority.first, :next, :last)),
+    :set_target(58_000_00),
+    :set_aim(:own_limit),
+  ])
+  expect prices(quote) == [625_00, 2_200_00]
 }
 
 test "stopping short meets a number that's just within her limit, and gives no more" {
-  expect prices(bulk_quote_stopped_short(65_000_00, :next)) == [625_00, 2_500_00]
+  quote =
+    chairs_quote([:set_priority(installation, :next), :set_target(65_000_00), :set_aim(:own_limit)])
+  expect prices(quote) == [625_00, 2_500_00]
 }
 
 test "she can stop anywhere on the way, until they name a new number" {
@@ -149,7 +142,8 @@ test "locking a line changes no price" (sketches: List<Sketch>, percent_off: u8)
 }
 
 test "a large line doesn't give a step that a small one could give for less" {
-  var quote = bulk_quote_stopped_short(65_000_00, :next)
+  var quote =
+    chairs_quote([:set_priority(installation, :next), :set_target(65_000_00), :set_aim(:own_limit)])
   quote.apply(:set_aim(:their_number))
   expect prices(quote) == [625_00, 2_500_00] and not quote.needs_approval()
   quote.apply(:set_target(67_750_00))
@@ -175,7 +169,8 @@ test "a later priority is asked before a large step gives money away" {
 test "it stays at list if asking it brings the total no closer" {
   expect prices(chairs_quote([:set_target(each(65_700_00, 65_750_00))])) == [625_00, 3_200_00]
   expect prices(chairs_quote([:set_target(64_000_00)])) == [600_00, 3_200_00]
-  expect prices(chairs_quote([:lock_at(1, 3_200_00), :set_target(65_000_00)])) == [600_00, 3_200_00]
+  expect prices(chairs_quote([:lock_at(installation, 3_200_00), :set_target(65_000_00)]))
+    == [600_00, 3_200_00]
 }
 
 test "stopping short takes the room that's left from a later priority" {

@@ -1,39 +1,35 @@
-import ./fixtures { Sketch, line_of, lines_of, mixed_lines, sent_at }
+import ./fixtures { Sketch, line_of, lines_of, mixed_lines, prices_on, sent_at }
 import ./line { lowest_total }
 import ./settle { settle_within }
 
-fn prices(lines: [Line], target: Int) -> List<Int> {
-  revise(lines, :tidy, target).map(line => line.price)
-}
-
 test "lines of one priority give up the same percentage, until one reaches its floor" {
   lines = [line_of(2, 100_00, 90_00), line_of(1, 500_00, 300_00)]
-  expect prices(lines, 665_00) == [95_00, 475_00]
-  expect prices(lines, 580_00) == [90_00, 400_00]
+  expect prices_on(revise(lines, :tidy, 665_00)) == [95_00, 475_00]
+  expect prices_on(revise(lines, :tidy, 580_00)) == [90_00, 400_00]
 }
 
 test "each priority is used up before the next is asked" {
   lines =
     [Priority.last, :first, :next].map(priority => line_of(1, 100_00, 80_00, priority: priority))
-  expect prices(lines, 290_00) == [100_00, 90_00, 100_00]
-  expect prices(lines, 280_00) == [100_00, 80_00, 100_00]
-  expect prices(lines, 275_00) == [100_00, 80_00, 95_00]
-  expect prices(lines, 241_00) == [81_00, 80_00, 80_00]
+  expect prices_on(revise(lines, :tidy, 290_00)) == [100_00, 90_00, 100_00]
+  expect prices_on(revise(lines, :tidy, 280_00)) == [100_00, 80_00, 100_00]
+  expect prices_on(revise(lines, :tidy, 275_00)) == [100_00, 80_00, 95_00]
+  expect prices_on(revise(lines, :tidy, 241_00)) == [81_00, 80_00, 80_00]
 }
 
 test "a number that's out of reach leaves every unlocked line at its floor" {
   locked = Line { ..line_of(1, 100_00, 50_00), price: 97_53, is_locked: true }
-  expect prices([locked, line_of(3, 100_00, 81_37)], 0) == [97_53, 81_37]
+  expect prices_on(revise([locked, line_of(3, 100_00, 81_37)], :tidy, 0)) == [97_53, 81_37]
 }
 
 test "a number over the list total raises nothing" {
-  expect prices([line_of(1, 99_99, 50_00)], 500_00) == [99_99]
-  expect prices([], 500_00).is_empty()
+  expect prices_on(revise([line_of(1, 99_99, 50_00)], :tidy, 500_00)) == [99_99]
+  expect prices_on(revise([], :tidy, 500_00)).is_empty()
 }
 
 test "what a large line's step gives away is taken back on a small one" {
   lines = [line_of(50, 100_00, 50_00), line_of(1, 100_00, 0, priority: :first)]
-  expect prices(lines, 4_990_00) == [99_00, 40_00]
+  expect prices_on(revise(lines, :tidy, 4_990_00)) == [99_00, 40_00]
 }
 
 test "a revision keeps every rule" (sketches: List<Sketch>, steps: Steps, depth: u8) {
@@ -62,11 +58,11 @@ test "a revision keeps every rule" (sketches: List<Sketch>, steps: Steps, depth:
 test "a step up on one line and a step down on another add up exactly to the number" {
   // At an even 11% off, the total is $10 too low, and no line's step is worth $10.
   lines = [line_of(7, 100_00, 0), line_of(4, 100_00, 0)]
-  expect prices(lines, 989_00) == [91_00, 88_00]
+  expect prices_on(revise(lines, :tidy, 989_00)) == [91_00, 88_00]
 }
 
 test "a number that no tidy prices add up to is met from just under" {
-  expect prices([line_of(10, 100_00, 0)], 955_00) == [95_00]
+  expect prices_on(revise([line_of(10, 100_00, 0)], :tidy, 955_00)) == [95_00]
 }
 
 test "a revision that mustn't go under a minimum stops at it, or a small step above" {
@@ -80,18 +76,18 @@ test "a revision that mustn't go under a minimum stops at it, or a small step ab
 test "the room that's left over a minimum is taken from the earlier priority first" {
   lines = [line_of(1, 100_00, 0), line_of(500, 100_00, 0), line_of(1, 100_00, 0, priority: :first)]
   revised = revise_within(lines, :tidy, 0, 50_070_00)
-  expect revised.map(line => line.price) == [70_00, 100_00, 0]
+  expect prices_on(revised) == [70_00, 100_00, 0]
 }
 
 test "what a large line's step gives away goes back to a Next line before a First one" {
   lines = [line_of(1, 100_00, 0, priority: :first), line_of(1, 500_00, 0), line_of(500, 100_00, 0)]
-  expect prices(lines, 45_530_00) == [30_00, 500_00, 90_00]
+  expect prices_on(revise(lines, :tidy, 45_530_00)) == [30_00, 500_00, 90_00]
 }
 
 test "small lines share what a large line's step leaves over, in either direction" {
   lines = List.filled(4, line_of(1, 1_000_00, 600_00)) + [line_of(100, 1_000_00, 800_00)]
-  expect prices(lines, 93_840_00) == [960_00, 960_00, 960_00, 960_00, 900_00]
-  expect revise_within(lines, :tidy, 0, 94_200_00).map(line => line.price)
+  expect prices_on(revise(lines, :tidy, 93_840_00)) == [960_00, 960_00, 960_00, 960_00, 900_00]
+  expect prices_on(revise_within(lines, :tidy, 0, 94_200_00))
     == [800_00, 800_00, 800_00, 800_00, 910_00]
 }
 
@@ -142,11 +138,11 @@ test "lines that are alike get nearly the same price, wherever they stand" (
 
 test "lines of one priority give up the same percentage of their sent prices" {
   lines = [sent_at(line_of(1, 100_00, 0), 50_00), line_of(1, 100_00, 0)]
-  expect prices(lines, 180_00) == [50_00, 100_00]
-  expect prices(lines, 135_00) == [45_00, 90_00]
+  expect prices_on(revise(lines, :tidy, 180_00)) == [50_00, 100_00]
+  expect prices_on(revise(lines, :tidy, 135_00)) == [45_00, 90_00]
 }
 
 test "a priority that isn't asked stays at its sent price" {
   lines = [line_of(1, 100_00, 0), sent_at(line_of(1, 100_00, 0, priority: :last), 93_37)]
-  expect prices(lines, 183_37) == [90_00, 93_37]
+  expect prices_on(revise(lines, :tidy, 183_37)) == [90_00, 93_37]
 }

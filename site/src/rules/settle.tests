@@ -1,27 +1,23 @@
-import ./fixtures { line_of, mixed_lines, sent_at }
-
-fn prices(lines: [Line], target: Int) -> List<Int> {
-  settle(lines, :tidy, target).map(line => line.price)
-}
+import ./fixtures { line_of, mixed_lines, prices_on, sent_at }
 
 // Its step is $100.
 const bulk = line_of(100, 100_00, 0, priority: :first)
 
 test "an earlier line gives the whole steps that it can, even if it isn't a small one" {
   lines = [bulk, line_of(30, 100_00, 0), line_of(1, 100_00, 0, priority: :last)]
-  expect prices(lines, 13_025_00) == [100_00, 98_00, 85_00]
+  expect prices_on(settle(lines, :tidy, 13_025_00)) == [100_00, 98_00, 85_00]
 }
 
 test "Last isn't asked once Next has left less than one of its steps" {
   lines = [bulk, line_of(6, 100_00, 0, priority: :last), line_of(10, 100_00, 0)]
-  expect prices(lines, 11_535_00) == [100_00, 100_00, 93_00]
-  expect prices(lines, 11_536_00) == [100_00, 99_00, 94_00]
+  expect prices_on(settle(lines, :tidy, 11_535_00)) == [100_00, 100_00, 93_00]
+  expect prices_on(settle(lines, :tidy, 11_536_00)) == [100_00, 99_00, 94_00]
 }
 
 test "when Last covers a step, it's a Next line that takes one back, and not a First line" {
   first = line_of(10, 100_00, 98_00, priority: :first)
   lines = [bulk, first, line_of(10, 100_00, 0), line_of(1, 100_00, 0, priority: :last)]
-  expect prices(lines, 12_065_00) == [100_00, 98_00, 99_00, 95_00]
+  expect prices_on(settle(lines, :tidy, 12_065_00)) == [100_00, 98_00, 99_00, 95_00]
 }
 
 test "stopping short meets the number, even by more than it would have missed it" {
@@ -37,7 +33,7 @@ test "stopping short trades steps to meet a number that's right at her limit" {
 
 test "a small line covers a step from its sent price" {
   lines = [sent_at(bulk, 90_00), sent_at(line_of(1, 100_00, 0, priority: :last), 80_50)]
-  expect prices(lines, 9_060_00) == [90_00, 60_00]
+  expect prices_on(settle(lines, :tidy, 9_060_00)) == [90_00, 60_00]
 }
 
 // Drawn lines, with a number and a minimum that's far under it, near it or far over it.

@@ -1,7 +1,8 @@
 import test_tabs { BrowserTab, css, open_tab }
 import ./rules/money { Currency }
 import ./views/helpers {
-  enter, expect_rules_on_screen, open_phone, open_small_quote, paste_lines, saved_quote, text_of,
+  enter, expect_rules_on_screen, handle, open_phone, open_small_quote, paste_lines, saved_quote,
+  text_of,
 }
 
 with test_tabs
@@ -22,7 +23,7 @@ test "the figures on the screen keep the rules all along the slider" {
   for steps in ["Fine", "Tidy", "Round"] {
     tab.click(steps)
     for position in 0..=150 by 30 {
-      tab.type("Drag your total", "{position}")
+      tab.type(handle, "{position}")
       expect_rules_on_screen(tab)
     }
   }
@@ -101,7 +102,7 @@ test "the longest quote comes in pages, under the total of them all" {
   paste_lines(tab, List.filled_by(200, i => "Part {i},2,{101 + i},40,80").join("\n"))
   expect text_of(tab, ".table-total") == "$80,200.00"
   enter(tab, "Their number", "70k")
-  for _ in 0..10 { tab.press_in("Drag your total", "left") }
+  for _ in 0..10 { tab.press_in(handle, "left") }
   expect text_of(tab, ".table-total") == "$65,000.00"
   expect text_of(tab, ".verdict p") == "That’s more off than they asked for."
   expect tab.count(css(".name")) == 25 and tab.is_visible(css(".lines nav"))
@@ -129,7 +130,7 @@ test "no scroll changes the quote, its history or an unfinished entry, wherever 
 
   // There's one of each kind of control.
   for control in [
-    "Drag your total", "Back to list", "Quote for", "Currency", "Redo", "Lock Task chair",
+    handle, "Back to list", "Quote for", "Currency", "Redo", "Lock Task chair",
     "Unit price of Task chair", "When to discount Task chair", "Manager", "Mark as sent",
   ] {
     // The wheel brings it into sight, and then to the middle, where there's room for a swipe.

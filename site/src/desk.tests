@@ -1,14 +1,13 @@
 import test_tabs { BrowserTab, open_tab }
 import ./rules/fixtures { desks_and_chairs }
-import ./views/helpers { enter, open_on, open_small_quote, text_of }
+import ./views/helpers { enter, handle, handle_x, open_on, open_small_quote, text_of }
 
 with test_tabs
 
 // Drags the handle through these shares of the track, which runs from $720 to $1,200.
 fn drag(tab: BrowserTab, shares: [F64]) {
-  width = tab.bounding_box("Drag your total").width - 26.0
   for i, share in shares {
-    tab.point_at("Drag your total", 13.0 + width * share, 20.0)
+    tab.point_at(handle, handle_x(tab, share), 20.0)
     if i == 0 { tab.pointer_down() }
   }
 
@@ -66,7 +65,7 @@ test "a reload asks first while a field is being typed in, and not once it's sav
   tab = open_small_quote([])
   field = each("Quote for", "Their number", "Largest discount without approval")
   enter(tab, field, "15")
-  tab.type("Drag your total", "66")
+  tab.type(handle, "66")
   tab.reload()
   expect tab.browser_messages().is_empty()
   tab.type(field, "20")

@@ -1,5 +1,5 @@
 import test_tabs { BrowserTab, open_tab }
-import ./helpers { enter, open_small_quote, saved_quote, text_of }
+import ./helpers { enter, handle, open_small_quote, saved_quote, shown_price, text_of }
 
 with test_tabs
 
@@ -35,11 +35,6 @@ test "passing through an amount's field changes nothing" {
 
 const chair = "Unit price of Task chair"
 
-fn chair_state(tab: BrowserTab) -> Text {
-  lock = if tab.attribute("Lock Task chair", "aria-pressed") == "true" { " locked" } else { "" }
-  "{tab.value(chair)}{lock}"
-}
-
 fn press_keys(tab: BrowserTab, keys: Str) {
   for key in keys.words() { tab.press(key) }
 }
@@ -48,7 +43,7 @@ test "a price that's typed and taken back isn't locked" {
   tab = open_tab("/")
   tab.type(chair, "600")
   press_keys(tab, "ctrl+z tab")
-  expect chair_state(tab) == "590.00"
+  expect shown_price(tab, "Task chair") == "590.00"
   enter(tab, "Their number", "67,000")
   expect text_of(tab, ".verdict h2") == "Met exactly"
 }
@@ -57,21 +52,21 @@ test "a Ctrl+Z too many after Enter locks nothing, and keeps Redo" {
   tab = open_tab("/")
   tab.type(chair, "600")
   press_keys(tab, "enter ctrl+z ctrl+z tab")
-  expect chair_state(tab) == "590.00"
+  expect shown_price(tab, "Task chair") == "590.00"
   tab.click("Redo")
-  expect chair_state(tab) == "600.00 locked"
+  expect shown_price(tab, "Task chair") == "600.00 locked"
 }
 
 test "typing out the price that's shown locks it" {
   tab = open_tab("/")
   tab.type(chair, "590.00")
   tab.press("tab")
-  expect chair_state(tab) == "590.00 locked"
+  expect shown_price(tab, "Task chair") == "590.00 locked"
 }
 
 test "typing that's taken back in their number doesn't throw away a dragged total" {
   tab = open_tab("/")
-  tab.type("Drag your total", "224")
+  tab.type(handle, "224")
   tab.type("Their number", "7")
   tab.press("ctrl+z")
   tab.click("Copy the revised quote")
@@ -82,7 +77,7 @@ test "typing that's taken back in their number doesn't throw away a dragged tota
 // An entry of either amount would show here, and so would any step that's added to the history.
 fn open_with_history() -> BrowserTab {
   tab = open_tab("/")
-  tab.type("Drag your total", "224")
+  tab.type(handle, "224")
   for name in ["Round", "Undo"] { tab.click(name) }
   tab
 }

@@ -1,5 +1,5 @@
 import test_tabs { BrowserTab, css, open_tab }
-import ./helpers { enter, open_phone, saved_quote, text_of }
+import ./helpers { enter, open_phone, saved_quote, shown_price, text_of }
 
 with test_tabs
 
@@ -152,7 +152,6 @@ test "a button still acts, on the unchanged quote, if the entry before it is ref
   tab.type("Unit price of Task chair", "500")
   tab.click("Mark as sent")
   expect text_of(tab, ".toast").contains("That’s under this line’s floor of $540.00.")
-  expect tab.value("Unit price of Task chair") == "590.00"
-  expect tab.attribute("Lock Task chair", "aria-pressed") == "false"
+  expect shown_price(tab, "Task chair") == "590.00"
   expect tab.texts(css(".read")) == ["Offer 1"] and saved_quote(tab).offers[0].total() == 73_000_00
 }

@@ -1,7 +1,7 @@
 import json
 import test_tabs { BrowserTab, css, open_blank_tab }
 import ../copier { Copier }
-import ../rules/fixtures { small_quote }
+import ../rules/fixtures { cents_in, small_quote }
 import ../rules/quote { Change, Quote }
 
 // Opens the page on the small quote, whose figures are easy to work out by hand.
@@ -40,9 +40,26 @@ pub fn saved_quote(tab: BrowserTab) -> Quote {
   json.decode<Quote>(tab.stored(:local, "quote") else "")
 }
 
-// This reads a figure off the page without the page's own parser.
-fn digits(shown: Str) -> Int {
-  shown.replace("$", "").replace(",", "").replace(".", "").to_int() else panic("that's no figure")
+// A line's unit price, as in "590.00" or "590.00 locked".
+pub fn shown_price(tab: BrowserTab, name: Str) -> Text {
+  lock = if tab.attribute("Lock {name}", "aria-pressed") == "true" { " locked" } else { "" }
+  "{tab.value("Unit price of {name}")}{lock}"
+}
+
+pub fn shown_prices(tab: BrowserTab) -> Text {
+  tab.texts(css(".name")).map(name => shown_price(tab, name)).join(" | ")
+}
+
+pub fn cents_shown(figure: Str) -> Int { cents_in(figure.replace("$", "")) }
+
+pub const handle = "Drag your total"
+
+// This is `--handle` in slider.css. The handle's middle stops half of it short of either end.
+const handle_width = 26.0
+
+// How far into the slider the handle's middle is, in pixels, at this share of the track.
+pub fn handle_x(tab: BrowserTab, share: F64) -> F64 {
+  handle_width / 2.0 + (tab.bounding_box(handle).width - handle_width) * share
 }
 
 // For the sample, whose care plan is locked.
@@ -52,17 +69,18 @@ pub fn expect_rules_on_screen(tab: BrowserTab) {
   amounts = tab.texts(css(".amount"))
   var total = 0
   for i, name in tab.texts(css(".name")) {
-    price = digits(tab.value("Unit price of {name}"))
-    expect price >= digits(floors[i]) and digits(quantities[i]) * price == digits(amounts[i])
-    total += digits(amounts[i])
+    quantity = quantities[i].to_int() else panic("that's no quantity")
+    price = cents_shown(tab.value("Unit price of {name}"))
+    expect price >= cents_shown(floors[i]) and quantity * price == cents_shown(amounts[i])
+    total += cents_shown(amounts[i])
   }
 
-  expect tab.texts(css(".total, .table-total")).map(shown => digits(shown)) == [total, total]
+  expect tab.texts(css(".total, .table-total")).map(shown => cents_shown(shown)) == [total, total]
   expect tab.value("Unit price of Care plan") == "1,800.00"
-  gap = total - digits(tab.value("Their number"))
+  gap = total - cents_shown(tab.value("Their number"))
   headline = text_of(tab, ".verdict h2")
   expect headline.starts_with("Still ") == (gap > 0)
-  if gap > 0 { expect digits(headline.split(' ').list()[1]) == gap }
+  if gap > 0 { expect cents_shown(headline.split(' ').list()[1]) == gap }
 }
 
 pub data RefusingCopier {}

@@ -3,12 +3,11 @@ import test_tabs { BrowserTab, css, open_blank_tab }
 import ../rules/fixtures { desks, desks_and_chairs, item_of }
 import ../rules/line { Item }
 import ../rules/quote { Quote, max_lines }
-import ./helpers { enter, open_on, saved_quote, text_of }
+import ./helpers { enter, handle, open_on, saved_quote, shown_prices, text_of }
 
 with test_tabs
 
 const land = "Land exactly"
-const handle = "Drag your total"
 
 fn open_at(number: Str) -> BrowserTab {
   tab = open_on(desks_and_chairs([]))
@@ -16,24 +15,16 @@ fn open_at(number: Str) -> BrowserTab {
   tab
 }
 
-fn prices(tab: BrowserTab) -> Text {
-  ["Desk", "Chair"]
-    .map(name => {
-      lock = if tab.attribute("Lock {name}", "aria-pressed") == "true" { " locked" } else { "" }
-      "{tab.value("Unit price of {name}")}{lock}"
-    })
-    .join(" | ")
-}
-
 fn hint(tab: BrowserTab) -> Text { text_of(tab, "#land-hint") }
 
 test "it names a line and its prices, and lands there for good" {
   tab = open_at("19,060")
-  expect prices(tab) == "900.00 | 500.00" and text_of(tab, ".verdict h2") == "Met, and $60.00 under"
+  expect shown_prices(tab) == "900.00 | 500.00"
+    and text_of(tab, ".verdict h2") == "Met, and $60.00 under"
   expect hint(tab) == "Desk from $900.00 to $906.00"
   tab.click(land)
   if each(false, true) { tab.reload() }
-  expect prices(tab) == "906.00 locked | 500.00" and not tab.is_visible(land)
+  expect shown_prices(tab) == "906.00 locked | 500.00" and not tab.is_visible(land)
   expect text_of(tab, ".total, .verdict h2") == "$19,060.00 | Met exactly"
   expect text_of(tab, ".letter").contains("Desk: 10 × $906.00 = $9,060.00")
   expect text_of(tab, ".letter").contains("• Desk: $1,000.00 → $906.00 each, saving $940.00")
@@ -41,22 +32,22 @@ test "it names a line and its prices, and lands there for good" {
 
 test "one Undo takes the press back, and Redo lands it again" {
   tab = open_at("17,560")
-  expect prices(tab) == "800.00 | 475.00"
+  expect shown_prices(tab) == "800.00 | 475.00"
   tab.click(land)
-  expect prices(tab) == "800.00 | 478.00 locked"
+  expect shown_prices(tab) == "800.00 | 478.00 locked"
   tab.click("Undo")
-  expect prices(tab) == "800.00 | 475.00"
+  expect shown_prices(tab) == "800.00 | 475.00"
   tab.click("Redo")
-  expect prices(tab) == "800.00 | 478.00 locked"
+  expect shown_prices(tab) == "800.00 | 478.00 locked"
 }
 
 test "of one priority, it takes the smaller quantity" {
   tab = open_on(desks_and_chairs([]))
   tab.type("When to discount Desk", "Next")
   enter(tab, "Their number", "19,060")
-  expect prices(tab) == "950.00 | 475.00"
+  expect shown_prices(tab) == "950.00 | 475.00"
   tab.click(land)
-  expect prices(tab) == "956.00 locked | 475.00"
+  expect shown_prices(tab) == "956.00 locked | 475.00"
 }
 
 test "a tie goes to the first in the quote, however the table is sorted" {
@@ -71,11 +62,11 @@ test "unlocking the line revises the quote, and brings the button back" {
   tab = open_on(desks_and_chairs([]))
   tab.click("Round")
   enter(tab, "Their number", "19,123.50")
-  expect prices(tab) == "900.00 | 500.00"
+  expect shown_prices(tab) == "900.00 | 500.00"
   tab.click(land)
-  expect prices(tab) == "912.35 locked | 500.00"
+  expect shown_prices(tab) == "912.35 locked | 500.00"
   tab.click("Lock Desk")
-  expect prices(tab) == "900.00 | 500.00" and tab.is_enabled(land)
+  expect shown_prices(tab) == "900.00 | 500.00" and tab.is_enabled(land)
 }
 
 test "approval follows from the new price" {
@@ -91,9 +82,9 @@ test "the changes since the last offer follow from it too" {
   tab = open_at("19,000")
   tab.click("Mark as sent")
   enter(tab, "Their number", "18,530")
-  expect prices(tab) == "850.00 | 500.00"
+  expect shown_prices(tab) == "850.00 | 500.00"
   tab.click(land)
-  expect prices(tab) == "853.00 locked | 500.00"
+  expect shown_prices(tab) == "853.00 locked | 500.00"
   change = "• Desk: 10 at $900.00 → 10 at $853.00, down $470.00"
   expect text_of(tab, ".letter")
     .contains("Changes since our offer of $19,000.00 {change} In all: down $470.00")
@@ -104,9 +95,9 @@ test "it lands after Stop short of approval, and the line then stays" {
   tab.click("Stop short of approval")
   expect text_of(tab, ".total") == "$19,000.00"
   tab.click(land)
-  expect prices(tab) == "906.00 locked | 500.00"
+  expect shown_prices(tab) == "906.00 locked | 500.00"
   enter(tab, "Their number", "18,860")
-  expect prices(tab) == "906.00 locked | 490.00"
+  expect shown_prices(tab) == "906.00 locked | 490.00"
 }
 
 test "there's no button unless the steps ended under their number" {
@@ -131,11 +122,11 @@ test "it works from the keyboard, which keeps its place" {
   tab.press("tab")
   expect tab.is_focused(land)
   tab.press(each("enter", "space"))
-  expect prices(tab) == "906.00 locked | 500.00" and tab.is_focused(css(".verdict"))
+  expect shown_prices(tab) == "906.00 locked | 500.00" and tab.is_focused(css(".verdict"))
   tab.press("tab")
   expect tab.is_focused(handle)
   tab.press("ctrl+z")
-  expect prices(tab) == "900.00 | 500.00"
+  expect shown_prices(tab) == "900.00 | 500.00"
 }
 
 test "a press lands nothing if an unfinished entry changes the line or the price that was named" {
@@ -144,7 +135,7 @@ test "a press lands nothing if an unfinished entry changes the line or the price
   tab = open_at("19,060")
   tab.type("Their number", number)
   if each(true, false) { tab.click(land) } else { tab.tap(land) }
-  expect prices(tab) == unlanded and tab.is_enabled(land)
+  expect shown_prices(tab) == unlanded and tab.is_enabled(land)
   expect text_of(tab, ".toast").contains("so the press did nothing")
 }
 
@@ -153,7 +144,7 @@ test "an unfinished entry that changes neither doesn't stop the press" {
   (field, text) = each(("Quote for", "Acme"), ("Their number", "19,060.00"))
   tab.type(field, text)
   tab.click(land)
-  expect prices(tab) == "906.00 locked | 500.00"
+  expect shown_prices(tab) == "906.00 locked | 500.00"
 }
 
 test "it lands nothing if this tab has missed another's change" {

@@ -1,23 +1,19 @@
 import json
 import test_tabs { BrowserTab, css, open_tab }
 import ../rules/fixtures { item_of, small_quote }
-import ./helpers { enter, open_small_quote, text_of }
+import ./helpers { enter, open_small_quote, shown_price, shown_prices, text_of }
 
 with test_tabs
-
-fn prices(tab: BrowserTab) -> List<Text> {
-  [tab.value("Unit price of Chair"), tab.value("Unit price of Delivery")]
-}
 
 test "a locked line holds its price while the others make up for it" {
   tab = open_small_quote([:set_target(1_150_00)])
   tab.click("Lock Delivery")
   enter(tab, "Their number", "1000")
-  expect prices(tab) == ["85.00", "150.00"]
+  expect shown_prices(tab) == "85.00 | 150.00 locked"
   tab.click("Back to list")
-  expect prices(tab) == ["100.00", "150.00"]
+  expect shown_prices(tab) == "100.00 | 150.00 locked"
   tab.click("Lock Delivery")
-  expect prices(tab) == ["100.00", "200.00"]
+  expect shown_prices(tab) == "100.00 | 200.00"
 }
 
 test "a typed price is locked, unless it's outside the floor and the list price" {
@@ -27,35 +23,33 @@ test "a typed price is locked, unless it's outside the floor and the list price"
   enter(tab, "Unit price of Chair", "101")
   expect tab.screen().contains("That’s over this line’s list price of $100.00.")
   enter(tab, "Unit price of Chair", "")
-  expect prices(tab) == ["100.00", "100.00"]
+  expect shown_prices(tab) == "100.00 | 100.00"
 
   enter(tab, "Unit price of Chair", "94.9")
-  expect prices(tab) == ["94.90", "151.00"]
-  expect tab.attribute("Lock Chair", "aria-pressed") == "true"
+  expect shown_prices(tab) == "94.90 locked | 151.00"
 }
 
 test "typing a price and then pressing its padlock locks that price" {
   tab = open_small_quote([:set_target(1_100_00)])
   tab.type("Unit price of Chair", "94.90")
   if each(true, false) { tab.click("Lock Chair") } else { tab.tap("Lock Chair") }
-  expect prices(tab) == ["94.90", "151.00"]
-  expect tab.attribute("Lock Chair", "aria-pressed") == "true"
+  expect shown_prices(tab) == "94.90 locked | 151.00"
 
   tab.press_in("Lock Chair", "enter")
-  expect tab.is_focused("Lock Chair") and prices(tab) == ["100.00", "100.00"]
+  expect tab.is_focused("Lock Chair") and shown_prices(tab) == "100.00 | 100.00"
 }
 
 test "the same goes for the price that's already shown" {
   tab = open_small_quote([:set_target(950_00)])
   tab.type("Unit price of Chair", "95.00")
   if each(true, false) { tab.click("Lock Chair") } else { tab.tap("Lock Chair") }
-  expect tab.attribute("Lock Chair", "aria-pressed") == "true"
+  expect shown_price(tab, "Chair") == "95.00 locked"
 }
 
 test "changing a priority moves the concession" {
   tab = open_small_quote([:set_target(1_150_00)])
   tab.type("When to discount Delivery", "Last")
-  expect prices(tab) == ["95.00", "200.00"]
+  expect shown_prices(tab) == "95.00 | 200.00"
 }
 
 test "finer steps come closer to the number" {
@@ -83,15 +77,14 @@ test "typing the price that's already shown locks it too" {
   tab = open_small_quote([:set_target(950_00)])
   enter(tab, "Unit price of Chair", "95.00")
   enter(tab, "Their number", "900")
-  expect prices(tab) == ["95.00", "0.00"]
+  expect shown_prices(tab) == "95.00 locked | 0.00"
 }
 
 test "a padlock locks the price that's showing, even while their number is being typed" {
   tab = open_tab("/")
   tab.type("Their number", "70,000")
   tab.click("Lock Task chair")
-  expect tab.value("Unit price of Task chair") == "590.00"
-  expect tab.attribute("Lock Task chair", "aria-pressed") == "true"
+  expect shown_price(tab, "Task chair") == "590.00 locked"
   expect tab.value("Their number") == "70,000.00"
 
   in_order = open_tab("/", browser: "another")
@@ -127,7 +120,7 @@ test "it locks the price that's showing, even if this tab has missed another's c
   tab = open_small_quote([:set_target(1_150_00)])
   tab.store(:local, "quote", json.encode(small_quote([:set_target(1_100_00)])), is_heard: false)
   tab.click("Lock Delivery")
-  expect prices(tab) == ["95.00", "150.00"]
+  expect shown_prices(tab) == "95.00 | 150.00 locked"
 }
 
 test "a long entry in a price doesn't move the columns" {

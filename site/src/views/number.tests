@@ -1,6 +1,6 @@
 import test_tabs { BrowserTab, open_tab }
 import ../rules/fixtures { cents_in, desks_and_chairs }
-import ./helpers { enter, open_on, open_small_quote, text_of }
+import ./helpers { enter, open_on, open_small_quote, shown_prices, text_of }
 
 with test_tabs
 
@@ -113,8 +113,7 @@ test "Stop short of approval ends at her limit, with their number or without one
   tab = open_on(desks_and_chairs([]))
   enter(tab, "Their number", "17,000")
   tab.click("Stop short of approval")
-  expect tab.value("Unit price of Desk") == "800.00"
-    and tab.value("Unit price of Chair") == "500.00"
+  expect shown_prices(tab) == "800.00 | 500.00"
   expect text_of(tab, ".total") == "$18,000.00"
   expect verdict(tab)
     == "Still $1,000.00 over their number | You’ve stopped short of needing your manager."

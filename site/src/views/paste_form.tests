@@ -1,5 +1,5 @@
 import test_tabs { open_tab }
-import ./helpers { enter, open_small_quote, paste_lines, text_of }
+import ./helpers { enter, open_small_quote, paste_lines, shown_prices, text_of }
 
 with test_tabs
 
@@ -65,6 +65,5 @@ test "priorities under a heading other than Priority aren't read" {
   expect tab.value("When to discount Desk") == "next"
     and tab.value("When to discount Chair") == "next"
   enter(tab, "Their number", "19,000")
-  expect tab.value("Unit price of Desk") == "950.00"
-    and tab.value("Unit price of Chair") == "475.00"
+  expect shown_prices(tab) == "950.00 | 475.00"
 }

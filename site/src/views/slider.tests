@@ -1,15 +1,13 @@
 import test_tabs { BrowserTab, css }
-import ../rules/fixtures { after_first_offer, cents_in, desks_and_chairs, mark }
+import ../rules/fixtures { after_first_offer, desks_and_chairs, mark }
 import ./helpers {
-  enter, expect_rules_on_screen, open_on, open_phone, open_small_quote, paste_lines, saved_quote,
-  text_of,
+  cents_shown, enter, expect_rules_on_screen, handle, handle_x, open_on, open_phone,
+  open_small_quote, paste_lines, saved_quote, shown_price, text_of,
 }
 
 with test_tabs
 
 // The small quote's scale runs from $720 to $1,200, in 96 notches of $5.
-const handle = "Drag your total"
-
 fn dollars_at(tab: BrowserTab, x: F64) -> F64 {
   track = tab.bounding_box(css(".track"))
   (720.0 + 480.0 * (x - track.x) / track.width).round()
@@ -38,10 +36,9 @@ test "the handle snaps to their number, and stops at the floors" {
 
 test "prices follow the pointer before it's let go" {
   tab = open_small_quote([])
-  width = tab.bounding_box(handle).width
-  tab.point_at(handle, width - 13.0, 20.0)
+  tab.point_at(handle, handle_x(tab, 1.0), 20.0)
   tab.pointer_down()
-  tab.point_at(handle, width / 2.0, 20.0)
+  tab.point_at(handle, handle_x(tab, 0.5), 20.0)
   expect text_of(tab, ".amount") == "$960.00 | $0.00"
   tab.point_at(handle, 30.0, 20.0)
   tab.point_at(handle, 1.0, 20.0)
@@ -90,7 +87,7 @@ test "the track's open part is just where the handle can go" {
   expect hatched.size == 2
   for (key, x) in [("home", hatched[0].x + hatched[0].width), ("end", hatched[1].x)] {
     tab.press_in(handle, key)
-    expect dollars_at(tab, x) * 100.0 == F64(cents_in(text_of(tab, ".total")[1..]))
+    expect dollars_at(tab, x) * 100.0 == F64(cents_shown(text_of(tab, ".total")))
   }
 }
 
@@ -120,7 +117,7 @@ const on_handle = 194.0 / 323.0
 
 // Puts a finger down at this share of the track, moves it by each of `moves`, and lifts it.
 fn swipe(tab: BrowserTab, share: F64, moves: [(F64, F64)]) {
-  var x = 13.0 + (tab.bounding_box(handle).width - 26.0) * share, y = 22.0
+  var x = handle_x(tab, share), y = 22.0
   tab.finger_down(handle, x, y)
   for (right, down) in moves {
     x += right
@@ -149,7 +146,7 @@ test "a tap on the track moves the total, and one Undo takes back a tap or a who
   tab.tap(handle)
   expect text_of(tab, ".total") == "$71,400.00"
   swipe(tab, 0.5, [(40.0, 0.0), (40.0, 0.0)])
-  expect cents_in(text_of(tab, ".total")[1..]) > 75_000_00
+  expect cents_shown(text_of(tab, ".total")) > 75_000_00
   tab.tap("Undo")
   expect text_of(tab, ".total") == "$71,400.00"
   tab.tap("Undo")
@@ -189,7 +186,7 @@ test "a counteroffer that's dragged by finger stands, against the number that sh
   tab.type("Their number", "72000")
   swipe(tab, on_handle, [(40.0, 0.0)])
   total = text_of(tab, ".total")
-  expect cents_in(total[1..]) > 73_000_00 and tab.value("Their number") == "72,000.00"
+  expect cents_shown(total) > 73_000_00 and tab.value("Their number") == "72,000.00"
   expect_rules_on_screen(tab)
 
   if each(true, false) {
@@ -208,8 +205,7 @@ test "a price that she was typing is locked before a finger drags the rest" {
   tab = open_phone()
   tab.type("Unit price of Task chair", "600")
   swipe(tab, on_handle, [(40.0, 0.0)])
-  expect tab.value("Unit price of Task chair") == "600.00"
-  expect tab.attribute("Lock Task chair", "aria-pressed") == "true"
+  expect shown_price(tab, "Task chair") == "600.00 locked"
   expect_rules_on_screen(tab)
 
   dragged = saved_quote(tab)

@@ -61,34 +61,6 @@ test "the page still works when the browser can't save" {
   expect text_of(tab, ".amount") == "$910.00 | $90.00"
 }
 
-test "a reload asks first while a field is being typed in, and not once it's saved" {
-  tab = open_small_quote([])
-  field = each("Quote for", "Their number", "Largest discount without approval")
-  enter(tab, field, "15")
-  tab.type(handle, "66")
-  tab.reload()
-  expect tab.browser_messages().is_empty()
-  tab.type(field, "20")
-  tab.reload()
-  expect tab.browser_messages() == ["Leave site?"]
-}
-
-test "it asks for a form that she has typed in, wherever the focus is" {
-  tab = open_small_quote([])
-  (button, field) = each(("Edit Chair", "Item name"), ("Paste lines", "Rows"))
-  tab.click(button)
-  tab.type(field, "Lamp")
-  tab.press("escape")
-  tab.reload()
-  expect tab.browser_messages().is_empty()
-
-  tab.click(button)
-  tab.type(field, "Lamp")
-  tab.focus("Cancel")
-  tab.reload()
-  expect tab.browser_messages() == ["Leave site?"]
-}
-
 test "a change in another tab ends Undo, even the one that New quote promises" {
   first = open_on(desks_and_chairs([]))
   enter(first, "Their number", "19,000")

@@ -62,6 +62,22 @@ pub fn handle_x(tab: BrowserTab, share: F64) -> F64 {
   handle_width / 2.0 + (tab.bounding_box(handle).width - handle_width) * share
 }
 
+// Where the sample's handle is, as a share of the track.
+pub const on_handle = 194.0 / 323.0
+
+// Puts a finger down at this share of the track, moves it by each of `moves`, and lifts it.
+pub fn swipe(tab: BrowserTab, share: F64, moves: [(F64, F64)]) {
+  var x = handle_x(tab, share), y = 22.0
+  tab.finger_down(handle, x, y)
+  for (right, down) in moves {
+    x += right
+    y += down
+    tab.finger_move(handle, x, y)
+  }
+
+  tab.finger_up()
+}
+
 // For the sample, whose care plan is locked.
 pub fn expect_rules_on_screen(tab: BrowserTab) {
   quantities = tab.texts(css(".quantity"))

@@ -73,13 +73,6 @@ test "a price's tip names its step, which follows the list price" {
     == "Moves in steps of $1.00. Type a price to lock it there."
 }
 
-test "typing the price that's already shown locks it too" {
-  tab = open_small_quote([:set_target(950_00)])
-  enter(tab, "Unit price of Chair", "95.00")
-  enter(tab, "Their number", "900")
-  expect shown_prices(tab) == "95.00 locked | 0.00"
-}
-
 test "a padlock locks the price that's showing, even while their number is being typed" {
   tab = open_tab("/")
   tab.type("Their number", "70,000")

@@ -78,11 +78,3 @@ test "a form doesn't put back a floor that another tab has raised" {
   expect text_of(first, ".problem").starts_with("Another tab has changed this line.")
   expect text_of(second, ".floor") == "$95.00 | $0.00"
 }
-
-test "a reload asks before it loses a half-filled form" {
-  tab = open_small_quote([])
-  tab.click("Add a line")
-  fill(tab, :item, "Desk")
-  tab.reload()
-  expect tab.browser_messages() == ["Leave site?"]
-}

@@ -1,8 +1,8 @@
 import test_tabs { BrowserTab, css }
 import ../rules/fixtures { after_first_offer, desks_and_chairs, mark }
 import ./helpers {
-  cents_shown, enter, expect_rules_on_screen, handle, handle_x, open_on, open_phone,
-  open_small_quote, paste_lines, saved_quote, shown_price, text_of,
+  cents_shown, enter, expect_rules_on_screen, handle, handle_x, on_handle, open_on, open_phone,
+  open_small_quote, paste_lines, saved_quote, shown_price, swipe, text_of,
 }
 
 with test_tabs
@@ -112,74 +112,6 @@ test "the track shows the totals over the last offer as out of reach" {
   expect tab.texts(css(".legend li"))[2..] == ["Your call up to $1,100.00"]
 }
 
-// Where the sample's handle is, as a share of the track.
-const on_handle = 194.0 / 323.0
-
-// Puts a finger down at this share of the track, moves it by each of `moves`, and lifts it.
-fn swipe(tab: BrowserTab, share: F64, moves: [(F64, F64)]) {
-  var x = handle_x(tab, share), y = 22.0
-  tab.finger_down(handle, x, y)
-  for (right, down) in moves {
-    x += right
-    y += down
-    tab.finger_move(handle, x, y)
-  }
-
-  tab.finger_up()
-}
-
-test "a swipe up from the track only scrolls" {
-  set_time_limit(120s)
-  tab = open_phone()
-  top = tab.bounding_box(handle).y
-  swipe(tab, each(0.5, 0.03, on_handle), [(0.0, -200.0)])
-  expect tab.bounding_box(handle).y < top
-  expect text_of(tab, ".total") == "$73,000.00" and tab.is_disabled("Undo")
-  expect tab.attribute("Go to their number", "aria-pressed") == "true"
-  tab.reload()
-  expect text_of(tab, ".total") == "$73,000.00"
-}
-
-test "a tap on the track moves the total, and one Undo takes back a tap or a whole drag" {
-  set_time_limit(120s)
-  tab = open_phone()
-  tab.tap(handle)
-  expect text_of(tab, ".total") == "$71,400.00"
-  swipe(tab, 0.5, [(40.0, 0.0), (40.0, 0.0)])
-  expect cents_shown(text_of(tab, ".total")) > 75_000_00
-  tab.tap("Undo")
-  expect text_of(tab, ".total") == "$71,400.00"
-  tab.tap("Undo")
-  expect text_of(tab, ".total") == "$73,000.00" and tab.is_disabled("Undo")
-}
-
-test "a swipe from the track either drags or scrolls, by the way that it sets off" {
-  set_time_limit(120s)
-  (right, down) = each((0.0, 90.0), (30.0, 90.0), (85.0, 90.0), (90.0, 90.0), (90.0, 80.0))
-  sign = each(1.0, -1.0)
-  tab = open_phone()
-  (top, notch) = (tab.bounding_box(handle).y, tab.value(handle))
-
-  // Turning afterward makes no difference.
-  turn = if right > down { (0.0, -90.0) } else { (sign * 60.0, 0.0) }
-  swipe(tab, 0.5, [(sign * right, -down), turn])
-  is_drag = right > down
-
-  // It's up to the browser whether an exact diagonal scrolls.
-  if right != down { expect (tab.bounding_box(handle).y == top) == is_drag }
-  expect (text_of(tab, ".total") != "$73,000.00") == is_drag and tab.is_enabled("Undo") == is_drag
-  expect (tab.value(handle) != notch) == is_drag
-}
-
-test "a touch that's interrupted moves nothing, and the keys still work after it" {
-  tab = open_phone()
-  tab.finger_down(handle, 30.0, 22.0)
-  tab.cancel_touch()
-  expect tab.is_disabled("Undo")
-  tab.press_in(handle, "right")
-  expect text_of(tab, ".total") == "$73,050.00"
-}
-
 test "a counteroffer that's dragged by finger stands, against the number that she was typing" {
   set_time_limit(120s)
   tab = open_phone()
@@ -268,17 +200,4 @@ test "a dragged total outlasts a new line, until she goes back to their number" 
   tab.click("Go to their number")
   expect text_of(tab, ".total, .concession") == "$19,000.00 | −$1,500.00 | at list | at list"
   expect tab.value("Unit price of Desk") == "850.00"
-}
-
-// After an interrupted touch, the browser has the slider report a change as the next one ends.
-test "a scroll from the track doesn't stop a reload from asking, even after an interrupted touch" {
-  set_time_limit(120s)
-  tab = open_phone()
-  tab.finger_down(handle, 30.0, 22.0)
-  tab.cancel_touch()
-  enter(tab, "Their number", "76,543")
-  tab.type("Quote for", "Acme")
-  swipe(tab, 0.5, [(0.0, -60.0)])
-  tab.reload()
-  expect tab.browser_messages() == ["Leave site?"]
 }

@@ -1,5 +1,9 @@
+// What counts as typing: for an entry, and for asking before a reload.
 import test_tabs { BrowserTab, open_tab }
-import ./helpers { enter, handle, open_small_quote, saved_quote, shown_price, text_of }
+import ./helpers {
+  enter, handle, open_phone, open_small_quote, saved_quote, shown_price, shown_prices, swipe,
+  text_of,
+}
 
 with test_tabs
 
@@ -62,6 +66,13 @@ test "typing out the price that's shown locks it" {
   tab.type(chair, "590.00")
   tab.press("tab")
   expect shown_price(tab, "Task chair") == "590.00 locked"
+}
+
+test "typing the price that's already shown locks it too" {
+  tab = open_small_quote([:set_target(950_00)])
+  enter(tab, "Unit price of Chair", "95.00")
+  enter(tab, "Their number", "900")
+  expect shown_prices(tab) == "95.00 locked | 0.00"
 }
 
 test "typing that's taken back in their number doesn't throw away a dragged total" {
@@ -147,4 +158,53 @@ test "a Ctrl+Z too many doesn't reach back into a field that she has finished wi
   before = saved_quote(tab)
   type_keys(tab, chair, "7 ctrl+z ctrl+z ctrl+z tab")
   expect saved_quote(tab) == before and tab.value(field) == text
+}
+
+test "a reload asks first while a field is being typed in, and not once it's saved" {
+  tab = open_small_quote([])
+  field = each("Quote for", "Their number", "Largest discount without approval")
+  enter(tab, field, "15")
+  tab.type(handle, "66")
+  tab.reload()
+  expect tab.browser_messages().is_empty()
+  tab.type(field, "20")
+  tab.reload()
+  expect tab.browser_messages() == ["Leave site?"]
+}
+
+test "it asks for a form that she has typed in, wherever the focus is" {
+  tab = open_small_quote([])
+  (button, field) = each(("Edit Chair", "Item name"), ("Paste lines", "Rows"))
+  tab.click(button)
+  tab.type(field, "Lamp")
+  tab.press("escape")
+  tab.reload()
+  expect tab.browser_messages().is_empty()
+
+  tab.click(button)
+  tab.type(field, "Lamp")
+  tab.focus("Cancel")
+  tab.reload()
+  expect tab.browser_messages() == ["Leave site?"]
+}
+
+test "a reload asks before it loses a half-filled form" {
+  tab = open_small_quote([])
+  tab.click("Add a line")
+  tab.type("Item name", "Desk")
+  tab.reload()
+  expect tab.browser_messages() == ["Leave site?"]
+}
+
+// After an interrupted touch, the browser has the slider report a change as the next one ends.
+test "a scroll from the track doesn't stop a reload from asking, even after an interrupted touch" {
+  set_time_limit(120s)
+  tab = open_phone()
+  tab.finger_down(handle, 30.0, 22.0)
+  tab.cancel_touch()
+  enter(tab, "Their number", "76,543")
+  tab.type("Quote for", "Acme")
+  swipe(tab, 0.5, [(0.0, -60.0)])
+  tab.reload()
+  expect tab.browser_messages() == ["Leave site?"]
 }

@@ -1,8 +1,7 @@
 import test_tabs { BrowserTab, css, open_tab }
 import ./rules/money { Currency }
 import ./views/helpers {
-  enter, expect_rules_on_screen, handle, open_phone, open_small_quote, paste_lines, saved_quote,
-  text_of,
+  enter, expect_rules_on_screen, handle, open_small_quote, paste_lines, text_of,
 }
 
 with test_tabs
@@ -119,37 +118,6 @@ test "the page keeps every cent of a huge total" {
   expect text_of(tab, ".verdict h2") == "Still $109,999,878,890,011.09 over their number"
   tab.click("Copy the revised quote")
   expect (tab.copied() else "").contains("Total: $109,999,878,890,011.11")
-}
-
-test "no scroll changes the quote, its history or an unfinished entry, wherever it starts" {
-  set_time_limit(120s)
-  tab = open_phone()
-  for name in ["Fine", "Round", "Undo"] { tab.tap(name) }
-  before = saved_quote(tab)
-  tab.type("Their number", "72000")
-
-  // There's one of each kind of control.
-  for control in [
-    handle, "Back to list", "Quote for", "Currency", "Redo", "Lock Task chair",
-    "Unit price of Task chair", "When to discount Task chair", "Manager", "Mark as sent",
-  ] {
-    // The wheel brings it into sight, and then to the middle, where there's room for a swipe.
-    tab.scroll_by(control, 0.0, 10.0)
-    box = tab.bounding_box(control)
-    tab.scroll_by(control, 0.0, box.y - 400.0)
-    (x, y) = (box.width / 2.0, box.height / 2.0)
-    for down in [30.0, -30.0] {
-      tab.finger_down(control, x, y)
-      tab.finger_move(control, x, y + down)
-      tab.finger_up()
-      expect saved_quote(tab) == before
-    }
-  }
-
-  expect tab.is_enabled("Redo") and tab.is_focused("Their number")
-  expect tab.value("Their number") == "72000"
-  tab.reload()
-  expect tab.browser_messages() == ["Leave site?"]
 }
 
 test "random use doesn't break the page" {

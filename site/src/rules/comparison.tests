@@ -1,5 +1,5 @@
 import ./fixtures {
-  Draft, Move, after_first_offer, after_second_offer, cents_in, desks, lamps, mark, office_quote,
+  Draft, Move, after_first_offer, after_second_offer, cents_in, desks, lamps, office_quote,
 }
 import ./letters { for_customer, for_manager }
 import ./line { Item, Line }

@@ -4,7 +4,7 @@ import ./fixtures {
 }
 import ./letters { for_customer }
 import ./line { Item }
-import ./quote { Aim, Change, Quote, Refusal }
+import ./quote { Change, Quote, Refusal }
 import ./sample { sample_quote }
 
 const desk = 0

@@ -1,7 +1,7 @@
 import json
 import test_tabs { BrowserTab, css, open_blank_tab }
 import ../copier { Copier }
-import ../rules/fixtures { cents_in, small_quote }
+import ../rules/fixtures { cents_in, desks_and_chairs, small_quote }
 import ../rules/quote { Change, Quote }
 
 // Opens the page on the small quote, whose figures are easy to work out by hand.
@@ -11,6 +11,13 @@ pub fn open_on(quote: Quote) -> BrowserTab {
   tab = open_blank_tab()
   tab.store(:local, "quote", json.encode(quote))
   tab.visit("/")
+  tab
+}
+
+// Opens the page on the desks and chairs, and enters their number.
+pub fn open_desks_and_chairs(number: Str) -> BrowserTab {
+  tab = open_on(desks_and_chairs([]))
+  enter(tab, "Their number", number)
   tab
 }
 

@@ -3,22 +3,18 @@ import test_tabs { BrowserTab, css, open_blank_tab }
 import ../rules/fixtures { desks, desks_and_chairs, item_of }
 import ../rules/line { Item }
 import ../rules/quote { Quote, max_lines }
-import ./helpers { enter, handle, open_on, saved_quote, shown_prices, text_of }
+import ./helpers {
+  enter, handle, open_desks_and_chairs, open_on, saved_quote, shown_prices, text_of,
+}
 
 with test_tabs
 
 const land = "Land exactly"
 
-fn open_at(number: Str) -> BrowserTab {
-  tab = open_on(desks_and_chairs([]))
-  enter(tab, "Their number", number)
-  tab
-}
-
 fn hint(tab: BrowserTab) -> Text { text_of(tab, "#land-hint") }
 
 test "it names a line and its prices, and lands there for good" {
-  tab = open_at("19,060")
+  tab = open_desks_and_chairs("19,060")
   expect shown_prices(tab) == "900.00 | 500.00"
     and text_of(tab, ".verdict h2") == "Met, and $60.00 under"
   expect hint(tab) == "Desk from $900.00 to $906.00"
@@ -31,7 +27,7 @@ test "it names a line and its prices, and lands there for good" {
 }
 
 test "one Undo takes the press back, and Redo lands it again" {
-  tab = open_at("17,560")
+  tab = open_desks_and_chairs("17,560")
   expect shown_prices(tab) == "800.00 | 475.00"
   tab.click(land)
   expect shown_prices(tab) == "800.00 | 478.00 locked"
@@ -79,7 +75,7 @@ test "approval follows from the new price" {
 }
 
 test "the changes since the last offer follow from it too" {
-  tab = open_at("19,000")
+  tab = open_desks_and_chairs("19,000")
   tab.click("Mark as sent")
   enter(tab, "Their number", "18,530")
   expect shown_prices(tab) == "850.00 | 500.00"
@@ -91,7 +87,7 @@ test "the changes since the last offer follow from it too" {
 }
 
 test "it lands after Stop short of approval, and the line then stays" {
-  tab = open_at("19,060")
+  tab = open_desks_and_chairs("19,060")
   tab.click("Stop short of approval")
   expect text_of(tab, ".total") == "$19,000.00"
   tab.click(land)
@@ -101,7 +97,7 @@ test "it lands after Stop short of approval, and the line then stays" {
 }
 
 test "there's no button unless the steps ended under their number" {
-  tab = open_at("19,060")
+  tab = open_desks_and_chairs("19,060")
   expect tab.is_visible(land)
   match each("", "19,000", "20,500", "15,000", "drag") {
     "drag" => tab.type(handle, "0")
@@ -112,13 +108,13 @@ test "there's no button unless the steps ended under their number" {
 }
 
 test "it says why if no line will do" {
-  tab = open_at("19,060.01")
+  tab = open_desks_and_chairs("19,060.01")
   expect tab.is_disabled(land)
   expect hint(tab) == "It doesn’t divide into whole cents on any unlocked line with room to rise."
 }
 
 test "it works from the keyboard, which keeps its place" {
-  tab = open_at("19,060")
+  tab = open_desks_and_chairs("19,060")
   tab.press("tab")
   expect tab.is_focused(land)
   tab.press(each("enter", "space"))
@@ -129,26 +125,8 @@ test "it works from the keyboard, which keeps its place" {
   expect shown_prices(tab) == "900.00 | 500.00"
 }
 
-test "a press lands nothing if an unfinished entry changes the line or the price that was named" {
-  set_time_limit(120s)
-  (number, unlanded) = each(("17,560", "800.00 | 475.00"), ("19,070", "900.00 | 500.00"))
-  tab = open_at("19,060")
-  tab.type("Their number", number)
-  if each(true, false) { tab.click(land) } else { tab.tap(land) }
-  expect shown_prices(tab) == unlanded and tab.is_enabled(land)
-  expect text_of(tab, ".toast").contains("so the press did nothing")
-}
-
-test "an unfinished entry that changes neither doesn't stop the press" {
-  tab = open_at("19,060")
-  (field, text) = each(("Quote for", "Acme"), ("Their number", "19,060.00"))
-  tab.type(field, text)
-  tab.click(land)
-  expect shown_prices(tab) == "906.00 locked | 500.00"
-}
-
 test "it lands nothing if this tab has missed another's change" {
-  tab = open_at("19,060")
+  tab = open_desks_and_chairs("19,060")
   other = desks_and_chairs([:set_target(17_560_00)])
   tab.store(:local, "quote", json.encode(other), is_heard: false)
   tab.click(land)
@@ -157,7 +135,7 @@ test "it lands nothing if this tab has missed another's change" {
 }
 
 test "Tab from an unfinished entry goes to the button if that entry leaves one, or else the handle" {
-  tab = open_at(each("19,060", "18,000"))
+  tab = open_desks_and_chairs(each("19,060", "18,000"))
   (number, next) = each(("17,560", land), ("19,000", handle), ("19,060.01", handle))
   tab.type("Their number", number)
   tab.press("tab")

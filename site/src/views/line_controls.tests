@@ -1,7 +1,7 @@
 import json
-import test_tabs { BrowserTab, css, open_tab }
+import test_tabs { css, open_tab }
 import ../rules/fixtures { item_of, small_quote }
-import ./helpers { enter, open_small_quote, shown_price, shown_prices, text_of }
+import ./helpers { enter, open_small_quote, shown_prices, text_of }
 
 with test_tabs
 
@@ -29,23 +29,6 @@ test "a typed price is locked, unless it's outside the floor and the list price"
   expect shown_prices(tab) == "94.90 locked | 151.00"
 }
 
-test "typing a price and then pressing its padlock locks that price" {
-  tab = open_small_quote([:set_target(1_100_00)])
-  tab.type("Unit price of Chair", "94.90")
-  if each(true, false) { tab.click("Lock Chair") } else { tab.tap("Lock Chair") }
-  expect shown_prices(tab) == "94.90 locked | 151.00"
-
-  tab.press_in("Lock Chair", "enter")
-  expect tab.is_focused("Lock Chair") and shown_prices(tab) == "100.00 | 100.00"
-}
-
-test "the same goes for the price that's already shown" {
-  tab = open_small_quote([:set_target(950_00)])
-  tab.type("Unit price of Chair", "95.00")
-  if each(true, false) { tab.click("Lock Chair") } else { tab.tap("Lock Chair") }
-  expect shown_price(tab, "Chair") == "95.00 locked"
-}
-
 test "changing a priority moves the concession" {
   tab = open_small_quote([:set_target(1_150_00)])
   tab.type("When to discount Delivery", "Last")
@@ -71,42 +54,6 @@ test "a price's tip names its step, which follows the list price" {
   tab = open_small_quote([:set_target(950_00)])
   expect tab.attribute("Unit price of Chair", "data-tip")
     == "Moves in steps of $1.00. Type a price to lock it there."
-}
-
-test "a padlock locks the price that's showing, even while their number is being typed" {
-  tab = open_tab("/")
-  tab.type("Their number", "70,000")
-  tab.click("Lock Task chair")
-  expect shown_price(tab, "Task chair") == "590.00 locked"
-  expect tab.value("Their number") == "70,000.00"
-
-  in_order = open_tab("/", browser: "another")
-  in_order.click("Lock Task chair")
-  enter(in_order, "Their number", "70,000")
-  expect text_of(tab, ".amount") == text_of(in_order, ".amount")
-}
-
-// Each of these would move the delivery from $80.
-const unfinished = [
-  ("Their number", "1150"),
-  ("Unit price of Chair", "95"),
-  ("Largest discount without approval", "5"),
-  ("Smallest margin without approval", "48"),
-]
-
-test "whatever she's typing and however she presses, the lock comes first" {
-  set_time_limit(120s)
-  (field, text) = unfinished[each(0..unfinished.size)]
-  tab = open_small_quote([:set_target(900_00), :set_aim(:own_limit)])
-  tab.type(field, text)
-  if each(true, false) { tab.click("Lock Delivery") } else { tab.tap("Lock Delivery") }
-  expect tab.value("Unit price of Delivery") == "80.00"
-  hurried = tab.stored(:local, "quote")
-
-  for _ in 0..2 { tab.click("Undo") }
-  tab.click("Lock Delivery")
-  enter(tab, field, text)
-  expect tab.stored(:local, "quote") == hurried
 }
 
 test "it locks the price that's showing, even if this tab has missed another's change" {

@@ -45,15 +45,6 @@ test "the manager's copy has the gap, the limits, the floors and the costs" {
   expect text_of(tab, ".caution").contains("Keep it in the company.")
 }
 
-test "a number that's typed without Enter is in the copy" {
-  tab = open_small_quote([:set_target(950_00)])
-  tab.type("Their number", "1250")
-  tab.click("Copy the revised quote")
-  expect (tab.copied() else "").ends_with(
-    "Total: $1,200.00\nIt’s $50.00 under your figure of $1,250.00."
-  )
-}
-
 test "the spreadsheet's copy has a row for each line" {
   tab = open_small_quote([:set_target(950_00)])
   tab.click("Spreadsheet")

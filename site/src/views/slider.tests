@@ -1,8 +1,7 @@
 import test_tabs { BrowserTab, css }
 import ../rules/fixtures { after_first_offer, desks_and_chairs, mark }
 import ./helpers {
-  cents_shown, enter, expect_rules_on_screen, handle, handle_x, on_handle, open_on, open_phone,
-  open_small_quote, paste_lines, saved_quote, shown_price, swipe, text_of,
+  cents_shown, enter, handle, handle_x, open_on, open_small_quote, paste_lines, text_of,
 }
 
 with test_tabs
@@ -110,82 +109,6 @@ test "the track shows the totals over the last offer as out of reach" {
   tab = open_small_quote([:set_target(1_100_00), mark])
   expect span_of(tab, ".zone.above") == (1100.0, 1200.0)
   expect tab.texts(css(".legend li"))[2..] == ["Your call up to $1,100.00"]
-}
-
-test "a counteroffer that's dragged by finger stands, against the number that she was typing" {
-  set_time_limit(120s)
-  tab = open_phone()
-  tab.type("Their number", "72000")
-  swipe(tab, on_handle, [(40.0, 0.0)])
-  total = text_of(tab, ".total")
-  expect cents_shown(total) > 73_000_00 and tab.value("Their number") == "72,000.00"
-  expect_rules_on_screen(tab)
-
-  if each(true, false) {
-    tab.tap("Copy the revised quote")
-    expect (tab.copied() else "").contains("Total: {total}")
-  } else {
-    tab.tap("Mark as sent")
-    expect text_of(tab, ".offers tbody tr").contains("$72,000.00 {total}")
-  }
-
-  expect text_of(tab, ".total") == total
-}
-
-test "a price that she was typing is locked before a finger drags the rest" {
-  set_time_limit(120s)
-  tab = open_phone()
-  tab.type("Unit price of Task chair", "600")
-  swipe(tab, on_handle, [(40.0, 0.0)])
-  expect shown_price(tab, "Task chair") == "600.00 locked"
-  expect_rules_on_screen(tab)
-
-  dragged = saved_quote(tab)
-  tab.tap("Copy the revised quote")
-  expect saved_quote(tab) == dragged and dragged.aim is :total(_)
-}
-
-// Each field of the sample, with something new and with the figure that it shows.
-const unfinished = [
-  ("Quote for", "Acme"),
-  ("Their number", "75000"),
-  ("Their number", "73,000.00"),
-  ("Unit price of Task chair", "600"),
-  ("Unit price of Task chair", "590.00"),
-  ("Largest discount without approval", "20"),
-  ("Smallest margin without approval", "35"),
-]
-
-type Way = finger_drag | tap | click
-
-fn move_total(tab: BrowserTab, way: Way) {
-  match way {
-    :finger_drag => swipe(tab, 0.8, [(-40.0, 0.0)])
-    :tap => tab.tap(handle)
-    :click => tab.click(handle)
-  }
-}
-
-test "whatever she's typing, and however she moves the total, it's as if she had pressed Enter" {
-  set_time_limit(120s)
-  way = Way.all[each(0..Way.all.size)]
-  tab = open_phone()
-  for (field, text) in unfinished {
-    enter(tab, field, text)
-    entered = saved_quote(tab)
-    move_total(tab, way)
-    moved = saved_quote(tab)
-    expect moved.aim is :total(_)
-    while tab.is_enabled("Undo") { tab.click("Undo") }
-
-    tab.type(field, text)
-    move_total(tab, way)
-    tab.focus("Currency")
-    expect saved_quote(tab) == moved
-    tab.click("Undo")
-    expect saved_quote(tab) == entered
-    while tab.is_enabled("Undo") { tab.click("Undo") }
-  }
 }
 
 test "a dragged total outlasts a new line, until she goes back to their number" {

@@ -37,7 +37,7 @@ test "the changes come before the concessions, and marking leaves both texts wor
   expect for_manager(after_second_offer([])) == for_manager(quote)
 }
 
-test "there's no section before an offer, or while the only one is unchanged but for a name" {
+test "no changes are listed before an offer, or while the only one is unchanged but for a name" {
   expect news(office_quote([:set_target(21_000_00)])).is_empty()
   expect news(after_first_offer([])).is_empty()
   expect news(after_first_offer([:replace(desk, Item { ..desks, name: "Bench" })])).is_empty()

@@ -13,12 +13,12 @@ fn named(quote: Quote) -> (Int, Int, Int)? {
   find_landing(quote).map(found => (found.line.id, Int(found.line.price), Int(found.price)))
 }
 
-test "a line with no concession is passed over, and otherwise the latest priority is taken" {
+test "Land exactly passes over a line with no concession, and otherwise takes the latest priority" {
   expect named(desks_and_chairs([:set_target(19_060_00)])) == (desk, 900_00, 906_00)
   expect named(desks_and_chairs([:set_target(17_560_00)])) == (chair, 475_00, 478_00)
 }
 
-test "a tie goes to the smallest quantity, and then to the first in the quote" {
+test "of one priority, Land exactly takes the smallest quantity, and then the first in the quote" {
   var quote = desks_and_chairs([:set_priority(desk, :next), :set_target(19_060_00)])
   expect named(quote) == (desk, 950_00, 956_00)
 
@@ -31,12 +31,12 @@ test "a tie goes to the smallest quantity, and then to the first in the quote" {
   expect named(quote) == (quote.lines[1].id, 950_00, 956_00)
 }
 
-test "a locked line is passed over" {
+test "Land exactly passes over a locked line" {
   quote = desks_and_chairs([:set_target(17_560_00), :lock_at(chair, 475_00)])
   expect named(quote) == (desk, 800_00, 806_00)
 }
 
-test "a concession that was sent isn't taken back, unless the quantity is lower now" {
+test "Land exactly doesn't take back a concession that was sent, unless the quantity is lower now" {
   var quote = desks_and_chairs([:set_priority(desk, :last), :lock_at(desk, 900_00), mark])
   for change in [Change.unlock(desk), :set_target(18_560_00)] { quote.apply(change) }
   expect quote.lines[desk].price == 900_00 and named(quote) == (chair, 475_00, 478_00)
@@ -46,13 +46,13 @@ test "a concession that was sent isn't taken back, unless the quantity is lower 
   expect named(quote) == (desk, 900_00, 905_00)
 }
 
-test "a line is passed over if its price would have a fraction of a cent" {
+test "Land exactly passes over a line whose price would have a fraction of a cent" {
   expect named(desks_and_chairs([:set_target(17_560_10)])) == (desk, 800_00, 806_01)
   expect named(desks_and_chairs([:set_target(17_560_01)])) is none
 }
 
 // A revision would have given these back, but a saved quote keeps its prices.
-test "a line may rise just as far as its ceiling" {
+test "Land exactly may raise a line just as far as its ceiling" {
   saved = json.encode(desks_and_chairs([:set_target(19_900_00)]))
   var quote = json.decode<Quote>(saved.replace("1990000", "2000000"))
   expect named(quote) == (desk, 990_00, 1_000_00)
@@ -60,7 +60,7 @@ test "a line may rise just as far as its ceiling" {
   expect named(quote) is none
 }
 
-test "there's none unless it was the steps that ended under their number" {
+test "Land exactly names no line unless it was the steps that ended under their number" {
   last = each(
     Change.set_target(none),
     :set_target(19_000_00),
@@ -76,7 +76,7 @@ fn landing_of(quote: Quote) -> Change {
   :land_exactly(find_landing(quote) else panic("some line will do"))
 }
 
-test "landing locks the named line, and unlocking it revises the quote" {
+test "Land exactly locks the named line, and unlocking it revises the quote" {
   before = desks_and_chairs([:set_target(17_560_00)])
   var quote = copy before
   quote.apply(landing_of(quote))
@@ -86,7 +86,7 @@ test "landing locks the named line, and unlocking it revises the quote" {
   expect quote == before
 }
 
-test "it's refused once the quote would name another line or price, or none" {
+test "Land exactly is refused once the quote would name another line or price, or none" {
   var quote = desks_and_chairs([:set_target(17_560_00)])
   shown = landing_of(quote)
   quote.apply(
@@ -137,7 +137,7 @@ fn expect_landing(take quote: Quote, target: Int) {
   expect quote.lines == lines and quote.deal().total == target
 }
 
-test "it agrees with a slow search after any moves" (
+test "Land exactly agrees with a slow search after any moves" (
   draft: Draft,
   moves: List<Move>,
   cents_off: u16,
@@ -150,7 +150,9 @@ test "it agrees with a slow search after any moves" (
   expect_landing(quote, max(0, quote.deal().total - cents_off))
 }
 
-test "it agrees on everyday quotes, where several lines will often do" (seed: u64) {
+test "Land exactly agrees with a slow search on everyday quotes, where several lines will do" (
+  seed: u64,
+) {
   (lines, target) = mixed_lines(seed)
   var quote = Quote()
   quote.apply(:add(lines.map(line => line.item)))

@@ -166,7 +166,7 @@ test "a later priority is asked before a large step gives money away" {
   expect prices(chairs_quote([:set_target(67_500_00), :set_aim(aim)])) == [649_00, 2_600_00]
 }
 
-test "it stays at list if asking it brings the total no closer" {
+test "a later priority stays at list if asking it brings the total no closer" {
   expect prices(chairs_quote([:set_target(each(65_700_00, 65_750_00))])) == [625_00, 3_200_00]
   expect prices(chairs_quote([:set_target(64_000_00)])) == [600_00, 3_200_00]
   expect prices(chairs_quote([:lock_at(installation, 3_200_00), :set_target(65_000_00)]))

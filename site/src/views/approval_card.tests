@@ -51,7 +51,7 @@ test "a discount that's just past her limit isn't shown as the limit itself" {
   expect text_of(tab, ".letter").contains("Discount: 10.1%, over my limit of 10.0%")
 }
 
-test "nor is a margin that's just under hers" {
+test "a margin that's just under her limit isn't shown as the limit itself" {
   tab = open_small_quote([:set_target(1_100_00)])
   enter(tab, "Smallest margin without approval", "45.5")
   expect text_of(tab, ".over strong") == "45.4% margin"

@@ -149,7 +149,7 @@ test "a button that the entry makes unavailable says that it did nothing" {
   expect saved_quote(tab).offers.size == 1 and saved_quote(tab).steps == :tidy
 }
 
-test "a button that the entry makes available acts too" {
+test "a button that the entry makes available acts on the same press" {
   set_time_limit(120s)
   tab = open_phone(width: each(320, 1280))
   tab.click("Mark as sent")
@@ -287,7 +287,7 @@ test "no scroll changes the quote, its history or an unfinished entry, wherever 
   expect tab.browser_messages() == ["Leave site?"]
 }
 
-test "a press lands nothing if an unfinished entry changes the line or the price that was named" {
+test "Land exactly does nothing if an unfinished entry changes the line or the price that it named" {
   set_time_limit(120s)
   (number, unlanded) = each(("17,560", "800.00 | 475.00"), ("19,070", "900.00 | 500.00"))
   tab = open_desks_and_chairs("19,060")
@@ -297,7 +297,7 @@ test "a press lands nothing if an unfinished entry changes the line or the price
   expect text_of(tab, ".toast").contains("so the press did nothing")
 }
 
-test "an unfinished entry that changes neither doesn't stop the press" {
+test "Land exactly acts if an unfinished entry leaves it naming the same line and price" {
   tab = open_desks_and_chairs("19,060")
   (field, text) = each(("Quote for", "Acme"), ("Their number", "19,060.00"))
   tab.type(field, text)
@@ -315,7 +315,7 @@ test "typing a price and then pressing its padlock locks that price" {
   expect tab.is_focused("Lock Chair") and shown_prices(tab) == "100.00 | 100.00"
 }
 
-test "the same goes for the price that's already shown" {
+test "typing out the price that's shown and then pressing its padlock leaves it locked" {
   tab = open_small_quote([:set_target(950_00)])
   tab.type("Unit price of Chair", "95.00")
   press(tab, "Lock Chair", each(true, false))

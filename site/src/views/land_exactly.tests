@@ -13,7 +13,7 @@ const land = "Land exactly"
 
 fn hint(tab: BrowserTab) -> Text { text_of(tab, "#land-hint") }
 
-test "it names a line and its prices, and lands there for good" {
+test "Land exactly names a line and its prices, and lands there for good" {
   tab = open_desks_and_chairs("19,060")
   expect shown_prices(tab) == "900.00 | 500.00"
     and text_of(tab, ".verdict h2") == "Met, and $60.00 under"
@@ -26,7 +26,7 @@ test "it names a line and its prices, and lands there for good" {
   expect text_of(tab, ".letter").contains("• Desk: $1,000.00 → $906.00 each, saving $940.00")
 }
 
-test "one Undo takes the press back, and Redo lands it again" {
+test "one Undo takes back Land exactly, and Redo lands it again" {
   tab = open_desks_and_chairs("17,560")
   expect shown_prices(tab) == "800.00 | 475.00"
   tab.click(land)
@@ -37,7 +37,7 @@ test "one Undo takes the press back, and Redo lands it again" {
   expect shown_prices(tab) == "800.00 | 478.00 locked"
 }
 
-test "of one priority, it takes the smaller quantity" {
+test "of two lines with one priority, Land exactly takes the smaller quantity" {
   tab = open_on(desks_and_chairs([]))
   tab.type("When to discount Desk", "Next")
   enter(tab, "Their number", "19,060")
@@ -46,7 +46,7 @@ test "of one priority, it takes the smaller quantity" {
   expect shown_prices(tab) == "956.00 locked | 475.00"
 }
 
-test "a tie goes to the first in the quote, however the table is sorted" {
+test "Land exactly gives a tie to the first in the quote, however the table is sorted" {
   bench = Item { ..desks, name: "Bench" }
   tab = open_on(desks_and_chairs([:add([bench]), :set_target(29_005_00)]))
   tab.click("Item")
@@ -54,7 +54,7 @@ test "a tie goes to the first in the quote, however the table is sorted" {
   expect hint(tab) == "Desk from $950.00 to $950.50"
 }
 
-test "unlocking the line revises the quote, and brings the button back" {
+test "unlocking a landed line revises the quote, and brings Land exactly back" {
   tab = open_on(desks_and_chairs([]))
   tab.click("Round")
   enter(tab, "Their number", "19,123.50")
@@ -65,7 +65,7 @@ test "unlocking the line revises the quote, and brings the button back" {
   expect shown_prices(tab) == "900.00 | 500.00" and tab.is_enabled(land)
 }
 
-test "approval follows from the new price" {
+test "approval follows from the price that Land exactly sets" {
   tab = open_on(desks_and_chairs([]))
   enter(tab, "Largest discount without approval", "4.8")
   enter(tab, "Their number", "19,060")
@@ -74,7 +74,7 @@ test "approval follows from the new price" {
   expect text_of(tab, ".sign-off, .discount strong") == "Your call | 4.7% discount"
 }
 
-test "the changes since the last offer follow from it too" {
+test "the changes since the last offer follow from the price that Land exactly sets" {
   tab = open_desks_and_chairs("19,000")
   tab.click("Mark as sent")
   enter(tab, "Their number", "18,530")
@@ -86,7 +86,7 @@ test "the changes since the last offer follow from it too" {
     .contains("Changes since our offer of $19,000.00 {change} In all: down $470.00")
 }
 
-test "it lands after Stop short of approval, and the line then stays" {
+test "Land exactly works after Stop short of approval, and its line then stays" {
   tab = open_desks_and_chairs("19,060")
   tab.click("Stop short of approval")
   expect text_of(tab, ".total") == "$19,000.00"
@@ -96,7 +96,7 @@ test "it lands after Stop short of approval, and the line then stays" {
   expect shown_prices(tab) == "906.00 locked | 490.00"
 }
 
-test "there's no button unless the steps ended under their number" {
+test "Land exactly isn't shown unless the steps ended under their number" {
   tab = open_desks_and_chairs("19,060")
   expect tab.is_visible(land)
   match each("", "19,000", "20,500", "15,000", "drag") {
@@ -107,13 +107,13 @@ test "there's no button unless the steps ended under their number" {
   expect not tab.is_visible(land) and tab.count(css("#land-hint")) == 0
 }
 
-test "it says why if no line will do" {
+test "Land exactly says why if no line will do" {
   tab = open_desks_and_chairs("19,060.01")
   expect tab.is_disabled(land)
   expect hint(tab) == "It doesn’t divide into whole cents on any unlocked line with room to rise."
 }
 
-test "it works from the keyboard, which keeps its place" {
+test "Land exactly works from the keyboard, which keeps its place" {
   tab = open_desks_and_chairs("19,060")
   tab.press("tab")
   expect tab.is_focused(land)
@@ -125,7 +125,7 @@ test "it works from the keyboard, which keeps its place" {
   expect shown_prices(tab) == "900.00 | 500.00"
 }
 
-test "it lands nothing if this tab has missed another's change" {
+test "Land exactly does nothing if this tab has missed another's change" {
   tab = open_desks_and_chairs("19,060")
   other = desks_and_chairs([:set_target(17_560_00)])
   tab.store(:local, "quote", json.encode(other), is_heard: false)
@@ -134,7 +134,7 @@ test "it lands nothing if this tab has missed another's change" {
   expect hint(tab) == "Chair from $475.00 to $478.00"
 }
 
-test "Tab from an unfinished entry goes to the button if that entry leaves one, or else the handle" {
+test "Tab from a new number goes to Land exactly if that's then available, or else to the handle" {
   tab = open_desks_and_chairs(each("19,060", "18,000"))
   (number, next) = each(("17,560", land), ("19,000", handle), ("19,060.01", handle))
   tab.type("Their number", number)
@@ -142,7 +142,7 @@ test "Tab from an unfinished entry goes to the button if that entry leaves one, 
   expect tab.is_focused(next)
 }
 
-test "it fits a phone, and the handle holds still as it comes and goes" {
+test "Land exactly fits a phone, and the handle holds still as it comes and goes" {
   set_time_limit(120s)
   name = "Height-adjustable desk in oiled oak, with a cable tray and a ten-year warranty, fitted"
   dear = Item { ..desks, name, list: 10_000_000_00, floor: 8_000_000_00 }

@@ -56,7 +56,7 @@ test "a price's tip names its step, which follows the list price" {
     == "Moves in steps of $1.00. Type a price to lock it there."
 }
 
-test "it locks the price that's showing, even if this tab has missed another's change" {
+test "a padlock locks the price that's showing, even if this tab has missed another's change" {
   tab = open_small_quote([:set_target(1_150_00)])
   tab.store(:local, "quote", json.encode(small_quote([:set_target(1_100_00)])), is_heard: false)
   tab.click("Lock Delivery")

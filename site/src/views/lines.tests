@@ -25,7 +25,7 @@ test "the page says why a later priority was asked, and only when it was" {
   expect text_of(tab, ".turns, .amount") == "{usual} | $50,000.00 | $3,000.00"
 }
 
-test "when she stops short of their number, the reason is her limit" {
+test "when she stops short of their number, her limit is why a later priority was asked" {
   tab = open_on(chairs_quote([:set_target(60_000_00)]))
   tab.click("Stop short of approval")
   expect text_of(tab, ".total, .verdict h2, .sign-off")
@@ -34,12 +34,12 @@ test "when she stops short of their number, the reason is her limit" {
     == "Installation was asked, because an earlier line’s step would need approval."
 }
 
-test "several lines that are asked are counted, for a dragged total too" {
+test "the lines that are asked out of turn are counted, if a dragged total asks several" {
   tab = open_on(chairs_quote([:add([installation]), :set_aim(:total(68_200_00))]))
   expect text_of(tab, ".turns").starts_with("2 later lines were asked, because")
 }
 
-test "the copied texts list that concession like any other" {
+test "the copied texts list a concession that was asked out of turn like any other" {
   tab = open_on(chairs_quote([:set_target(65_000_00)]))
   for reader in ["Customer", "Manager"] {
     tab.click(reader)
@@ -50,7 +50,7 @@ test "the copied texts list that concession like any other" {
   expect text_of(tab, ".letter").ends_with("Last 2500.00 2500.00 700.00")
 }
 
-test "the table holds still as the reason appears" {
+test "the table holds still as the page says why a later priority was asked" {
   tab = open_on(chairs_quote([:set_target(65_700_00)]))
   tab.resize(each(390, 1280), 800)
   room = tab.bounding_box(css(".lines > header")).height

@@ -65,7 +65,7 @@ test "her manager's yes doesn't cover a quote that another tab has changed meanw
   expect saved_quote(first).offers.is_empty() and first.screen().contains("has just changed")
 }
 
-test "it says why it's unavailable with no lines, or after twenty offers" {
+test "Mark as sent says why it's unavailable with no lines, or after twenty offers" {
   tab = open_tab("/")
   tab.click("New quote")
   expect tab.is_disabled(mark_button) and tab.is_visible("There are no lines to send.")

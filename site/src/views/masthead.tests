@@ -22,7 +22,7 @@ test "New quote asks first, and replaces the quote only if she agrees" {
   expect tab.stored(:local, "quote") == saved and text_of(tab, ".total") == "$72,000.00"
 }
 
-test "it asks after any change to the sample, and a second Enter doesn't agree" {
+test "New quote asks after any change to the sample, and a second Enter doesn't agree" {
   tab = open_tab("/")
   tab.click(each("Lock Task chair", "Round", "Back to list"))
   tab.press_in("New quote", "enter")
@@ -31,7 +31,7 @@ test "it asks after any change to the sample, and a second Enter doesn't agree" 
   expect tab.count(css(".name")) == 7 and tab.is_focused("New quote")
 }
 
-test "it doesn't ask about an untouched sample, or a quote with no lines" {
+test "New quote doesn't ask about an untouched sample, or a quote with no lines" {
   tab = open_tab("/")
   tab.click("New quote")
   enter(tab, "Quote for", "Acme")

@@ -38,7 +38,7 @@ test "a gap says how much the locks hold back" {
     == "Still $30.00 over their number | Every unlocked line is at its floor. Locks hold back $130.00."
 }
 
-test "with every line locked, it points to the locks, unless they hold nothing back" {
+test "with every line locked, the verdict points to the locks, unless they hold nothing back" {
   tab = open_on(desks_and_chairs([]))
   enter(tab, "Their number", "19,000")
   for name in ["Lock Desk", "Lock Chair"] { tab.click(name) }

@@ -63,7 +63,7 @@ test "the track draws the floors, the approval limit and the gap where they are"
   expect tab.is_visible("Your call up to list, $1,200.00") and tab.count(css(".zone.beyond")) == 1
 }
 
-test "the buttons take the total where they say" {
+test "the buttons under the track take the total where they say" {
   tab = open_small_quote([:set_target(900_00)])
   tab.click("Stop short of approval")
   expect text_of(tab, ".total, .verdict h2") == "$1,080.00 | Still $180.00 over their number"

@@ -68,7 +68,7 @@ test "typing out the price that's shown locks it" {
   expect shown_price(tab, "Task chair") == "590.00 locked"
 }
 
-test "typing the price that's already shown locks it too" {
+test "a price that's typed out as it's shown holds through the next revision" {
   tab = open_small_quote([:set_target(950_00)])
   enter(tab, "Unit price of Chair", "95.00")
   enter(tab, "Their number", "900")
@@ -172,7 +172,7 @@ test "a reload asks first while a field is being typed in, and not once it's sav
   expect tab.browser_messages() == ["Leave site?"]
 }
 
-test "it asks for a form that she has typed in, wherever the focus is" {
+test "a reload asks first for a form that she has typed in, wherever the focus is" {
   tab = open_small_quote([])
   (button, field) = each(("Edit Chair", "Item name"), ("Paste lines", "Rows"))
   tab.click(button)

@@ -1,7 +1,7 @@
 import test_tabs { BrowserTab, css, open_tab }
 import ./rules/money { Currency }
 import ./views/helpers {
-  enter, expect_rules_on_screen, handle, open_small_quote, paste_lines, text_of,
+  enter, expect_rules_on_screen, handle, open_small_quote, paste_lines, shown_prices, text_of,
 }
 
 with test_tabs
@@ -14,6 +14,43 @@ test "a first visit shows the sample's lines" {
   expect tab.texts(css(".floor"))[..2] == ["$960.00", "$540.00"]
   expect tab.texts(css(".list-price"))[..2] == ["$1,149.00", "$649.00"]
   expect tab.texts(css(".table-total")) == ["$73,000.00"]
+}
+
+test "README.md's example runs as it's shown" {
+  tab = open_tab("/")
+  tab.click("New quote")
+  tab.type("Quote for", "Acme")
+  paste_lines(tab, """
+    Item,Quantity,List price,Cost,Floor,Priority
+    Desk,10,1000,500,800,First
+    Chair,20,500,250,400,Next
+    """)
+  expect text_of(tab, ".total") == "$20,000.00"
+
+  enter(tab, "Their number", "17,560")
+  expect shown_prices(tab) == "800.00 | 475.00"
+  expect text_of(tab, ".total, .verdict h2") == "$17,500.00 | Met, and $60.00 under"
+
+  tab.click("Land exactly")
+  expect shown_prices(tab) == "800.00 | 478.00 locked"
+  expect text_of(tab, ".verdict h2, .sign-off, .discount strong")
+    == "Met exactly | Needs approval | 12.2% discount"
+
+  tab.click("Copy the revised quote")
+  expect tab.copied() == """
+    Revised quote for Acme
+
+    Desk: 10 × $800.00 = $8,000.00
+    Chair: 20 × $478.00 = $9,560.00
+
+    Total: $17,560.00
+    That’s $2,440.00 off the original $20,000.00.
+    It meets your figure of $17,560.00.
+
+    Concessions
+    • Desk: $1,000.00 → $800.00 each, saving $2,000.00
+    • Chair: $500.00 → $478.00 each, saving $440.00
+    """
 }
 
 test "the figures on the screen keep the rules all along the slider" {

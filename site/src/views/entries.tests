@@ -287,7 +287,7 @@ test "no scroll changes the quote, its history or an unfinished entry, wherever 
   expect tab.browser_messages() == ["Leave site?"]
 }
 
-test "Land exactly does nothing if an unfinished entry changes the line or the price that it named" {
+test "Land exactly does nothing if an entry changes the line or the price that it named" {
   set_time_limit(120s)
   (number, unlanded) = each(("17,560", "800.00 | 475.00"), ("19,070", "900.00 | 500.00"))
   tab = open_desks_and_chairs("19,060")
